@@ -1,0 +1,59 @@
+// The nine bats, and which of them are family.
+import json { Json }
+
+pub const bat_count = 9
+
+pub table Bat | label: Str | is_young: Bool | story: Str {
+  alba        | "Alba"     | false          | "The oldest of the roost, and gray to the ears."
+  bruma       | "Bruma"    | true           | "Still learning to land on a cow without waking it."
+  canela      | "Canela"   | false          | "First out at dusk, and loud about it."
+  dulce       | "Dulce"    | false          | "Would groom a pine cone if it hung still."
+  eco         | "Eco"      | false          | "Tore an ear on a fence, and flies no worse for it."
+  fresa       | "Fresa"    | true           | "Born in the sanctuary, and has never seen a cave."
+  greta       | "Greta"    | false          | "Found alone in a church roof. She watches everyone."
+  haba        | "Haba"     | true           | "An orphan who arrived in a shoebox."
+  isla        | "Isla"     | false          | "The last of a roost whose tree was felled."
+}
+
+pub Bat is Json
+
+// A bat's position in any list that has an entry for each of them.
+pub fn Bat.index(self) -> Int {
+  claim 0 <= result < bat_count
+
+  Int(self)
+}
+
+pub type Kinship = mother | daughter | sister
+
+// What `other` is to `bat`.
+pub table kinship(bat: Bat, other: Bat) -> Kinship? {
+  :alba   | :bruma  => :daughter
+  :bruma  | :alba   => :mother
+  :canela | :dulce  => :sister
+  :dulce  | :canela => :sister
+  :eco    | :fresa  => :daughter
+  :fresa  | :eco    => :mother
+  _       | _       => none
+}
+
+pub fn are_kin(bat: Bat, other: Bat) -> Bool { kinship(bat, other) is not none }
+
+claim every bat: Bat {
+  every other: Bat { are_kin(bat, other) == are_kin(other, bat) }
+}
+
+claim every bat: Bat { not are_kin(bat, bat) }
+
+// Every way to pick two of these bats, once each and in their order.
+pub fn pairs(bats: [Bat]) -> List<(Bat, Bat)> {
+  var found = List<(Bat, Bat)>()
+  for at, bat in bats {
+    for other in bats[at + 1..] { found.push((bat, other)) }
+  }
+
+  found
+}
+
+expect pairs([:alba, :eco, :isla]) == [(:alba, :eco), (:alba, :isla), (:eco, :isla)]
+expect Bat.all.size == bat_count

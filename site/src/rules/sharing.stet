@@ -97,6 +97,8 @@ pub fn share(edit bellies: Bellies, bonds: Bonds, huddles: [Huddle]) -> List<Gif
     min((old bellies)[at], daily_need) <= bellies[at] <= max((old bellies)[at], daily_need)
   }
 
+  claim every gift in result { bellies[gift.giver.index()] >= daily_need }
+
   // A gift is whole portions, to a bat within reach, and no more than their bond allows.
   claim every gift in result {
     1 <= gift.portions <= bonds.between(gift.giver, gift.taker).generosity()

@@ -1,0 +1,117 @@
+// One night in the sanctuary. A `Roost` goes hunting and becomes a `Night`, in which the keeper may
+// feed bats by hand. That ends in a `Dawn`, which has the next Roost.
+import ./bats { Bat, bat_count }
+import ./bonds { Bonds }
+import ./perches { Seating, perch_count }
+import ./sharing { Bellies, Gift, daily_need, full_belly }
+
+// The portions of emergency feed that have to last the whole season.
+pub const feed_supply = 6
+
+// The portions that a successful hunt brings.
+pub const meal = 4
+
+pub type Feed = Int where 0 <= it <= feed_supply
+
+pub type Roost {
+  pub readonly bellies: Bellies,
+  pub readonly bonds: Bonds,
+  pub readonly feed: Feed,
+  pub readonly in_care: List<Bat>,
+}
+  // A bat who's dangerously hungry at dawn is always in care, and nobody else is.
+  claim every bat: Bat { @in_care.has(bat) == (@bellies[bat.index()] < daily_need) }
+
+pub fn Roost.new() -> Roost {
+  Roost { bellies: [full_belly; bat_count], bonds: Bonds(), feed: feed_supply, in_care: [] }
+}
+
+// The roost after the hunt. Those who are `away` spend this night in care.
+pub type Night {
+  pub readonly bellies: Bellies,
+  pub readonly bonds: Bonds,
+  pub readonly feed: Feed,
+  pub readonly away: List<Bat>,
+  pub readonly missed: List<Bat>,
+  pub readonly hand_fed: List<Bat> = [],
+}
+
+// The day uses up what each bat needed for it, and then all but the unlucky find a meal.
+pub fn Roost.hunt(self, unlucky: [Bat]) -> Night {
+  claim result.feed == @feed and result.hand_fed.is_empty()
+
+  // Care always works.
+  claim every bat in @in_care { result.bellies[bat.index()] == full_belly }
+
+  var bellies = @bellies
+  for bat in Bat.all {
+    bellies[bat.index()] = @belly_after_hunt(bat, unlucky.has(bat))
+  }
+
+  missed = Bat.all.filter(bat => unlucky.has(bat) and not @in_care.has(bat))
+  Night { bellies, bonds: @bonds, feed: @feed, away: @in_care, missed }
+}
+
+fn Roost.belly_after_hunt(self, bat: Bat, is_unlucky: Bool) -> sharing.Belly {
+  if @in_care.has(bat) { return full_belly }
+  left_over = @bellies[bat.index()] - daily_need
+  if is_unlucky { left_over } else { min(left_over + meal, full_belly) }
+}
+
+pub fn Night.shortfall(self, bat: Bat) -> Int { sharing.shortfall(@bellies[bat.index()]) }
+
+pub fn Night.can_hand_feed(self, bat: Bat) -> Bool { @feed > 0 and @shortfall(bat) > 0 }
+
+// Moves one portion from the keeper's supply to a hungry bat. She'll thank nobody for it.
+pub fn Night.hand_feed(edit self, bat: Bat) -> ignorable Bool {
+  claim result == (old @feed > 0 and (old @bellies)[bat.index()] < daily_need)
+  claim @feed == old @feed - (if result { 1 } else { 0 })
+  claim @feed + @bellies.sum() == old @feed + (old @bellies).sum()
+  claim identical(@bonds, old @bonds)
+
+  if not @can_hand_feed(bat) { return false }
+  @feed -= 1
+  @bellies[bat.index()] += 1
+  @hand_fed.push(bat)
+  true
+}
+
+// How a night ended.
+pub data Dawn {
+  night: Night,
+  seating: Seating,
+  gifts: List<Gift>,
+  groomed: List<(Bat, Bat)>,
+  roost: Roost,
+}
+
+// The bats share, any who are still hungry are taken into care, and the rest settle down to groom.
+pub fn Night.until_dawn(self, seating: Seating) -> Dawn {
+  claim result.roost.bellies.sum() == @bellies.sum() and result.roost.feed == @feed
+
+  // Generosity never lands a bat in care.
+  claim every gift in result.gifts { not result.roost.in_care.has(gift.giver) }
+  claim every bat in result.roost.in_care { @bellies[bat.index()] < daily_need }
+
+  var bellies = @bellies
+  gifts = sharing.share(edit bellies, @bonds, seating.huddles(@away))
+  in_care = Bat.all.filter(bat => bellies[bat.index()] < daily_need)
+  groomed = grooming_pairs(seating, @away + in_care)
+  roost = Roost { bellies, bonds: remember(@bonds, gifts, groomed), feed: @feed, in_care }
+  Dawn { night: self, seating, gifts, groomed, roost }
+}
+
+fn grooming_pairs(seating: Seating, absent: [Bat]) -> List<(Bat, Bat)> {
+  var groomed = List<(Bat, Bat)>()
+  for perch in 0..perch_count {
+    groomed.append(bats.pairs(seating.perch_mates(perch, absent)))
+  }
+
+  groomed
+}
+
+fn remember(take bonds: Bonds, gifts: [Gift], groomed: [(Bat, Bat)]) -> Bonds {
+  for gift in gifts { bonds.note_favor(gift.giver, gift.taker) }
+  for (bat, other) in groomed { bonds.note_grooming(bat, other) }
+  bonds
+}

@@ -1,0 +1,104 @@
+// The two release groups, and the bad night that each has to be ready for.
+import json { Json }
+import ./bats { Bat, bat_count }
+import ./bonds { Bonds }
+import ./sharing { Bellies, Gift, daily_need, full_belly }
+
+// The most bats that either site has room for.
+pub const site_room = 5
+
+// On a bad night, two of a group come home with just this much.
+pub const bad_night_belly = 1
+
+pub table Site | label: Str {
+  fig          | "The hollow fig"
+  well         | "The old well"
+}
+
+pub type Groups { fig: List<Bat>, well: List<Bat> }
+  // Every bat is going to exactly one site.
+  claim every bat in Bat.all {
+    @fig.count(it => it == bat) + @well.count(it => it == bat) == 1
+  }
+
+pub Groups is Json
+
+pub fn Groups.new(at_fig: [Bat]) -> Groups {
+  Groups {
+    fig: Bat.all.filter(bat => at_fig.has(bat)),
+    well: Bat.all.filter(bat => not at_fig.has(bat)),
+  }
+}
+
+pub fn Groups.at(self, site: Site) -> read List<Bat> {
+  if site == :fig { @fig } else { @well }
+}
+
+pub fn Groups.fit(self) -> Bool { @fig.size <= site_room and @well.size <= site_room }
+
+// A position past the end of the group puts her last.
+pub fn Groups.move(edit self, bat: Bat, site: Site, position: Size) {
+  claim @at(site).has(bat)
+
+  @fig.retain(other => other != bat)
+  @well.retain(other => other != bat)
+  match site {
+    :fig => @fig.insert(min(position, @fig.size), bat)
+    :well => @well.insert(min(position, @well.size), bat)
+  }
+}
+
+pub data BadNight { unlucky: List<Bat>, gifts: List<Gift>, bellies: Bellies, left_out: List<Bat> }
+
+// Plays a night in the wild on which the unlucky find nothing, and the rest of the group eat well.
+pub fn bad_night(bonds: Bonds, group: [Bat], unlucky: [Bat]) -> BadNight {
+  claim every bat: Bat {
+    result.left_out.has(bat) == (result.bellies[bat.index()] < daily_need)
+  }
+
+  var bellies: Bellies = [full_belly; bat_count]
+  for bat in unlucky { bellies[bat.index()] = bad_night_belly }
+  gifts = sharing.share(edit bellies, bonds.after_journey(), [group])
+  left_out = Bat.all.filter(bat => bellies[bat.index()] < daily_need)
+  BadNight { unlucky, gifts, bellies, left_out }
+}
+
+// A group mate whose bad luck, on the same night as hers, would leave her unfed. It's the bat
+// herself if she'd go unfed even when everyone else has eaten, and none if she's safe.
+pub fn weak_spot(bonds: Bonds, group: [Bat], bat: Bat) -> Bat? {
+  claim (result is none)
+    == every other in group + [bat] { not bad_night(bonds, group, [bat, other]).left_out.has(bat) }
+
+  if bad_night(bonds, group, [bat, bat]).left_out.has(bat) { return bat }
+  group.first_where(other => bad_night(bonds, group, [bat, other]).left_out.has(bat))
+}
+
+pub fn Groups.safe_bats(self, bonds: Bonds) -> List<Bat> {
+  Site.all.flat_map(site => {
+    group = @at(site)
+    group.filter(bat => weak_spot(bonds, group, bat) is none)
+  })
+}
+
+// The first of the nights that leave the most bats out, or else of those that take the most gifts.
+pub fn hardest_night(bonds: Bonds, group: [Bat]) -> BadNight? {
+  bats.pairs(group)
+    .map(((bat, other)) => bad_night(bonds, group, [bat, other]))
+    .min_by(night => (-night.left_out.size, -night.gifts.size))
+}
+
+// The two sites are alike, so this only has the splits in which the fig takes five.
+fn all_splits() -> List<Groups> {
+  var splits = List<Groups>()
+  for chosen in 0..(1 << bat_count) {
+    at_fig = Bat.all.filter(bat => (chosen >> bat.index()) & 1 == 1)
+    if at_fig.size == site_room { splits.push(Groups(at_fig)) }
+  }
+
+  splits
+}
+
+// A split that keeps as many bats safe as any can.
+pub fn best_groups(bonds: Bonds) -> Groups {
+  all_splits().max_by(groups => groups.safe_bats(bonds).size) else panic("there are 126 splits")
+}

@@ -1,12 +1,10 @@
 // What the bats remember of each other, and what that makes them willing to give.
 import ./bats { Bat, are_kin, bat_count }
 
-// Two strangers have to groom on this many days before either will share.
-pub const days_to_warm = 2
-
 const kin_trust = 4
+const groomed_trust = 1
 const owed_trust = 1
-const repaid_trust = 3
+const repaid_trust = 2
 
 // All that one bat knows of another. A favor is a night on which one fed the other.
 pub data Bond {
@@ -29,17 +27,18 @@ pub fn Bond.is_lasting(self) -> Bool { @is_kin or @repaid() > 0 }
 // Of two hungry bats, the one who's trusted more is fed first.
 pub fn Bond.trust(self) -> Int {
   kinship = if @is_kin { kin_trust } else { 0 }
+  grooming = if @days_groomed > 0 { groomed_trust } else { 0 }
   debt = if @owes() { owed_trust } else { 0 }
-  kinship + min(@days_groomed, days_to_warm) + debt + repaid_trust * @repaid()
+  kinship + grooming + debt + repaid_trust * @repaid()
 }
 
 // The most portions that she'll give the other in one night.
 pub fn Bond.generosity(self) -> Int {
   claim (result == 2) == (@is_kin or (@favors_done > 0 and @favors_had > 0))
-  claim (result == 0) == (not @is_lasting() and @days_groomed < 2)
+  claim (result == 0) == (not @is_lasting() and @days_groomed == 0)
   claim 0 <= result <= 2
 
-  if @is_lasting() { 2 } else if @days_groomed >= days_to_warm { 1 } else { 0 }
+  if @is_lasting() { 2 } else if @days_groomed > 0 { 1 } else { 0 }
 }
 
 type Tally = [[Size; bat_count]; bat_count]

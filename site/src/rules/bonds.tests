@@ -1,6 +1,5 @@
-test "strangers share nothing until they've groomed twice, and then one portion" {
+test "strangers share nothing until they've groomed, and then one portion" {
   var bonds = Bonds()
-  bonds.note_grooming(:greta, :isla)
   expect bonds.between(:isla, :greta).generosity() == 0
   bonds.note_grooming(:isla, :greta)
   expect bonds.between(:isla, :greta).generosity() == 1
@@ -27,17 +26,17 @@ test "family are allies from the start, and aren't counted as friendships" {
 }
 
 test "trust grows with each repaid favor, until a friend comes before family" {
-  expect Bond { days_groomed: 9 }.trust() == 2
-  expect Bond { days_groomed: 2, favors_done: 1 }.trust() == 2
-  expect Bond { days_groomed: 2, favors_had: 1 }.trust() == 3
-  expect Bond { days_groomed: 2, favors_done: 1, favors_had: 1 }.trust() == 5
-  expect Bond { days_groomed: 2, is_kin: true }.trust() == 6
-  expect Bond { days_groomed: 2, favors_done: 2, favors_had: 2 }.trust() == 8
+  expect Bond { days_groomed: 9 }.trust() == 1
+  expect Bond { days_groomed: 2, favors_done: 1 }.trust() == 1
+  expect Bond { days_groomed: 2, favors_had: 1 }.trust() == 2
+  expect Bond { days_groomed: 2, favors_done: 1, favors_had: 1 }.trust() == 3
+  expect Bond { days_groomed: 2, is_kin: true }.trust() == 5
+  expect Bond { days_groomed: 2, favors_done: 3, favors_had: 3 }.trust() == 7
 }
 
 test "the journey leaves only family and friends willing to share" {
   var bonds = Bonds()
-  for _ in 0..2 { bonds.note_grooming(:greta, :haba) }
+  bonds.note_grooming(:greta, :haba)
   bonds.note_favor(:greta, :haba)
   bonds.note_favor(:greta, :isla)
   bonds.note_favor(:isla, :greta)

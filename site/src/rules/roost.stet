@@ -8,9 +8,6 @@ import ./sharing { Bellies, Gift, daily_need, full_belly }
 // The portions of emergency feed that have to last the whole season.
 pub const feed_supply = 6
 
-// The portions that a successful hunt brings.
-pub const meal = 4
-
 pub type Feed = Int where 0 <= it <= feed_supply
 
 pub type Roost {
@@ -36,7 +33,7 @@ pub type Night {
   pub readonly hand_fed: List<Bat> = [],
 }
 
-// The day uses up what each bat needed for it, and then all but the unlucky find a meal.
+// The day uses up what each bat needed for it, and then all but the unlucky drink their fill.
 pub fn Roost.hunt(self, unlucky: [Bat]) -> Night {
   claim result.feed == @feed and result.hand_fed.is_empty()
 
@@ -53,9 +50,7 @@ pub fn Roost.hunt(self, unlucky: [Bat]) -> Night {
 }
 
 fn Roost.belly_after_hunt(self, bat: Bat, is_unlucky: Bool) -> sharing.Belly {
-  if @in_care.has(bat) { return full_belly }
-  left_over = @bellies[bat.index()] - daily_need
-  if is_unlucky { left_over } else { min(left_over + meal, full_belly) }
+  if is_unlucky and not @in_care.has(bat) { @bellies[bat.index()] - daily_need } else { full_belly }
 }
 
 pub fn Night.shortfall(self, bat: Bat) -> Int { sharing.shortfall(@bellies[bat.index()]) }

@@ -1,11 +1,11 @@
-test "a day costs three portions, and a meal brings four, up to a full belly" {
+test "a day costs three portions, and a meal fills the belly" {
   var seating = Seating()
   seating.swap(:bruma, :greta)
   first = Roost().hunt([:bruma])
   expect first.bellies == [5, 2, 5, 5, 5, 5, 5, 5, 5]
   dawn = first.until_dawn(seating)
   expect dawn.roost.bellies == [4, 3, 5, 5, 5, 5, 5, 5, 5]
-  expect dawn.roost.hunt([:alba]).bellies == [1, 4, 5, 5, 5, 5, 5, 5, 5]
+  expect dawn.roost.hunt([:alba]).bellies == [1, 5, 5, 5, 5, 5, 5, 5, 5]
 }
 
 test "a bat whom nobody feeds goes into care, misses one night and comes back full" {
@@ -14,9 +14,10 @@ test "a bat whom nobody feeds goes into care, misses one night and comes back fu
   expect first.roost.bonds.between(:bruma, :haba).days_groomed == 0
   expect first.roost.bonds.between(:fresa, :haba).days_groomed == 1
 
-  // She doesn't hunt from care, and can't feed her mother from there.
+  // She doesn't hunt from care, and can't feed her mother from there. Isla is a stranger.
   var together = Seating()
   together.swap(:bruma, :greta)
+  together.swap(:isla, :eco)
   second = first.roost.hunt([:alba, :bruma]).until_dawn(together)
   expect second.night.missed == [:alba] and second.gifts.is_empty()
   expect second.roost.in_care == [:alba] and second.roost.bellies[1] == 5
@@ -50,7 +51,7 @@ test "food crosses perches that are pushed together, but grooming doesn't" {
 
 test "two strangers become friends by grooming, a favor and its return" {
   var roost = Roost()
-  nights: List<List<Bat>> = [[], [], [:greta], [:alba]]
+  nights: List<List<Bat>> = [[], [:greta], [:alba]]
   for unlucky in nights {
     expect roost.bonds.friendship_count() == 0
     roost = roost.hunt(unlucky).until_dawn(Seating()).roost

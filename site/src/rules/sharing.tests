@@ -1,9 +1,5 @@
-fn acquaint(edit bonds: Bonds, bat: Bat, other: Bat) {
-  for _ in 0..2 { bonds.note_grooming(bat, other) }
-}
-
 fn befriend(edit bonds: Bonds, bat: Bat, other: Bat) {
-  acquaint(edit bonds, bat, other)
+  bonds.note_grooming(bat, other)
   bonds.note_favor(bat, other)
   bonds.note_favor(other, bat)
 }
@@ -24,8 +20,8 @@ test "food doesn't reach another huddle" {
 
 test "grooming partners give one portion each" {
   var bonds = Bonds()
-  acquaint(edit bonds, :greta, :isla)
-  acquaint(edit bonds, :haba, :isla)
+  bonds.note_grooming(:greta, :isla)
+  bonds.note_grooming(:haba, :isla)
   var bellies: Bellies = [5, 5, 5, 5, 5, 5, 5, 5, 0]
   _ = share(edit bellies, bonds, whole_roost)
   expect bellies == [5, 5, 5, 5, 5, 5, 4, 4, 2]
@@ -33,8 +29,8 @@ test "grooming partners give one portion each" {
 
 test "with one portion to spare, a bat repays a favor before she feeds a grooming partner" {
   var bonds = Bonds()
-  acquaint(edit bonds, :greta, :haba)
-  acquaint(edit bonds, :greta, :isla)
+  bonds.note_grooming(:greta, :haba)
+  bonds.note_grooming(:greta, :isla)
   bonds.note_favor(:isla, :greta)
   var bellies: Bellies = [5, 5, 5, 5, 5, 5, 4, 2, 2]
   expect share(edit bellies, bonds, whole_roost)
@@ -43,7 +39,7 @@ test "with one portion to spare, a bat repays a favor before she feeds a groomin
 
 test "an old friend gets there first, and leaves a new acquaintance nothing to do" {
   var bonds = Bonds()
-  acquaint(edit bonds, :alba, :isla)
+  bonds.note_grooming(:alba, :isla)
   befriend(edit bonds, :haba, :isla)
   var bellies: Bellies = [5, 5, 5, 5, 5, 5, 5, 5, 1]
   expect share(edit bellies, bonds, whole_roost)
@@ -83,7 +79,7 @@ test "sharing agrees with handing over one portion at a time" (
   var bonds = Bonds()
   for memory in memories {
     match memory {
-      :groomed(bat, other) => acquaint(edit bonds, bat, other)
+      :groomed(bat, other) => bonds.note_grooming(bat, other)
       :fed(giver, taker) => bonds.note_favor(giver, taker)
     }
   }

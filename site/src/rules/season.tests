@@ -1,0 +1,72 @@
+fn at_release() -> Season {
+  var season = Season(1)
+  for _ in 0..season_length {
+    season.wait_for_dawn()
+    season.leave_dawn()
+  }
+
+  season
+}
+
+test "feed that's taken back before dawn is as good as new" {
+  var season = Season(1)
+  for _ in 0..3 { season.hand_feed(:bruma) }
+  expect season.latest_dawn().roost.feed == 5
+  season.take_back_feed(:bruma)
+  expect season == Season(1)
+}
+
+test "a move that comes at the wrong stage changes nothing" {
+  var season = Season(1)
+  season.hand_feed(:bruma)
+  season.wait_for_dawn()
+  before = season
+  season.wait_for_dawn()
+  season.swap(:alba, :isla)
+  season.set_gap(0, true)
+  season.take_back_feed(:bruma)
+  season.regroup(:alba, :well, 0)
+  season.release()
+  expect season == before
+}
+
+test "an overfull site holds up the release" {
+  var season = at_release()
+  season.regroup(:isla, :fig, 0)
+  season.release()
+  expect season.stage is :choosing(_)
+  season.regroup(:alba, :well, 0)
+  season.release()
+  expect season.stage is :released(_)
+}
+
+test "a save reads back, unless its stage is impossible" {
+  expect json.try_decode<Season>(json.encode(at_release())) == at_release()
+  expect json.try_decode<Season>(json.encode(Season(1)).replace(`:"night"`, `:"dawn"`)) is none
+}
+
+type Move = swap(Bat, Bat) | set_gap(Gap, Bool) | feed(Bat) | take_back(Bat)
+
+test "whatever the keeper does, the dawn is as it was foreseen, and the feed adds up" (
+  seed: Seed,
+  nights: List<List<Move>>,
+) {
+  var season = Season(seed), hand_fed = 0
+  for moves in nights[..min(nights.size, season_length)] {
+    for move in moves {
+      match move {
+        :swap(bat, other) => season.swap(bat, other)
+        :set_gap(gap, is_closed) => season.set_gap(gap, is_closed)
+        :feed(bat) => season.hand_feed(bat)
+        :take_back(bat) => season.take_back_feed(bat)
+      }
+    }
+
+    foreseen = season.latest_dawn()
+    hand_fed += season.tonight.hand_fed.size
+    season.wait_for_dawn()
+    expect season.latest_dawn() == foreseen
+    expect foreseen.roost.feed + hand_fed == 6
+    season.leave_dawn()
+  }
+}

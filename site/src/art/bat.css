@@ -1,0 +1,45 @@
+.alba   { --fur: #b3aab0; --pale: #f1eae6; --wing: #7c8db8; }
+.bruma  { --fur: #978c9b; --pale: #e2d8dc; --wing: #5a9cc4; }
+.canela { --fur: #c07a47; --pale: #f4d2a8; --wing: #c9583e; }
+.dulce  { --fur: #cf9560; --pale: #fae3c0; --wing: #d9913a; }
+.eco    { --fur: #93685c; --pale: #e0bfad; --wing: #96508f; }
+.fresa  { --fur: #b27c70; --pale: #f6d6c8; --wing: #d55f8b; }
+.greta  { --fur: #77707f; --pale: #d3cbd2; --wing: #3f8f88; }
+.haba   { --fur: #b39a6c; --pale: #f2e4c2; --wing: #7a9e48; }
+.isla   { --fur: #8d6b52; --pale: #dcc0a2; --wing: #7767cc; }
+
+path { stroke-linecap: round; stroke-linejoin: round; }
+
+.portrait { width: var(--portrait-size, 40px); height: var(--portrait-size, 40px); flex: none; }
+.disc { fill: color-mix(in srgb, var(--wing) 55%, #14101f); }
+
+.fur { fill: var(--fur); }
+.pale { fill: var(--pale); }
+.inner-ear { fill: #eba3a6; }
+.nose { fill: #d9747f; }
+.mouth { fill: #5a1b2e; }
+.fangs { fill: #fff; stroke: #2a1622; stroke-width: 0.6; }
+.blush { stroke: #ff8a96; stroke-width: 7; opacity: 0.5; }
+.line { fill: none; stroke: #2a1622; stroke-width: 1.9; }
+.lips { stroke-width: 1.3; }
+.pupils { stroke: #1b1020; stroke-width: 10; }
+.hungry .pupils { stroke-width: 12; }
+.glints { stroke: #fff; stroke-width: 3.6; }
+
+.legs { fill: none; stroke: var(--fur); stroke-width: 4.5; }
+.membrane { fill: var(--wing); }
+.bones { fill: none; stroke: #14101f; stroke-width: 1.4; opacity: 0.3; }
+.shade { fill: #14101f; opacity: 0.3; }
+.body { transition: scale 0.9s; }
+
+/* A wing turns about the shoulder. A hungry bat holds hers open, to beg. */
+.wing { transform-origin: -22px 86px; transition: rotate 0.6s; }
+.hanging.asleep .wing { rotate: 6deg; }
+.hanging.hungry .wing { rotate: -16deg; animation: beg 1.6s ease-in-out infinite; }
+
+.hanging { animation: sway 5s ease-in-out infinite alternate; animation-delay: calc(var(--turn, 0) * -1.7s); }
+.hanging .eyes { transform-origin: 0 -4px; animation: blink 6s infinite; animation-delay: calc(var(--turn, 0) * -2.3s); }
+
+@keyframes beg { 50% { rotate: -24deg; } }
+@keyframes sway { from { rotate: -1.8deg; } to { rotate: 1.8deg; } }
+@keyframes blink { 0%, 96%, 100% { scale: 1 1; } 98% { scale: 1 0.1; } }

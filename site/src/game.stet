@@ -1,0 +1,17 @@
+// The season that's being played, which is saved in the browser after every move.
+import storage
+import ./rules/season { Season }
+
+live saved = storage.slot("season", Season(1))
+
+pub live current = @saved.value
+
+// The dawn that has just come, or during a night, the one that's coming.
+pub live dawn = @current.latest_dawn()
+
+pub live is_night = @current.stage is :night
+pub live night_number = @current.night_number()
+
+// The bellies and the bonds as they stand now.
+pub live bellies = if @is_night { @dawn.night.bellies } else { @dawn.roost.bellies }
+pub live bonds = if @is_night { @dawn.night.bonds } else { @dawn.roost.bonds }

@@ -1,0 +1,58 @@
+// Where things are in the picture of the roost. The perches are side by side on a wide screen, and
+// one above another on a narrow one.
+import ../rules/bats { bat_count }
+import ../rules/perches { Gap, Perch, Place, perch_size }
+
+pub data Point { x: F64, y: F64 }
+
+pub fn Point.plus(self, x: F64, y: F64) -> Point { Point { x: @x + x, y: @y + y } }
+
+pub fn Point.distance_to(self, other: Point) -> F64 { (@x - other.x).hypot(@y - other.y) }
+
+pub data Layout { is_narrow: Bool, is_closed: [Bool; 2] }
+
+pub fn Layout.width(self) -> F64 {
+  if @is_narrow { 440.0 } else { 1000.0 }
+}
+
+pub fn Layout.height(self) -> F64 {
+  if @is_narrow { 800.0 } else { 460.0 }
+}
+
+// How far apart two bats hang.
+pub fn Layout.spacing(self) -> F64 {
+  if @is_narrow { 112.0 } else { 92.0 }
+}
+
+pub fn Layout.perch_width(self) -> F64 { @spacing() * F64(perch_size) }
+
+// The middle of a perch. Each closed gap draws the perches on both sides of it inward.
+pub fn Layout.perch(self, perch: Perch) -> Point {
+  pull = if @is_narrow { 18.0 } else { 28.0 }
+  var shift = 0.0
+  for gap, is_closed in @is_closed {
+    if is_closed {
+      shift += if perch <= gap { pull } else { -pull }
+    }
+  }
+
+  if @is_narrow {
+    return Point { x: 206.0, y: 92.0 + 256.0 * F64(perch) + shift }
+  }
+
+  Point { x: 168.0 + 332.0 * F64(perch) + shift, y: @hanging_height(perch) }
+}
+
+// A perch that's apart hangs at its own height, and those that are together hang level.
+fn Layout.hanging_height(self, perch: Perch) -> F64 {
+  match perch {
+    0 if not @is_closed[0] => 126.0
+    2 if not @is_closed[1] => 118.0
+    else => 156.0
+  }
+}
+
+// Where a bat's feet grip.
+pub fn Layout.place(self, place: Place) -> Point {
+  @perch(place / perch_size).plus(@spacing() * F64(place % perch_size - 1), 0.0)
+}

@@ -1,5 +1,7 @@
 // The season that's being played, which is saved in the browser after every move.
 import storage
+import ./rules/bats { Bat }
+import ./rules/perches { Gap }
 import ./rules/season { Season }
 
 live saved = storage.slot("season", Season(1))
@@ -15,3 +17,7 @@ pub live night_number = @current.night_number()
 // The bellies and the bonds as they stand now.
 pub live bellies = if @is_night { @dawn.night.bellies } else { @dawn.roost.bellies }
 pub live bonds = if @is_night { @dawn.night.bonds } else { @dawn.roost.bonds }
+
+pub fn swap(bat: Bat, other: Bat) { @saved.change(it => it.swap(bat, other)) }
+
+pub fn set_gap(gap: Gap, is_closed: Bool) { @saved.change(it => it.set_gap(gap, is_closed)) }

@@ -56,3 +56,10 @@ fn Layout.hanging_height(self, perch: Perch) -> F64 {
 pub fn Layout.place(self, place: Place) -> Point {
   @perch(place / perch_size).plus(@spacing() * F64(place % perch_size - 1), 0.0)
 }
+
+// Where the button for a gap goes.
+pub fn Layout.gap(self, gap: Gap) -> Point {
+  (before, after) = (@perch(gap), @perch(gap + 1))
+  if @is_narrow { return Point { x: 412.0, y: (before.y + after.y) / 2.0 } }
+  Point { x: (before.x + after.x) / 2.0, y: 44.0 }
+}

@@ -1,0 +1,26 @@
+// Steps and questions that the page tests share.
+import test_tabs { BrowserTab, css }
+import ./rules/bats { Bat }
+
+pub fn in_roost(bat: Bat) -> Text { css(".bat[data-bat={bat.name}]") }
+
+pub fn swap(tab: BrowserTab, bat: Bat, other: Bat) {
+  tab.click(in_roost(bat))
+  tab.click(in_roost(other))
+}
+
+// How far across the picture something is drawn.
+pub fn left_of(tab: BrowserTab, target: Str) -> F64 {
+  style = tab.attribute(target, "style") else panic("it has no style")
+  (_, rest) = style.cut_text("translate: ")
+  (x, _) = (rest else panic("it isn't placed")).cut_text("px")
+  x.to_float() else panic("its place isn't a number")
+}
+
+// The bats' initials as they're drawn, from left to right.
+pub fn lineup(tab: BrowserTab) -> Text {
+  Bat.all
+    .sorted_by(bat => left_of(tab, in_roost(bat)))
+    .map(bat => Text(bat.label.first_bytes(1)))
+    .join("")
+}

@@ -1,0 +1,79 @@
+import test_tabs { BrowserTab, css, open_tab, wait }
+import ../helpers { in_roost, left_of, lineup, swap }
+
+with test_tabs
+
+const picked = ".bat[aria-pressed=true]"
+
+fn start_drag(tab: BrowserTab, from: (F64, F64), to: (F64, F64)) {
+  tab.point_at(css("#roost"), from.0, from.1)
+  tab.pointer_down()
+  tab.point_at(css("#roost"), (from.0 + to.0) / 2.0, (from.1 + to.1) / 2.0)
+  tab.point_at(css("#roost"), to.0, to.1)
+}
+
+// With no motion, everything is in its place at once.
+fn open_roost() -> BrowserTab {
+  tab = open_tab("/")
+  tab.set_reduced_motion(true)
+  tab
+}
+
+test "pressing two bats makes them trade places, and that's saved" {
+  tab = open_roost()
+  expect lineup(tab) == "AGEHBFCDI"
+  swap(tab, :bruma, :greta)
+  expect lineup(tab) == "ABEHGFCDI" and tab.count(css(picked)) == 0
+  tab.reload()
+  expect lineup(tab) == "ABEHGFCDI"
+}
+
+test "a second press or Escape puts a picked bat down" {
+  tab = open_roost()
+  tab.click(in_roost(:eco))
+  expect tab.count(css(picked)) == 1
+  tab.click(in_roost(:eco))
+  expect tab.count(css(picked)) == 0
+  tab.click(in_roost(:eco))
+  tab.press("escape")
+  tab.click(in_roost(:isla))
+  expect lineup(tab) == "AGEHBFCDI"
+}
+
+test "the keyboard can swap bats and move perches" {
+  tab = open_roost()
+  tab.press_in(in_roost(:alba), "enter")
+  tab.press_in(in_roost(:isla), "space")
+  expect lineup(tab) == "IGEHBFCDA"
+  tab.press_in("Push the last two perches together", "enter")
+  expect tab.is_visible("Pull the last two perches apart")
+  expect left_of(tab, in_roost(:canela)) - left_of(tab, in_roost(:fresa)) == 92.0
+}
+
+test "a bat who's dragged onto another trades places with her" {
+  tab = open_roost()
+  start_drag(tab, (500.0, 220.0), (175.0, 200.0))
+  expect tab.texts(css(".target .name")) == ["Greta"]
+  tab.pointer_up()
+  expect lineup(tab) == "ABEHGFCDI" and tab.count(css(picked)) == 0
+}
+
+test "a drag that's canceled, or ends over nobody, changes nothing" {
+  tab = open_roost()
+  start_drag(tab, (500.0, 220.0), (175.0, 200.0))
+  tab.press("escape")
+  tab.pointer_up()
+  expect lineup(tab) == "AGEHBFCDI"
+  start_drag(tab, (500.0, 220.0), (300.0, 440.0))
+  tab.pointer_up()
+  expect lineup(tab) == "AGEHBFCDI" and tab.count(css(picked)) == 0
+}
+
+test "a perch that's dragged joins one neighbor and leaves the other" {
+  tab = open_roost()
+  tab.click("Push the first two perches together")
+  start_drag(tab, (518.0, 156.0), (570.0, 156.0))
+  tab.pointer_up()
+  expect tab.is_visible("Push the first two perches together")
+  expect tab.is_visible("Pull the last two perches apart")
+}

@@ -1,11 +1,12 @@
 import widgets/tooltips
+import ./panels/desk { Desk }
 import ./scene/carrying
 import ./scene/scene { Scene }
 
 view Page() {
   <div class="page dark" on.keydown.escape={carrying.cancel()}>
     <h1>"Nine Bats Share Supper"</h1>
-    <main><Scene/></main>
+    <main class="keeping"><Scene/><Desk/></main>
     <tooltips.Tooltips/>
   </div>
 }

@@ -21,3 +21,11 @@ pub live bonds = if @is_night { @dawn.night.bonds } else { @dawn.roost.bonds }
 pub fn swap(bat: Bat, other: Bat) { @saved.change(it => it.swap(bat, other)) }
 
 pub fn set_gap(gap: Gap, is_closed: Bool) { @saved.change(it => it.set_gap(gap, is_closed)) }
+
+pub fn hand_feed(bat: Bat) { @saved.change(it => it.hand_feed(bat)) }
+
+pub fn take_back_feed(bat: Bat) { @saved.change(it => it.take_back_feed(bat)) }
+
+pub fn wait_for_dawn() { @saved.change(it => it.wait_for_dawn()) }
+
+pub fn leave_dawn() { @saved.change(it => it.leave_dawn()) }

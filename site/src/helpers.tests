@@ -24,3 +24,9 @@ pub fn lineup(tab: BrowserTab) -> Text {
     .map(bat => Text(bat.label.first_bytes(1)))
     .join("")
 }
+
+// Ends this night, and goes on to the next.
+pub fn pass_night(tab: BrowserTab) {
+  tab.click("Wait for dawn")
+  tab.click(css(".desk .primary"))
+}

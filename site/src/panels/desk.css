@@ -1,0 +1,8 @@
+.desk > header { display: flex; justify-content: space-between; align-items: center; gap: 16px; margin-bottom: 12px; min-height: 44px; }
+.desk button { flex: none; font-weight: 600; min-height: 44px; padding-inline: 18px; }
+.advice { color: var(--muted-foreground); font-size: 0.92rem; line-height: 1.35; }
+
+/* On a phone the button stays in reach, however far the roost has been scrolled. */
+@media (max-width: 640px) {
+  .desk button { position: fixed; z-index: 2; inset: auto 10px 10px; box-shadow: 0 0 18px 10px var(--background); }
+}

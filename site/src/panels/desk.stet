@@ -1,0 +1,75 @@
+// The panel under the roost, which has tonight's cases or this dawn's ledger.
+import icons { Icon }
+import ../attention
+import ../game
+import ../rules/hunts { forecast, season_length }
+import ../words { names, names_then }
+import ./ledger { Ledger }
+import ./tonight { Tonight }
+
+// The first nights each teach one thing.
+const lessons: List<Text> = [
+  "Two bats found no meal. Swap Bruma onto the perch of her mother, Alba: drag her, or press her and then another bat.",
+  "Perch mates groom at dawn, and will share from then on. Mix strangers to widen the circle.",
+  "A repaid favor makes a friendship. Hang a hungry bat beside one who owes her.",
+  "Moonlight spoils more hunts. Push perches together, and food can pass between them.",
+]
+
+live heading = if game.is_night {
+  "Night {game.night_number}: {forecast[game.night_number - 1].label}"
+} else {
+  "Dawn {game.night_number}: Who gave what to whom"
+}
+
+live next_step = if game.is_night {
+  "Wait for dawn"
+} else if game.night_number < season_length {
+  "On to night {game.night_number + 1}"
+} else {
+  "Choose release groups"
+}
+
+fn go_on() {
+  attention.pick(none)
+  if game.is_night { game.wait_for_dawn() } else { game.leave_dawn() }
+}
+
+pub view Desk() {
+  <section class="panel desk">
+    <header>
+      <div aria-live="polite">
+        <h2>{@heading}</h2>
+        if game.is_night { <p class="advice">{advice()}</p> }
+      </div>
+
+      // The key makes it another button each time, so a double click doesn't skip a dawn.
+      <button
+        class="primary"
+        key={@next_step}
+        autofocus={game.current.past.size > 0}
+        on.click={go_on()}
+      >
+        {@next_step}
+        <Icon name={if game.is_night { icons.sunrise } else { icons.moon }}/>
+      </button>
+    </header>
+    if game.is_night { <Tonight/> } else { <Ledger dawn={game.dawn}/> }
+  </section>
+}
+
+fn advice() -> Text {
+  if attention.picked is some(bat) { return "Choose a bat to trade places with {bat.label}." }
+  night = game.dawn.night
+  if night.away.is_empty() and lessons.get(game.night_number - 1) is some(lesson) { return lesson }
+  news = if night.missed.is_empty() {
+    "Every hunter found a meal."
+  } else {
+    "{names(night.missed)} found no meal."
+  }
+
+  if night.away.is_empty() {
+    news
+  } else {
+    "{news} {names_then(night.away, "is", "are")} in care tonight."
+  }
+}

@@ -1,0 +1,66 @@
+import test_tabs { BrowserTab, css, open_tab }
+import ../helpers { lineup, pass_night, swap }
+import ../rules/bats { Bat }
+
+with test_tabs
+
+fn case_of(tab: BrowserTab, bat: Bat) -> List<Text> {
+  tab.texts(css("[data-case={bat.name}] :is(h3, p, li)"))
+}
+
+test "each case says what will happen, and follows the keeper's moves" {
+  tab = open_tab("/")
+  expect case_of(tab, :bruma)
+    == ["Bruma needs 1", "1 short: she'd go into care", "Alba would share, but can't reach her."]
+  expect case_of(tab, :dulce) == ["Dulce needs 1", "She'll reach tomorrow", "1 from Canela family"]
+  tab.click("Push the first two perches together")
+  expect case_of(tab, :bruma) == ["Bruma needs 1", "She'll reach tomorrow", "1 from Alba family"]
+}
+
+test "hand feeding replaces a gift, and can be taken back" {
+  tab = open_tab("/")
+  tab.click("Hand feed Dulce")
+  expect case_of(tab, :dulce)[2..] == ["1 from you, which earns no trust"]
+  expect tab.is_disabled("Hand feed Dulce") and tab.count(css("[data-bat=dulce] .full")) == 3
+  tab.click("Take back from Dulce")
+  expect case_of(tab, :dulce)[2..] == ["1 from Canela family"]
+}
+
+test "the dawn accounts for every portion, and for whoever went without" {
+  tab = open_tab("/")
+  tab.click("Wait for dawn")
+  expect tab.texts(css(".entry"))
+    == ["Canela gave Dulce 1 portion", "Bruma was left hungry, and was taken into care"]
+  expect tab.texts(css(".footnotes p")) == [
+    "Groomed for the first time, and will now share: Alba & Greta, Alba & Eco, Greta & Eco, Haba & Fresa, Canela & Isla, Dulce & Isla.",
+    "The roost held 39 portions before sharing, and 39 after.",
+  ]
+  expect tab.count(css("[data-bat=canela] .full")) == 4
+  tab.click("On to night 2")
+  expect tab.is_visible("Eco and Haba found no meal. Bruma is in care tonight.")
+}
+
+test "the dawn lists hand feeding, which adds to the roost before the sharing" {
+  tab = open_tab("/")
+  tab.click("Hand feed Bruma")
+  tab.click("Wait for dawn")
+  expect tab.texts(css(".entry")) == ["Canela gave Dulce 1 portion", "You gave Bruma 1 portion"]
+  expect tab.texts(css(".total")) == ["The roost held 40 portions before sharing, and 40 after."]
+}
+
+test "a double click doesn't skip the dawn, and nobody can be moved then" {
+  tab = open_tab("/")
+  tab.double_click("Wait for dawn")
+  expect tab.is_focused("On to night 2")
+  swap(tab, :alba, :isla)
+  expect lineup(tab) == "AGEHBFCDI"
+}
+
+test "a bat who was picked before dawn isn't swapped by the next night's first press" {
+  tab = open_tab("/")
+  tab.click(helpers.in_roost(:alba))
+  expect tab.is_visible("Choose a bat to trade places with Alba.")
+  pass_night(tab)
+  tab.click(helpers.in_roost(:isla))
+  expect lineup(tab) == "AGEHBFCDI"
+}

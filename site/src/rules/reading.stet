@@ -1,0 +1,68 @@
+// What can be read off a night: what each gift means, and who else might have helped.
+import ./bats { Bat }
+import ./bonds { Bond }
+import ./roost { Dawn }
+import ./sharing { Gift, are_together }
+
+pub type Meaning =
+  | family
+  | first_favor
+  | another_favor
+  | new_friendship
+  | deeper_friendship
+  | between_friends
+
+// What a gift means, from the giver's side of the bond as it was before.
+pub fn meaning(bond: Bond) -> Meaning {
+  spec after = Bond { ..bond, favors_done: min(bond.favors_done, bond.favors_had) + 1 }
+  claim (result == :new_friendship) == (not bond.is_friendship() and after.is_friendship())
+
+  if bond.is_kin { return :family }
+  if bond.is_friendship() {
+    return if bond.owes() { :deeper_friendship } else { :between_friends }
+  }
+
+  if bond.owes() { return :new_friendship }
+  if bond.favors_done > 0 { :another_favor } else { :first_favor }
+}
+
+pub fn meaning_of(dawn: Dawn, gift: Gift) -> Meaning {
+  meaning(dawn.night.bonds.between(gift.giver, gift.taker))
+}
+
+pub fn gifts_to(dawn: Dawn, bat: Bat) -> List<Gift> { dawn.gifts.filter(gift => gift.taker == bat) }
+
+// Pairs who groomed for the first time, and so will share from now on. Family always would.
+pub fn new_partners(dawn: Dawn) -> List<(Bat, Bat)> {
+  dawn.groomed.filter(((bat, other)) => dawn.night.bonds.between(bat, other).generosity() == 0)
+}
+
+fn has_food_to_spare(dawn: Dawn, bat: Bat) -> Bool {
+  not dawn.night.away.has(bat) and sharing.spare(dawn.night.bellies[bat.index()]) > 0
+}
+
+// Those who have food and would give her some, if they hung closer.
+pub fn out_of_reach(dawn: Dawn, bat: Bat) -> List<Bat> {
+  huddles = dawn.seating.huddles(dawn.night.away)
+  Bat.all.filter(other => {
+    has_food_to_spare(dawn, other)
+      and not are_together(huddles, bat, other)
+      and dawn.night.bonds.between(other, bat).generosity() > 0
+  })
+}
+
+// Those who'd become her friends by feeding her tonight, but won't as things are.
+pub fn missed_chances(dawn: Dawn, bat: Bat) -> List<Bat> {
+  Bat.all.filter(other => {
+    has_food_to_spare(dawn, other)
+      and meaning(dawn.night.bonds.between(other, bat)) == :new_friendship
+      and not gifts_to(dawn, bat).any(gift => gift.giver == other)
+  })
+}
+
+expect meaning(Bond { is_kin: true, favors_had: 1 }) == :family
+expect meaning(Bond { days_groomed: 1 }) == :first_favor
+expect meaning(Bond { favors_done: 1 }) == :another_favor
+expect meaning(Bond { favors_had: 2 }) == :new_friendship
+expect meaning(Bond { favors_done: 1, favors_had: 1 }) == :between_friends
+expect meaning(Bond { favors_done: 1, favors_had: 2 }) == :deeper_friendship

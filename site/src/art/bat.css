@@ -40,6 +40,13 @@ path { stroke-linecap: round; stroke-linejoin: round; }
 .hanging { animation: sway 5s ease-in-out infinite alternate; animation-delay: calc(var(--turn, 0) * -1.7s); }
 .hanging .eyes { transform-origin: 0 -4px; animation: blink 6s infinite; animation-delay: calc(var(--turn, 0) * -2.3s); }
 
+.spread-wing { transform-origin: -14px 36px; animation: flap 0.22s ease-in-out infinite alternate; }
+
+.blanket { fill: #efe3d2; }
+.fold { fill: #d9c7b0; }
+.cross { stroke: #3f9c8c; stroke-width: 5; }
+
+@keyframes flap { from { rotate: 22deg; } to { rotate: -26deg; } }
 @keyframes beg { 50% { rotate: -24deg; } }
 @keyframes sway { from { rotate: -1.8deg; } to { rotate: 1.8deg; } }
 @keyframes blink { 0%, 96%, 100% { scale: 1 1; } 98% { scale: 1 0.1; } }

@@ -97,3 +97,34 @@ view Wing() {
     />
   </g>
 }
+
+// Upright and on the wing, with her head at the origin.
+pub view Flying(bat: Bat) {
+  <g class="flying {bat.name}">
+    <SpreadWing/>
+    <g transform="scale(-1 1)"><SpreadWing/></g>
+    <ellipse class="fur" cy="38" rx="22" ry="30"/>
+    <ellipse class="pale" cy="42" rx="13" ry="19"/>
+    <Head bat={bat}/>
+  </g>
+}
+
+view SpreadWing() {
+  <g class="spread-wing">
+    <path
+      class="membrane"
+      d="M -14 24 Q -40 -10 -66 -14 Q -102 -2 -122 36 Q -100 26 -86 48 Q -66 34 -52 58 Q -32 44 -12 60 Z"
+    />
+    <path class="bones" d="M -66 -12 Q -82 14 -86 46 M -66 -12 Q -58 24 -52 56"/>
+  </g>
+}
+
+// Wrapped in the keeper's blanket, in the same space that she'd hang in.
+pub view Swaddled(bat: Bat) {
+  <g class="swaddled">
+    <rect class="blanket" x="-31" y="62" width="62" height="80" rx="30"/>
+    <g transform="translate(0 62)"><Head bat={bat} mood={:asleep}/></g>
+    <path class="fold" d="M -32 76 Q 0 100 32 76 L 31 96 Q 0 114 -31 96 Z"/>
+    <path class="cross" d="M 0 116 v 14 M -7 123 h 14"/>
+  </g>
+}

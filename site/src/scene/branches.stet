@@ -29,7 +29,7 @@ pub view Branch(perch: Perch) {
 view Ladders(half: F64) {
   for side in [-1, 1] {
     <g transform="translate({F64(side) * (half - 2.0)} 0)">
-      <path class="rungs" d="M 0 16 V 212"/>
+      <path class="rungs" d="M 0 16 V 240"/>
     </g>
   }
 }

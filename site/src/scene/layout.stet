@@ -16,7 +16,7 @@ pub fn Layout.width(self) -> F64 {
 }
 
 pub fn Layout.height(self) -> F64 {
-  if @is_narrow { 800.0 } else { 460.0 }
+  if @is_narrow { 830.0 } else { 460.0 }
 }
 
 // How far apart two bats hang.
@@ -28,7 +28,7 @@ pub fn Layout.perch_width(self) -> F64 { @spacing() * F64(perch_size) }
 
 // The middle of a perch. Each closed gap draws the perches on both sides of it inward.
 pub fn Layout.perch(self, perch: Perch) -> Point {
-  pull = if @is_narrow { 18.0 } else { 28.0 }
+  pull = if @is_narrow { 10.0 } else { 28.0 }
   var shift = 0.0
   for gap, is_closed in @is_closed {
     if is_closed {
@@ -37,7 +37,7 @@ pub fn Layout.perch(self, perch: Perch) -> Point {
   }
 
   if @is_narrow {
-    return Point { x: 206.0, y: 92.0 + 256.0 * F64(perch) + shift }
+    return Point { x: 206.0, y: 92.0 + 268.0 * F64(perch) + shift }
   }
 
   Point { x: 168.0 + 332.0 * F64(perch) + shift, y: @hanging_height(perch) }

@@ -12,3 +12,23 @@
 .bat.target { opacity: 0.55; }
 
 .name { fill: var(--foreground); font: 600 18px var(--font-heading); text-anchor: middle; }
+.note { fill: var(--kin); font-size: 14px; text-anchor: middle; }
+.patient.away { opacity: 0.4; }
+
+.flight, .landing { --delay: calc(var(--turn) * 70ms); }
+.flight { pointer-events: none; animation: fly-home 1s var(--delay) ease-in both; opacity: 0; }
+.landing { animation: land 0.5s calc(var(--delay) + 0.9s) ease-out both; }
+
+@keyframes fly-home {
+  from { opacity: 0; transform: translate(var(--from-x), var(--from-y)) scale(0.05); }
+  15% { opacity: 1; }
+  70% { transform: translate(0, 110px) scale(0.7); }
+  92% { opacity: 1; }
+  to { opacity: 0; transform: translate(0, 100px) scale(0.7) rotate(180deg); }
+}
+
+@keyframes land {
+  from { opacity: 0; rotate: -16deg; }
+  25% { opacity: 1; }
+  60% { rotate: 7deg; }
+}

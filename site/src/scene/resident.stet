@@ -1,11 +1,13 @@
 // One bat in her place, which the keeper can press or drag.
-import ../art/bat { Hanging, Mood }
+import ../art/bat { Flying, Hanging, Mood, Swaddled }
 import ../art/drops { Gauge }
 import ../attention
 import ../game
 import ../rules/bats { Bat }
 import ../rules/sharing { daily_need }
+import ../words { portions }
 import ./carrying
+import ./frame
 
 pub view Resident(bat: Bat) {
   live at = carrying.bat_position(bat)
@@ -16,6 +18,12 @@ pub view Resident(bat: Bat) {
     :content
   } else {
     :asleep
+  }
+
+  live is_in_care = if game.is_night {
+    game.dawn.night.away.has(bat)
+  } else {
+    game.dawn.roost.in_care.has(bat)
   }
 
   live perch = game.dawn.seating.perch_of(bat) + 1
@@ -29,7 +37,7 @@ pub view Resident(bat: Bat) {
     role="button"
     tabindex="0"
     aria-label={bat.label}
-    aria-description="{@belly.with_noun("portion", "portions")}, on perch {@perch}"
+    aria-description={if @is_in_care { "in care" } else { "{portions(@belly)}, on perch {@perch}" }}
     aria-pressed={attention.picked == bat}
     style.translate="{@at.x}px {@at.y}px"
     style.--turn={bat.index()}
@@ -43,8 +51,40 @@ pub view Resident(bat: Bat) {
     <rect class="spot" x="-44" y="-58" width="88" height="216" rx="18"/>
     <rect class="reach" x="-44" y="-58" width="88" height="48"/>
     <rect class="reach" x="-44" y="12" width="88" height="146"/>
-    <Hanging bat={bat} mood={@mood} belly={@belly}/>
+    if @is_in_care {
+      <g class="patient" class.away={game.is_night}><Swaddled bat={bat}/></g>
+    } else {
+      <Arrival key={game.night_number} bat={bat}>
+        <Hanging bat={bat} mood={@mood} belly={@belly}/>
+      </Arrival>
+    }
     <text class="name" y="-36">{bat.label}</text>
-    <g transform="translate(0 -22)"><Gauge belly={@belly}/></g>
+    if @is_in_care {
+      <text class="note" y="-17">"in care"</text>
+    } else {
+      <g transform="translate(0 -22)"><Gauge belly={@belly}/></g>
+    }
   </g>
+}
+
+// Each night begins with her flight home from the horizon, and a somersault onto the perch.
+view Arrival(bat: Bat, children: view()) {
+  var is_flying = game.is_night
+  var home = frame.home_of(bat)
+
+  task land {
+    await sleep(2s)
+    @is_flying = false
+  }
+
+  if @is_flying {
+    <g
+      class="flight"
+      style.--from-x="{frame.shape.width() / 2.0 - @home.x}px"
+      style.--from-y="{frame.shape.height() - 40.0 - @home.y}px"
+    >
+      <Flying bat={bat}/>
+    </g>
+  }
+  <g class.landing={@is_flying}>children()</g>
 }

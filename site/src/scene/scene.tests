@@ -77,3 +77,27 @@ test "a perch that's dragged joins one neighbor and leaves the other" {
   expect tab.is_visible("Push the first two perches together")
   expect tab.is_visible("Pull the last two perches apart")
 }
+
+test "a stream runs from each giver to her taker, with a drop for each portion" {
+  tab = open_tab("/")
+  expect tab.count(css(".stream")) == 1 and tab.count(css(".foreseen[data-gift=canela-dulce]")) == 1
+  swap(tab, :bruma, :greta)
+  tab.click("Wait for dawn")
+  expect tab.count(css(".stream")) == 2 and tab.count(css(".foreseen")) == 0
+
+  // Alba hangs at 76 and Bruma at 168, and each end leans 7 toward the other.
+  curve = tab.attribute(css("[data-gift=alba-bruma] .current"), "d") else ""
+  expect curve.starts_with("M 83 268 ") and curve.ends_with(" 161 268")
+  expect tab.count(css("[data-gift=alba-bruma] .portion")) == 1
+  expect tab.count(css(".heart")) == 6
+}
+
+test "a bat in care is shown in her blanket until the next dawn" {
+  tab = open_tab("/")
+  tab.click("Wait for dawn")
+  expect tab.texts(css(".bat:has(.swaddled) text")) == ["Bruma", "in care"]
+  tab.click("On to night 2")
+  expect tab.texts(css(".bat:has(.away) .name")) == ["Bruma"]
+  tab.click("Wait for dawn")
+  expect tab.count(css(".swaddled")) == 0 and tab.count(css("[data-bat=bruma] .full")) == 5
+}

@@ -31,10 +31,15 @@ h1, h2, h3 { font-weight: 600; letter-spacing: 0; }
 
 .page { max-width: 1440px; margin: 0 auto; padding: 14px 20px 24px; }
 
+.sanctuary { display: grid; grid-template-columns: minmax(0, 1fr) 350px; gap: 12px; }
 .keeping { display: grid; gap: 12px; align-content: start; min-width: 0; }
 
 .panel { background: var(--card); border: 1px solid var(--border); border-radius: 18px; padding: 16px 18px; }
 .panel h2 { font-size: 1.3rem; }
+
+@media (max-width: 1050px) {
+  .sanctuary { grid-template-columns: minmax(0, 1fr); }
+}
 
 @media (max-width: 640px) {
   .page { padding: 10px 10px 72px; }

@@ -2,6 +2,7 @@
 import storage
 import ./rules/bats { Bat }
 import ./rules/perches { Gap }
+import ./rules/release
 import ./rules/season { Season }
 
 live saved = storage.slot("season", Season(1))
@@ -17,6 +18,9 @@ pub live night_number = @current.night_number()
 // The bellies and the bonds as they stand now.
 pub live bellies = if @is_night { @dawn.night.bellies } else { @dawn.roost.bellies }
 pub live bonds = if @is_night { @dawn.night.bonds } else { @dawn.roost.bonds }
+
+// The bats whom the best choice of groups would keep safe, if they were released now.
+pub live could_be_safe = release.best_groups(@bonds).safe_bats(@bonds)
 
 pub fn swap(bat: Bat, other: Bat) { @saved.change(it => it.swap(bat, other)) }
 

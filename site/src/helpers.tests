@@ -30,3 +30,16 @@ pub fn pass_night(tab: BrowserTab) {
   tab.click("Wait for dawn")
   tab.click(css(".desk .primary"))
 }
+
+// Reaches the third dawn, which brings the first friendship:
+// 1. Alba feeds Bruma, and Canela feeds Dulce.
+// 2. Alba feeds Eco, and Fresa feeds Haba.
+// 3. Fresa needs two. Haba repays her with one, and the keeper feeds her and Greta one each.
+pub fn reach_third_dawn(tab: BrowserTab) {
+  swap(tab, :bruma, :greta)
+  pass_night(tab)
+  pass_night(tab)
+  tab.click("Hand feed Greta")
+  tab.click("Hand feed Fresa")
+  tab.click("Wait for dawn")
+}

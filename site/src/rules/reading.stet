@@ -1,8 +1,21 @@
-// What can be read off a night: what each gift means, and who else might have helped.
+// What can be read off the roost: how two bats stand, what a gift means, and who else might help.
 import ./bats { Bat }
 import ./bonds { Bond }
 import ./roost { Dawn }
 import ./sharing { Gift, are_together }
+
+// The strongest thing that one bat is to another, strongest first.
+pub type Tie = kin | friend | is_owed | owes | groomed | stranger
+
+pub fn tie(bond: Bond) -> Tie {
+  claim (result is :kin | :friend) == bond.is_lasting()
+
+  if bond.is_kin { return :kin }
+  if bond.is_friendship() { return :friend }
+  if bond.owes() { return :owes }
+  if bond.favors_done > 0 { return :is_owed }
+  if bond.days_groomed > 0 { :groomed } else { :stranger }
+}
 
 pub type Meaning =
   | family

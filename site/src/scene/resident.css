@@ -15,6 +15,15 @@
 .note { fill: var(--kin); font-size: 14px; text-anchor: middle; }
 .patient.away { opacity: 0.4; }
 
+.relation { pointer-events: none; --tone: var(--accent); --ink: var(--foreground); }
+.relation rect { fill: var(--tone); }
+.relation text { fill: var(--ink); font-size: 13px; font-weight: 600; text-anchor: middle; }
+.relation.kin { --tone: var(--kin); --ink: #14101f; }
+.relation.friend { --tone: var(--friend); --ink: #14101f; }
+.relation.owes { --tone: var(--favor); --ink: #14101f; }
+.relation.is_owed { --ink: var(--favor); }
+.relation.stranger { --tone: transparent; --ink: var(--groomed); }
+
 .flight, .landing { --delay: calc(var(--turn) * 70ms); }
 .flight { pointer-events: none; animation: fly-home 1s var(--delay) ease-in both; opacity: 0; }
 .landing { animation: land 0.5s calc(var(--delay) + 0.9s) ease-out both; }

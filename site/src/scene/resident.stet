@@ -3,7 +3,8 @@ import ../art/bat { Flying, Hanging, Mood, Swaddled }
 import ../art/drops { Gauge }
 import ../attention
 import ../game
-import ../rules/bats { Bat }
+import ../rules/bats { Bat, kinship }
+import ../rules/reading { tie }
 import ../rules/sharing { daily_need }
 import ../words { portions }
 import ./carrying
@@ -58,12 +59,31 @@ pub view Resident(bat: Bat) {
         <Hanging bat={bat} mood={@mood} belly={@belly}/>
       </Arrival>
     }
+    if attention.subject is some(subject) and subject != bat {
+      <Relation bat={bat} subject={subject}/>
+    }
     <text class="name" y="-36">{bat.label}</text>
     if @is_in_care {
       <text class="note" y="-17">"in care"</text>
     } else {
       <g transform="translate(0 -22)"><Gauge belly={@belly}/></g>
     }
+  </g>
+}
+
+// What this bat is to the one that the keeper is looking at.
+view Relation(bat: Bat, subject: Bat) {
+  live kind = tie(game.bonds.between(bat, subject))
+  live label: Text = match @kind {
+    :kin => kinship(subject, bat)?.name else "family"
+    :owes => "owes her"
+    :is_owed => "is owed"
+    :friend | :groomed | :stranger => @kind.name
+  }
+
+  <g class="relation {@kind.name}" transform="translate(0 -68)">
+    <rect x="-37" y="-11" width="74" height="22" rx="11"/>
+    <text y="4.5">{@label}</text>
   </g>
 }
 

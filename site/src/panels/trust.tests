@@ -1,0 +1,48 @@
+import test_tabs { BrowserTab, css, open_tab }
+import ../helpers { in_roost, pass_night, reach_third_dawn, swap }
+
+with test_tabs
+
+fn thread(tab: BrowserTab, pair: Str) -> Text? { tab.attribute(css("[data-pair={pair}]"), "class") }
+
+test "the web starts with three families and nobody ready" {
+  tab = open_tab("/")
+  expect tab.count(css(".thread")) == 3 and tab.count(css(".thread.kin")) == 3
+  expect tab.is_visible("0 friendships") and tab.is_visible("0 of 9 ready for a bad night")
+}
+
+test "a chance to repay is pointed out when it's being missed" {
+  tab = open_tab("/")
+  swap(tab, :bruma, :greta)
+  for _ in 0..2 { pass_night(tab) }
+  expect tab.count(css(".chance")) == 0
+  swap(tab, :haba, :isla)
+  expect tab.texts(css("[data-case=fresa] .chance"))
+    == ["Haba owes her, and could repay it tonight."]
+}
+
+test "a repaid favor shows in the ledger, the web and the count" {
+  tab = open_tab("/")
+  reach_third_dawn(tab)
+  expect tab.texts(css(".ledger li:has(.new_friendship) .entry")) == ["Haba gave Fresa 1 portion"]
+  expect thread(tab, "fresa-haba") == "thread friend"
+  expect thread(tab, "alba-eco") == "thread is_owed"
+  expect thread(tab, "canela-isla") == "thread groomed"
+  expect tab.count(css("[data-pair=alba-isla]")) == 0
+
+  // Fresa now has her mother and a friend.
+  expect tab.is_visible("1 friendship") and tab.is_visible("1 of 9 ready for a bad night")
+  expect tab.texts(css(".knot.safe")) == ["Fresa"]
+}
+
+test "a bat's profile and the tags over the others say what she remembers" {
+  tab = open_tab("/")
+  reach_third_dawn(tab)
+  tab.click(in_roost(:eco))
+  expect tab.texts(css(".detail :is(dt, dd)")) == [
+    "Family", "Fresa, her daughter", "Owes", "Alba", "Has groomed", "Bruma",
+    "Strangers", "Canela, Dulce, Greta, Haba and Isla",
+  ]
+  expect tab.texts(css(".relation:not(.stranger)")) == ["is owed", "groomed", "daughter"]
+  expect tab.count(css(".thread:not(.faded)")) == 3
+}

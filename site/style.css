@@ -27,14 +27,15 @@
   --groomed: #9d93ba;
 }
 
-h1, h2, h3 { font-weight: 600; letter-spacing: 0; }
+h1, h2, h3 { font-family: var(--font-heading); font-weight: 600; letter-spacing: 0; }
+h1, h2, h3, p { margin: 0; }
 
-.page { max-width: 1440px; margin: 0 auto; padding: 14px 20px 24px; }
+.page { max-width: min(1560px, max(1100px, 176vh)); margin: 0 auto; padding: 10px 20px 16px; }
 
 .sanctuary { display: grid; grid-template-columns: minmax(0, 1fr) 350px; gap: 12px; }
 .keeping { display: grid; gap: 12px; align-content: start; min-width: 0; }
 
-.panel { background: var(--card); border: 1px solid var(--border); border-radius: 18px; padding: 16px 18px; }
+.panel { background: var(--card); border: 1px solid var(--border); border-radius: 18px; padding: 14px 18px; }
 .panel h2 { font-size: 1.3rem; }
 
 @media (max-width: 1050px) {

@@ -12,6 +12,8 @@ pub live current = @saved.value
 // The dawn that has just come, or during a night, the one that's coming.
 pub live dawn = @current.latest_dawn()
 
+pub live past_dawns = season.replay(@current.seed, @current.past)
+
 pub live is_night = @current.stage is :night
 pub live night_number = @current.night_number()
 
@@ -33,3 +35,6 @@ pub fn take_back_feed(bat: Bat) { @saved.change(it => it.take_back_feed(bat)) }
 pub fn wait_for_dawn() { @saved.change(it => it.wait_for_dawn()) }
 
 pub fn leave_dawn() { @saved.change(it => it.leave_dawn()) }
+
+// Begins the same season again.
+pub fn retry() { @saved.set(Season(@current.seed)) }

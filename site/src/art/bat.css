@@ -11,7 +11,7 @@
 path { stroke-linecap: round; stroke-linejoin: round; }
 
 .portrait { width: var(--portrait-size, 40px); height: var(--portrait-size, 40px); flex: none; }
-.disc { fill: color-mix(in srgb, var(--wing) 55%, #14101f); }
+.disc { fill: color-mix(in srgb, var(--wing) 38%, #14101f); }
 
 .fur { fill: var(--fur); }
 .pale { fill: var(--pale); }
@@ -34,8 +34,8 @@ path { stroke-linecap: round; stroke-linejoin: round; }
 
 /* A wing turns about the shoulder. A hungry bat holds hers open, to beg. */
 .wing { transform-origin: -22px 86px; transition: rotate 0.6s; }
-.hanging.asleep .wing { rotate: 6deg; }
-.hanging.hungry .wing { rotate: -16deg; animation: beg 1.6s ease-in-out infinite; }
+.hanging.asleep .wing { rotate: 3deg; }
+.hanging.hungry .wing { rotate: -11deg; animation: beg 1.6s ease-in-out infinite; }
 
 .hanging { animation: sway 5s ease-in-out infinite alternate; animation-delay: calc(var(--turn, 0) * -1.7s); }
 .hanging .eyes { transform-origin: 0 -4px; animation: blink 6s infinite; animation-delay: calc(var(--turn, 0) * -2.3s); }
@@ -47,6 +47,6 @@ path { stroke-linecap: round; stroke-linejoin: round; }
 .cross { stroke: #3f9c8c; stroke-width: 5; }
 
 @keyframes flap { from { rotate: 22deg; } to { rotate: -26deg; } }
-@keyframes beg { 50% { rotate: -24deg; } }
+@keyframes beg { 50% { rotate: -18deg; } }
 @keyframes sway { from { rotate: -1.8deg; } to { rotate: 1.8deg; } }
 @keyframes blink { 0%, 96%, 100% { scale: 1 1; } 98% { scale: 1 0.1; } }

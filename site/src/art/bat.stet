@@ -9,6 +9,9 @@ pub const head_drop = 104.0
 const ear = "M -26 0 Q -40 -22 -32 -46 Q -12 -38 -5 -20 Z"
 const torn_ear = "M -26 0 Q -35 -14 -35 -26 L -26 -29 L -35 -35 L -32 -46 Q -12 -38 -5 -20 Z"
 
+// Her wings, as they show behind her head in a portrait.
+const collar = "M -46 -8 Q -36 6 0 6 Q 36 6 46 -8 Q 50 10 38 25 Q 30 22 25 35 Q 14 31 0 43 Q -14 31 -25 35 Q -30 22 -38 25 Q -50 10 -46 -8 Z"
+
 // A head that's the right way up, with its center at the origin.
 pub view Head(bat: Bat, mood: Mood = :content) {
   <g class="head {bat.name} {mood.name}">
@@ -64,7 +67,8 @@ pub view Portrait(bat: Bat, mood: Mood = :content) {
 
 pub view Medallion(bat: Bat, mood: Mood = :content) {
   <circle class="disc {bat.name}" cy="-6" r="49"/>
-  <g transform="translate(0 3) scale(0.95)"><Head bat={bat} mood={mood}/></g>
+  <path class="membrane {bat.name}" d={collar}/>
+  <g transform="translate(0 2) scale(0.95)"><Head bat={bat} mood={mood}/></g>
 }
 
 // The fuller she is, the rounder.

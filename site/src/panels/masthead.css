@@ -1,0 +1,26 @@
+.masthead { display: flex; flex-wrap: wrap; align-items: center; justify-content: space-between; gap: 4px 18px; margin-bottom: 10px; }
+h1 { font-size: 1.65rem; }
+.tools { display: flex; gap: 2px; }
+.feed { display: flex; align-items: center; gap: 8px; font-size: 0.9rem; }
+
+.calendar { display: grid; grid-template-columns: repeat(12, 1fr); gap: 2px; }
+.calendar button {
+  display: grid; justify-items: center; min-width: 0; min-height: 0; padding: 2px 3px; border-radius: 9px;
+  font-size: 0.7rem; line-height: 1.1; color: var(--muted-foreground); opacity: 1;
+}
+.calendar svg { width: 26px; max-width: 100%; height: 26px; }
+.calendar [aria-disabled="true"] { cursor: default; }
+.calendar [aria-disabled="true"]:not([aria-current="true"]) svg { opacity: 0.5; }
+.calendar [aria-disabled="false"]:hover { background: var(--muted); }
+.calendar [aria-current="true"] { background: var(--accent); color: var(--friend); box-shadow: inset 0 0 0 1px #ffcb7470; }
+
+.journal h2 { margin-bottom: 12px; }
+
+@media (max-width: 1050px) {
+  .calendar { order: 1; flex: 1 0 100%; }
+}
+
+@media (max-width: 640px) {
+  .masthead { gap: 0 8px; }
+  h1 { flex: 1 0 100%; font-size: 1.5rem; }
+}

@@ -1,0 +1,48 @@
+import test_tabs { css, open_tab }
+import ../helpers { lineup, pass_night, reach_third_dawn }
+
+with test_tabs
+
+test "the feed goes down as it's used, and stays down" {
+  tab = open_tab("/")
+  expect tab.is_visible("Feed: 6 left")
+  reach_third_dawn(tab)
+  tab.click("On to night 4")
+  expect tab.is_visible("Feed: 4 left") and tab.count(css(".feed .full")) == 4
+  tab.click("Hand feed Haba")
+  expect tab.is_visible("Feed: 3 left")
+  tab.click("Take back from Haba")
+  expect tab.is_visible("Feed: 4 left")
+}
+
+test "the calendar marks tonight, and opens an earlier dawn as it was" {
+  tab = open_tab("/")
+  reach_third_dawn(tab)
+  expect tab.texts(css(".calendar [aria-current=true]")) == ["3"]
+  expect tab.is_disabled("Night 6: Full moon, up to 4 failed hunts")
+  tab.click("Read dawn 2")
+  expect tab.texts(css("dialog .entry")) == ["Alba gave Eco 1 portion", "Fresa gave Haba 1 portion"]
+  expect tab.texts(css("dialog .meaning")) == ["a first favor", "a first favor"]
+  tab.click("Close")
+  expect tab.count(css("dialog")) == 0
+}
+
+test "starting over needs a yes" {
+  tab = open_tab("/")
+  reach_third_dawn(tab)
+  tab.click("Start over")
+  tab.click("Cancel")
+  expect tab.is_visible("On to night 4")
+  tab.click("Start over")
+  tab.click("Back to night 1")
+  expect tab.is_visible("Night 1: A dark night") and tab.is_visible("Feed: 6 left")
+  expect lineup(tab) == "AGEHBFCDI"
+}
+
+test "the guide opens and closes" {
+  tab = open_tab("/")
+  tab.click("Guide")
+  expect tab.is_visible("Bellies")
+  tab.click("Back to the bats")
+  expect not tab.is_visible("Bellies")
+}

@@ -9,7 +9,7 @@
   --font-heading: "Iowan Old Style", "Palatino Linotype", Palatino, Georgia, "Liberation Serif", serif;
 }
 
-:root, .dark {
+:root:has(.dark), .dark {
   --background: #14101f;
   --card: #1e1930;
   --popover: #241e39;

@@ -1,5 +1,7 @@
 import widgets/dialog
 import widgets/tooltips
+import ./ending/choosing { Choosing }
+import ./game
 import ./panels/desk { Desk }
 import ./panels/masthead { Masthead }
 import ./panels/trust { Trust }
@@ -9,11 +11,19 @@ import ./scene/scene { Scene }
 view Page() {
   <div class="page dark" on.keydown.escape={carrying.cancel()}>
     <Masthead/>
-    <main class="sanctuary">
-      <div class="keeping"><Scene/><Desk/></div>
-      <Trust/>
-    </main>
+    match game.current.stage {
+      :night | :dawn => <Sanctuary/>
+      :choosing(groups) => <Choosing groups={groups}/>
+      :released(_) => <main>"They've gone."</main>
+    }
     <tooltips.Tooltips/>
     <dialog.ConfirmDialog/>
   </div>
+}
+
+view Sanctuary() {
+  <main class="sanctuary">
+    <div class="keeping"><Scene/><Desk/></div>
+    <Trust/>
+  </main>
 }

@@ -2,7 +2,7 @@
 import storage
 import ./rules/bats { Bat }
 import ./rules/perches { Gap }
-import ./rules/release
+import ./rules/release { Site }
 import ./rules/season { Season }
 
 live saved = storage.slot("season", Season(1))
@@ -35,6 +35,12 @@ pub fn take_back_feed(bat: Bat) { @saved.change(it => it.take_back_feed(bat)) }
 pub fn wait_for_dawn() { @saved.change(it => it.wait_for_dawn()) }
 
 pub fn leave_dawn() { @saved.change(it => it.leave_dawn()) }
+
+pub fn regroup(bat: Bat, site: Site, position: Size) {
+  @saved.change(it => it.regroup(bat, site, position))
+}
+
+pub fn release_groups() { @saved.change(it => it.release()) }
 
 // Begins the same season again.
 pub fn retry() { @saved.set(Season(@current.seed)) }

@@ -1,6 +1,8 @@
 // Steps and questions that the page tests share.
-import test_tabs { BrowserTab, css }
+import json
+import test_tabs { BrowserTab, css, open_blank_tab }
 import ./rules/bats { Bat }
+import ./rules/season { Season }
 
 pub fn in_roost(bat: Bat) -> Text { css(".bat[data-bat={bat.name}]") }
 
@@ -42,4 +44,11 @@ pub fn reach_third_dawn(tab: BrowserTab) {
   tab.click("Hand feed Greta")
   tab.click("Hand feed Fresa")
   tab.click("Wait for dawn")
+}
+
+pub fn open_saved(season: Season) -> BrowserTab {
+  tab = open_blank_tab()
+  tab.store(:local, "season", json.encode(season))
+  tab.visit("/")
+  tab
 }

@@ -1,7 +1,6 @@
 // A computer keeper, which shows that the season can be won by care and not by standing still.
 import ./bats { Bat }
 import ./bonds { Bonds }
-import ./hunts
 import ./perches { Seating }
 import ./release
 import ./sharing

@@ -18,9 +18,15 @@ pub view Scene() {
       viewBox="0 0 {frame.shape.width()} {frame.shape.height()}"
       role="group"
       aria-label="The roost"
-      on.click={if event.target_is_self { attention.pick(none) }}
       on.touchmove={if carrying.drag.is_lifted { event.prevent_default() }}
     >
+      <rect
+        class="air"
+        role="presentation"
+        width="100%"
+        height="100%"
+        on.click={attention.pick(none)}
+      />
       for perch in 0..perch_count { <Branch perch={perch}/> }
       <rect class="beam" width={frame.shape.width()} height="14"/>
       for bat in Bat.all { <Resident bat={bat}/> }

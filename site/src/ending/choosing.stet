@@ -1,0 +1,100 @@
+// The screen on which the keeper sorts the bats into two release groups.
+import icons { Icon }
+import extra/sortable
+import ../art/bat { Portrait }
+import ../art/web { Web }
+import ../game
+import ../rules/bats { Bat, bat_count }
+import ../rules/release { Groups, Site, site_room, weak_spot }
+import ../words { names }
+
+pub view Choosing(groups: Groups) {
+  live lists = Site.all.map(site => copy groups.at(site))
+  live board = sortable.board(
+    @lists,
+    bat => bat.index(),
+    bat => bat.label,
+    on.move: game.regroup(Bat.all[value.id], Site.all[value.to.list], value.to.index),
+  )
+  live safe = groups.safe_bats(game.bonds)
+
+  <main class="choosing">
+    <header class="panel">
+      <div>
+        <h2 tabindex="-1" autofocus>"Who goes with whom?"</h2>
+        <p class="muted">
+          "Drag the bats between the two sites. Each needs family or friends who'd feed her, even if one more of her group went hungry too."
+        </p>
+        <p class="verdict" role="status">{verdict(groups, @safe.size)}</p>
+      </div>
+      <button class="primary" disabled={not groups.fit()} on.click={game.release_groups()}>
+        "Release them"
+      </button>
+    </header>
+    for at, site in Site.all key site {
+      group = groups.at(site)
+      <section class="panel site" data-site={site.name}>
+        <header>
+          <h3>{site.label}</h3>
+          <p class="room" class.overfull={group.size > site_room}>
+            "{group.size.with_noun("bat", "bats")}, with room for {site_room}"
+          </p>
+        </header>
+        <div class="members">
+          <sortable.Column board={@board} index={at} label={site.label}>
+            view row(bat) { <Member bat={bat} groups={groups}/> }
+          </sortable.Column>
+        </div>
+        <div class="ring">
+          <Web ring={group} bonds={game.bonds.after_journey()} safe={@safe}/>
+        </div>
+      </section>
+    }
+  </main>
+}
+
+fn verdict(groups: Groups, safe: Int) -> Text {
+  if not groups.fit() { return "One site is overfull. Move a bat out of it." }
+  best = game.could_be_safe.size
+  count = "{safe} of {bat_count} would be safe."
+  if safe < best {
+    "{count} Another split would keep {best} safe."
+  } else {
+    "{count} No split does better."
+  }
+}
+
+view Member(bat: Bat, groups: Groups) {
+  live site: Site = if groups.at(:fig).has(bat) { :fig } else { :well }
+  live elsewhere: Site = if @site == :fig { :well } else { :fig }
+  live weakness = weak_spot(game.bonds, groups.at(@site), bat)
+
+  <div class="member" class.at-risk={@weakness is not none} data-member={bat.name}>
+    <Portrait bat={bat} mood={if @weakness is none { :content } else { :hungry }}/>
+    <div>
+      <p>
+        <b>{bat.label}</b>
+        " "
+        <span class="standing">
+          match @weakness {
+            none => "is safe"
+            some(other) if other == bat => "has nobody here to feed her"
+            some(other) => "goes unfed if {other.label} misses too"
+          }
+        </span>
+      </p>
+      <p class="muted allies">"Counts on {names(game.bonds.allies(bat))}"</p>
+    </div>
+    <button
+      class="ghost icon"
+      id="move-{bat.name}"
+      aria-label="Move {bat.label} to the other site"
+      on.click={
+        game.regroup(bat, @elsewhere, bat_count)
+        Window.focus("move-{bat.name}")
+      }
+    >
+      <Icon name={icons.arrow_left_right}/>
+    </button>
+  </div>
+}

@@ -1,0 +1,45 @@
+import test_tabs { BrowserTab, css, open_tab }
+import ../helpers { open_saved, pass_night }
+import ../rules/keeper
+
+with test_tabs
+
+fn members(tab: BrowserTab, site: Str) -> List<Text> {
+  tab.texts(css("[data-site={site}] .member b"))
+}
+
+fn standing(tab: BrowserTab, bat: Str) -> List<Text> { tab.texts(css("[data-member={bat}] p")) }
+
+test "twelve nights lead to the choice of groups, with the bats as they hung" {
+  tab = open_tab("/")
+  for _ in 0..12 { pass_night(tab) }
+  expect members(tab, "fig") == ["Alba", "Bruma", "Eco", "Greta", "Haba"]
+  expect members(tab, "well") == ["Canela", "Dulce", "Fresa", "Isla"]
+}
+
+test "each bat's standing follows her group, and the verdict says if a better split exists" {
+  // The fig starts with Bruma, Canela, Dulce, Eco and Fresa.
+  tab = open_saved(keeper.play(1, true))
+  expect standing(tab, "canela")
+    == ["Canela goes unfed if Dulce misses too", "Counts on Dulce, Greta, Haba and Isla"]
+  expect standing(tab, "dulce")[0] == "Dulce is safe"
+  safe = tab.count(css(".member:not(.at-risk)"))
+  expect tab.is_visible("{safe} of 9 would be safe. Another split would keep 9 safe.")
+
+  tab.click("Move Dulce to the other site")
+  expect standing(tab, "canela")[0] == "Canela has nobody here to feed her"
+  expect tab.is_focused("Move Dulce to the other site")
+  for bat in ["Canela", "Alba", "Haba"] { tab.click("Move {bat} to the other site") }
+  expect tab.is_visible("9 of 9 would be safe. No split does better.")
+  expect tab.count(css(".knot.safe")) == 9
+}
+
+test "an overfull site holds up the release until a bat is moved out" {
+  tab = open_saved(keeper.play(1, true))
+  tab.drag(css("[data-member=isla] b"), css("[data-member=canela] b"))
+  expect tab.is_visible("6 bats, with room for 5") and tab.is_disabled("Release them")
+  tab.reload()
+  expect members(tab, "well") == ["Alba", "Greta", "Haba"]
+  tab.click("Move Eco to the other site")
+  expect tab.is_enabled("Release them")
+}

@@ -36,7 +36,7 @@ h1, h2, h3, p { margin: 0; }
 .keeping { display: grid; gap: 12px; align-content: start; min-width: 0; }
 
 .panel { background: var(--card); border: 1px solid var(--border); border-radius: 18px; padding: 14px 18px; }
-.panel h2 { font-size: 1.3rem; }
+:where(.panel) h2 { font-size: 1.3rem; }
 
 @media (max-width: 1050px) {
   .sanctuary { grid-template-columns: minmax(0, 1fr); }

@@ -1,6 +1,7 @@
 import widgets/dialog
 import widgets/tooltips
 import ./ending/choosing { Choosing }
+import ./ending/report { Report }
 import ./game
 import ./panels/desk { Desk }
 import ./panels/masthead { Masthead }
@@ -14,7 +15,7 @@ view Page() {
     match game.current.stage {
       :night | :dawn => <Sanctuary/>
       :choosing(groups) => <Choosing groups={groups}/>
-      :released(_) => <main>"They've gone."</main>
+      :released(groups) => <Report groups={groups}/>
     }
     <tooltips.Tooltips/>
     <dialog.ConfirmDialog/>

@@ -44,3 +44,6 @@ pub fn release_groups() { @saved.change(it => it.release()) }
 
 // Begins the same season again.
 pub fn retry() { @saved.set(Season(@current.seed)) }
+
+// Each season has its own run of luck.
+pub fn begin_next_season() { @saved.set(Season(@current.seed % season.last_seed + 1)) }

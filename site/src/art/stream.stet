@@ -11,7 +11,9 @@ pub view Stream(gift: Gift, from: Point, to: Point, is_foreseen: Bool = false, d
   live lean = if from.x < to.x { 7.0 } else { -7.0 }
   live start = from.plus(@lean, ears)
   live end = to.plus(-@lean, ears)
-  live sag = depth * (42.0 + 0.1 * (to.x - from.x).abs())
+
+  // A longer stream hangs lower, so that it passes under the shorter ones.
+  live sag = depth * max(7.5 * (to.x - from.x).abs().sqrt() - 36.0, 36.0)
   live curve = "M {@start.x} {@start.y} C {@start.x} {@start.y + @sag} {@end.x} {@end.y + @sag} {@end.x} {@end.y}"
   live middle = Point { x: (@start.x + @end.x) / 2.0, y: (@start.y + @end.y) / 2.0 + 0.75 * @sag }
   live width = 14 * gift.portions + 10

@@ -7,7 +7,9 @@ import ./perches { Gap, Seating }
 import ./release { Groups, Site }
 import ./roost { Dawn, Night, Roost }
 
-pub type Seed = Int where 1 <= it <= 9999
+pub const last_seed = 9999
+
+pub type Seed = Int where 1 <= it <= last_seed
 
 // What the keeper did on one night. A bat is in `hand_fed` once for each portion.
 pub data Choices { seating: Seating, hand_fed: List<Bat> = [] }

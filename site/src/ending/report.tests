@@ -1,0 +1,78 @@
+import json
+import test_tabs { BrowserTab, css }
+import ../helpers { open_saved }
+import ../rules/keeper
+import ../rules/season { Season }
+
+with test_tabs
+
+// The fig gets Bruma, Eco, Fresa, Alba and Haba, and the well gets Greta, Isla, Dulce and Canela.
+fn release_well() -> BrowserTab {
+  tab = open_saved(keeper.play(1, true))
+  for bat in ["Dulce", "Canela", "Alba", "Haba"] { tab.click("Move {bat} to the other site") }
+  tab.click("Release them")
+  tab
+}
+
+// Nobody moves and nobody is hand fed.
+fn release_neglected() -> BrowserTab {
+  var season = Season(1)
+  for _ in 0..12 {
+    season.wait_for_dawn()
+    season.leave_dawn()
+  }
+
+  season.release()
+  open_saved(season)
+}
+
+test "a well kept roost wins every star, and that outlasts a reload" {
+  tab = release_well()
+  tab.reload()
+  expect tab.is_visible("One bad night leaves nobody out")
+  expect tab.has_text(css(".summary"), "with 14 friendships")
+  expect tab.texts(css(".honors .won p"))
+    == ["9 of 9 are safe", "0 stays in care", "4 of 6 portions left"]
+  expect tab.texts(css(".ending")) == ["Nobody is left out.", "Nobody is left out."]
+}
+
+test "the keeper can try any two bats' bad night" {
+  tab = release_well()
+  for bat in ["Greta", "Isla", "Canela", "Dulce"] { tab.click("Give {bat} a bad night") }
+
+  // Isla is a friend of both and Greta of Canela alone, so it takes the two of them.
+  expect tab.texts(css("[data-site=well] .story")) == [
+    "Canela and Dulce find nothing. Greta gives Canela 2 portions. Isla gives Dulce 2 portions.",
+  ]
+  expect tab.count(css("[data-gift=greta-canela] .portion")) == 2
+  expect tab.count(css("[data-site=well] .full")) == 12
+}
+
+test "a neglected roost is told who is left out" {
+  tab = release_neglected()
+
+  // The friends are Alba with Eco and Greta, and Haba with Bruma and Fresa. Only Alba and Bruma
+  // have two allies in their own group.
+  expect tab.is_visible("2 of 9 can weather a bad night")
+  expect tab.texts(css(".summary")) == [
+    "They left with 4 friendships. Canela, Dulce, Eco, Fresa, Greta, Haba and Isla need more friends close by.",
+  ]
+  expect tab.texts(css(".honors p"))
+    == ["2 of 9 are safe", "13 stays in care", "6 of 6 portions left, but bats went without"]
+  expect tab.count(css(".won")) == 0
+  expect tab.texts(css("[data-site=well] .ending"))
+    == ["Canela and Dulce are left out, and taken into care by the field team."]
+}
+
+fn saved_seed(tab: BrowserTab) -> Int? {
+  (try json.try_decode<Season>(try tab.stored(:local, "season"))).seed
+}
+
+test "a new season has new luck, and trying again has the same" {
+  tab = release_well()
+  tab.click("Start a new season")
+  expect tab.is_visible("Night 1: A dark night") and saved_seed(tab) == 2
+  again = release_well()
+  again.click("Try this one again")
+  expect again.is_visible("Night 1: A dark night") and saved_seed(again) == 1
+}

@@ -5,6 +5,7 @@ import ../rules/bats { Bat, bat_count }
 import ../rules/release { Groups, Site }
 import ../rules/roost { feed_supply }
 import ../words { names_then }
+import ./records { Records }
 import ./wild { Wild }
 
 pub view Report(groups: Groups) {
@@ -37,6 +38,7 @@ pub view Report(groups: Groups) {
     for site in Site.all {
       <Wild site={site} group={groups.at(site)} bonds={game.bonds}/>
     }
+    <Records dawns={game.past_dawns}/>
   </main>
 }
 

@@ -64,6 +64,16 @@ test "a neglected roost is told who is left out" {
     == ["Canela and Dulce are left out, and taken into care by the field team."]
 }
 
+test "the table adds up each bat's season, with the most generous first" {
+  tab = release_neglected()
+
+  // Canela gave Dulce 1, 2, 1 and 2 and Isla 1 and 1. Dulce gave her 2 twice, and once nobody did.
+  expect tab.texts(css("tbody tr:first-child td")) == ["Canela", "3", "8", "4", "0", "1"]
+  expect tab.texts(css("tbody td:nth-child(3)"))[..3] == ["8", "8", "7"]
+  kept = release_well()
+  expect kept.texts(css("tbody td:nth-child(5)", text: "1")).size == 2
+}
+
 fn saved_seed(tab: BrowserTab) -> Int? {
   (try json.try_decode<Season>(try tab.stored(:local, "season"))).seed
 }

@@ -1,7 +1,7 @@
 .web { display: block; width: 100%; max-width: 380px; margin: 0 auto; }
 
 .thread { transition: opacity 0.2s; animation: appear 1.2s backwards; }
-.thread.faded { opacity: 0.12; }
+.thread.faded { opacity: 0.16; }
 .line { stroke-linecap: round; transition: stroke 1s, stroke-width 1s; }
 .groomed .line { stroke: var(--groomed); stroke-width: 1.4; stroke-dasharray: 0.5 4; }
 .owes .line, .is_owed .line { stroke: var(--favor); stroke-width: 1.4; }

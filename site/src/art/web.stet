@@ -10,19 +10,21 @@ const ring_radius = 108.0
 
 fn on_ring(ring: [Bat], bat: Bat, radius: F64) -> Point {
   at = ring.find(bat) else panic("she isn't in this ring")
-  angle = tau * F64(at) / F64(ring.size)
+  angle = tau * (F64(at) + 0.5) / F64(ring.size)
   Point { x: radius * angle.sin(), y: -radius * angle.cos() }
 }
 
-// If there's a `subject`, the threads that aren't hers fade. The `safe` bats get a tick.
-pub view Web(ring: [Bat], bonds: Bonds, safe: [Bat], subject: Bat? = none) {
-  <svg class="web" viewBox="-175 -150 350 296" role="img" aria-label={summary(ring, bonds)}>
+// Threads fade if they aren't the `subject`'s, or if they'd be cut by sending away those who are
+// `leaving`. The `safe` bats get a tick.
+pub view Web(ring: [Bat], bonds: Bonds, safe: [Bat], subject: Bat? = none, leaving: [Bat] = []) {
+  <svg class="web" viewBox="-165 -144 330 296" role="img" aria-label={summary(ring, bonds)}>
     for (bat, other) in pairs(ring) key (bat, other) {
       bond = bonds.between(bat, other)
       if tie(bond) == :stranger { continue }
+      is_aside = subject is not none and subject != bat and subject != other
       <g
         class="thread {tie(bond).name}"
-        class.faded={subject is not none and subject != bat and subject != other}
+        class.faded={is_aside or leaving.has(bat) != leaving.has(other)}
         data-pair="{bat.name}-{other.name}"
       >
         <Thread
@@ -65,7 +67,7 @@ view Thread(from: Point, to: Point, bond: Bond) {
 view Knot(bat: Bat, at: Point, is_safe: Bool) {
   <g class="knot" class.safe={is_safe} transform="translate({at.x} {at.y})">
     <g transform="scale(0.42) translate(0 6)"><Medallion bat={bat}/></g>
-    <text x={at.x * 0.2} y={if at.y < -20.0 { -26 } else { 35 }}>
+    <text x={at.x * 0.2} y={if at.y < 0.0 { -26 } else { 35 }}>
       {bat.label}
     </text>
     if is_safe {

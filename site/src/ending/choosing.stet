@@ -6,7 +6,7 @@ import ../art/web { Web }
 import ../game
 import ../rules/bats { Bat, bat_count }
 import ../rules/release { Groups, Site, site_room, weak_spot }
-import ../words { names }
+import ../words { names, names_then }
 
 pub view Choosing(groups: Groups) {
   live lists = Site.all.map(site => copy groups.at(site))
@@ -25,6 +25,11 @@ pub view Choosing(groups: Groups) {
         <p class="muted">
           "Drag the bats between the two sites. Each needs family or friends who'd feed her, even if one more of her group went hungry too."
         </p>
+        if not game.dawn.roost.in_care.is_empty() {
+          <p class="muted">
+            "{names_then(game.dawn.roost.in_care, "has", "have")} been nursed back to health, and can travel."
+          </p>
+        }
         <p class="verdict" role="status">{verdict(groups, @safe.size)}</p>
       </div>
       <button class="primary" disabled={not groups.fit()} on.click={game.release_groups()}>
@@ -45,11 +50,20 @@ pub view Choosing(groups: Groups) {
             view row(bat) { <Member bat={bat} groups={groups}/> }
           </sortable.Column>
         </div>
-        <div class="ring">
-          <Web ring={group} bonds={game.bonds.after_journey()} safe={@safe}/>
-        </div>
       </section>
     }
+    <figure class="panel ring">
+      // The ring runs down the well's side, and back up the fig's.
+      <Web
+        ring={groups.at(:well) + groups.at(:fig).reversed()}
+        bonds={game.bonds.after_journey()}
+        safe={@safe}
+        leaving={groups.at(:well)}
+      />
+      <figcaption>
+        "Only family and friendship survive the journey. The faint threads are those that this split would cut."
+      </figcaption>
+    </figure>
   </main>
 }
 
@@ -67,6 +81,8 @@ fn verdict(groups: Groups, safe: Int) -> Text {
 view Member(bat: Bat, groups: Groups) {
   live site: Site = if groups.at(:fig).has(bat) { :fig } else { :well }
   live elsewhere: Site = if @site == :fig { :well } else { :fig }
+  live allies = game.bonds.allies(bat)
+  live parted = @allies.filter(ally => groups.at(@elsewhere).has(ally))
   live weakness = weak_spot(game.bonds, groups.at(@site), bat)
 
   <div class="member" class.at-risk={@weakness is not none} data-member={bat.name}>
@@ -83,7 +99,10 @@ view Member(bat: Bat, groups: Groups) {
           }
         </span>
       </p>
-      <p class="muted allies">"Counts on {names(game.bonds.allies(bat))}"</p>
+      <p class="muted">
+        "Can count on {names(@allies.filter(ally => groups.at(@site).has(ally)))}."
+        if not @parted.is_empty() { " Parted from {names(@parted)}." }
+      </p>
     </div>
     <button
       class="ghost icon"

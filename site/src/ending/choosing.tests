@@ -15,16 +15,19 @@ test "twelve nights lead to the choice of groups, with the bats as they hung" {
   for _ in 0..12 { pass_night(tab) }
   expect members(tab, "fig") == ["Alba", "Bruma", "Eco", "Greta", "Haba"]
   expect members(tab, "well") == ["Canela", "Dulce", "Fresa", "Isla"]
+  expect tab.is_visible("Greta has been nursed back to health, and can travel.")
 }
 
 test "each bat's standing follows her group, and the verdict says if a better split exists" {
   // The fig starts with Bruma, Canela, Dulce, Eco and Fresa.
   tab = open_saved(keeper.play(1, true))
-  expect standing(tab, "canela")
-    == ["Canela goes unfed if Dulce misses too", "Counts on Dulce, Greta, Haba and Isla"]
+  expect standing(tab, "canela") == [
+    "Canela goes unfed if Dulce misses too",
+    "Can count on Dulce. Parted from Greta, Haba and Isla.",
+  ]
   expect standing(tab, "dulce")[0] == "Dulce is safe"
-  safe = tab.count(css(".member:not(.at-risk)"))
-  expect tab.is_visible("{safe} of 9 would be safe. Another split would keep 9 safe.")
+  expect tab.texts(css(".at-risk b")) == ["Bruma", "Canela", "Alba", "Haba"]
+  expect tab.is_visible("5 of 9 would be safe. Another split would keep 9 safe.")
 
   tab.click("Move Dulce to the other site")
   expect standing(tab, "canela")[0] == "Canela has nobody here to feed her"
@@ -32,6 +35,10 @@ test "each bat's standing follows her group, and the verdict says if a better sp
   for bat in ["Canela", "Alba", "Haba"] { tab.click("Move {bat} to the other site") }
   expect tab.is_visible("9 of 9 would be safe. No split does better.")
   expect tab.count(css(".knot.safe")) == 9
+
+  // Of 14 friendships and 3 families, this cuts Alba from Isla, Dulce from Eco, and Haba from
+  // three.
+  expect tab.count(css(".thread")) == 17 and tab.count(css(".thread.faded")) == 5
 }
 
 test "an overfull site holds up the release until a bat is moved out" {

@@ -1,6 +1,6 @@
 // A table of what each bat did over the season.
-import extra/data_table { column }
 import fields
+import extra/data_table { column }
 import ../art/bat { Portrait }
 import ../rules/bats { Bat }
 import ../rules/roost { Dawn }
@@ -31,7 +31,8 @@ pub view Records(dawns: List<Dawn>) {
     column("hand_fed", "Fed by hand", numeric: true),
     column("stays", "Stays in care", numeric: true),
   ]
-  live table = data_table.table(@records, record => record.bat.name, @columns, default_sort: "-gave")
+  live table =
+    data_table.table(@records, record => record.bat.name, @columns, default_sort: "-gave")
 
   <section class="panel records">
     <h3>"The season, bat by bat"</h3>

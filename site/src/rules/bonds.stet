@@ -82,5 +82,14 @@ pub fn Bonds.friendship_count(self) -> Size {
   bats.pairs(Bat.all).count(((bat, other)) => @between(bat, other).is_friendship())
 }
 
-// What's left after the upheaval of a release, when a bat who was only groomed is a stranger again.
-pub fn Bonds.after_journey(self) -> Bonds { Bonds { fed: @fed } }
+// What's left after the upheaval of a release, which wipes out grooming and favors still owed.
+pub fn Bonds.after_journey(self) -> Bonds {
+  var lasting = Bonds()
+  for giver in 0..bat_count {
+    for taker in 0..bat_count {
+      lasting.fed[giver][taker] = min(@fed[giver][taker], @fed[taker][giver])
+    }
+  }
+
+  lasting
+}

@@ -41,7 +41,7 @@ test "the journey leaves only family and friends willing to share" {
   bonds.note_favor(:greta, :isla)
   bonds.note_favor(:isla, :greta)
   wild = bonds.after_journey()
-  expect wild.between(:haba, :greta).generosity() == 0
+  expect wild.between(:haba, :greta) == Bond {}
   expect wild.between(:isla, :greta).generosity() == 2
   expect wild.between(:eco, :fresa).generosity() == 2
 }

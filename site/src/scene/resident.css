@@ -15,6 +15,10 @@
 .note { fill: var(--kin); font-size: 14px; text-anchor: middle; }
 .patient.away { opacity: 0.4; }
 
+.plea { pointer-events: none; animation: land 0.5s 1.2s backwards; }
+.plea rect { fill: #b3213f; stroke: #fff1d6; stroke-width: 1.5; }
+.plea text { fill: #fff; font-size: 14px; font-weight: 700; text-anchor: middle; }
+
 .relation { pointer-events: none; --tone: var(--accent); --ink: var(--foreground); }
 .relation rect { fill: var(--tone); }
 .relation text { fill: var(--ink); font-size: 13px; font-weight: 600; text-anchor: middle; }

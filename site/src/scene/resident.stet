@@ -62,12 +62,21 @@ pub view Resident(bat: Bat) {
     if attention.subject is some(subject) and subject != bat {
       <Relation bat={bat} subject={subject}/>
     }
+    if game.is_night and game.dawn.roost.in_care.has(bat) and carrying.load is none { <Plea bat={bat}/> }
     <text class="name" y="-36">{bat.label}</text>
     if @is_in_care {
       <text class="note" y="-17">"in care"</text>
     } else {
       <g transform="translate(0 -22)"><Gauge belly={@belly}/></g>
     }
+  </g>
+}
+
+// On a phone her case is out of sight, so the picture has to say that she's heading for care.
+view Plea(bat: Bat) {
+  <g class="plea" transform="translate(0 44)">
+    <rect x="-33" y="-12" width="66" height="24" rx="12"/>
+    <text y="5">"{sharing.shortfall(game.dawn.roost.bellies[bat.index()])} short"</text>
   </g>
 }
 

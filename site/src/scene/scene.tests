@@ -101,3 +101,10 @@ test "a bat in care is shown in her blanket until the next dawn" {
   tab.click("Wait for dawn")
   expect tab.count(css(".swaddled")) == 0 and tab.count(css("[data-bat=bruma] .full")) == 5
 }
+
+test "a bat who's heading for care is marked until she's provided for" {
+  tab = open_tab("/")
+  expect tab.texts(css(".bat:has(.plea) text")) == ["1 short", "Bruma"]
+  swap(tab, :bruma, :greta)
+  expect tab.count(css(".plea")) == 0
+}

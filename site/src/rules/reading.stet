@@ -27,8 +27,8 @@ pub type Meaning =
 
 // What a gift means, from the giver's side of the bond as it was before.
 pub fn meaning(bond: Bond) -> Meaning {
-  spec after = Bond { ..bond, favors_done: min(bond.favors_done, bond.favors_had) + 1 }
-  claim (result == :new_friendship) == (not bond.is_friendship() and after.is_friendship())
+  claim (result == :new_friendship)
+    == (not bond.is_kin and bond.favors_had > 0 and bond.favors_done == 0)
 
   if bond.is_kin { return :family }
   if bond.is_friendship() {

@@ -9,7 +9,7 @@ import ./tonight { Tonight }
 
 // The first nights each teach one thing.
 const lessons: List<Text> = [
-  "Two bats found no meal. Swap Bruma onto the perch of her mother, Alba: drag her, or press her and then another bat.",
+  "Bruma found no meal, but her mother Alba would share. Drag Bruma to Alba's perch, or press her and then Greta.",
   "Perch mates groom at dawn, and will share from then on. Mix strangers to widen the circle.",
   "A repaid favor makes a friendship. Hang a hungry bat beside one who owes her.",
   "Moonlight spoils more hunts. Push perches together, and food can pass between them.",
@@ -39,7 +39,7 @@ pub view Desk() {
     <header>
       <div aria-live="polite">
         <h2>{@heading}</h2>
-        if game.is_night { <p class="advice">{advice()}</p> }
+        if game.is_night { <Advice/> }
       </div>
 
       // The key makes it another button each time, so a double click doesn't skip a dawn.
@@ -57,8 +57,15 @@ pub view Desk() {
   </section>
 }
 
+// The prompt covers the advice without replacing it, so that nothing shifts under a finger.
+view Advice() {
+  <div class="advice">
+    <p class.covered={attention.picked is not none}>{advice()}</p>
+    if attention.picked is some(bat) { <p>"Choose a bat to trade places with {bat.label}."</p> }
+  </div>
+}
+
 fn advice() -> Text {
-  if attention.picked is some(bat) { return "Choose a bat to trade places with {bat.label}." }
   night = game.dawn.night
   if night.away.is_empty() and lessons.get(game.night_number - 1) is some(lesson) { return lesson }
   news = if night.missed.is_empty() {

@@ -52,7 +52,8 @@ pub view Guide(on.close) {
     <h3>"The release"</h3>
     <p>
       "In the wild, only family and friends share. A bat is safe if she'd be fed when she and any one "
-      "group mate both come home two portions short."
+      "group mate both come home two portions short. There's a star for keeping all nine safe, another if "
+      "nobody ever needs care, and a third for doing that with half the feed left."
     </p>
     <footer><button class="primary" on.click={on.close()}>"Back to the bats"</button></footer>
   </dialog.Dialog>

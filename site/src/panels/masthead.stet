@@ -3,6 +3,7 @@ import icons { Icon }
 import widgets/dialog
 import ../art/drops { Drops }
 import ../art/sky { Moon }
+import ../attention
 import ../game
 import ../rules/hunts { NightIndex, forecast, season_length }
 import ../rules/roost { feed_supply }
@@ -43,7 +44,9 @@ fn ask_to_start_over() {
     accept: "Back to night 1",
     is_destructive: true,
   )
-  if is_sure { game.retry() }
+  if not is_sure { return }
+  attention.pick(none)
+  game.retry()
 }
 
 // A moon for each night. Those that are over open their dawn's ledger.

@@ -10,6 +10,8 @@ ul { list-style: none; margin: 0; padding: 0; }
 .case h3 { font-size: 1.1rem; line-height: 1.2; }
 .case footer { display: flex; gap: 6px; margin-top: auto; padding-top: 2px; }
 
+.case button:not(.ghost) { border: 1px solid #5c5185; }
+
 .outlook { color: var(--kin); font-size: 0.85rem; line-height: 1.3; }
 .in-danger .outlook { color: #ff97a6; }
 .sources { display: grid; gap: 3px; }

@@ -34,7 +34,11 @@ view Goal() {
     "After night 12 you'll release a group of five and a group of four. "
     "In the wild only family and friends share, and any two bats may go hungry on the same night."
   </p>
-  <p>"So every bat needs " <strong>"at least two of them in her own group."</strong></p>
+  <p>
+    "So every bat needs "
+    <strong>"at least two of them in her own group."</strong>
+    " Those with a tick would be safe in today's best split."
+  </p>
   <p class="muted">"Point at a bat, or press her, to see what she remembers."</p>
 }
 

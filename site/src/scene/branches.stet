@@ -29,7 +29,7 @@ pub view Branch(perch: Perch) {
 view Ladders(half: F64) {
   for side in [-1, 1] {
     <g transform="translate({F64(side) * (half - 2.0)} 0)">
-      <path class="rungs" d="M 0 16 V 240"/>
+      <path class="rungs" d="M 0 16 V 228"/>
     </g>
   }
 }
@@ -54,7 +54,7 @@ pub view GapButton(gap: Gap) {
     on.keydown.enter={toggle()}
     on.keydown.space.prevent={toggle()}
   >
-    <circle r="20"/>
+    <circle r={if frame.is_narrow { 26 } else { 20 }}/>
     <path
       transform="rotate({if frame.is_narrow { 90 } else { 0 }})"
       d={

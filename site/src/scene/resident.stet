@@ -62,7 +62,9 @@ pub view Resident(bat: Bat) {
     if attention.subject is some(subject) and subject != bat {
       <Relation bat={bat} subject={subject}/>
     }
-    if game.is_night and game.dawn.roost.in_care.has(bat) and carrying.load is none { <Plea bat={bat}/> }
+    if game.is_night and game.dawn.roost.in_care.has(bat) and carrying.load is none {
+      <Plea bat={bat}/>
+    }
     <text class="name" y="-36">{bat.label}</text>
     if @is_in_care {
       <text class="note" y="-17">"in care"</text>

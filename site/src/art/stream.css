@@ -1,7 +1,7 @@
 .stream { pointer-events: none; animation: appear 0.6s both; }
 .bed, .current { fill: none; stroke: var(--portion); stroke-linecap: round; }
 .bed { stroke: #2a1230; stroke-width: 9; opacity: 0.55; }
-.current { stroke-width: 5.5; stroke-dasharray: 0 11; animation: run 0.6s linear infinite; }
+.current { stroke-width: 5.5; stroke-dasharray: 0 11; animation: run 0.6s linear 20; }
 .arrow, .portion { fill: var(--portion); }
 rect { fill: #2a1230; stroke: var(--portion); stroke-width: 1.5; }
 

@@ -66,17 +66,12 @@ view Advice() {
 }
 
 fn advice() -> Text {
-  night = game.dawn.night
-  if night.away.is_empty() and lessons.get(game.night_number - 1) is some(lesson) { return lesson }
-  news = if night.missed.is_empty() {
-    "Every hunter found a meal."
-  } else {
-    "{names(night.missed)} found no meal."
-  }
+  away = game.dawn.night.away
+  if away.is_empty() { news() } else { "{news()} {names_then(away, "is", "are")} in care tonight." }
+}
 
-  if night.away.is_empty() {
-    news
-  } else {
-    "{news} {names_then(night.away, "is", "are")} in care tonight."
-  }
+fn news() -> Text {
+  if lessons.get(game.night_number - 1) is some(lesson) { return lesson }
+  missed = game.dawn.night.missed
+  if missed.is_empty() { "Every hunter found a meal." } else { "{names(missed)} found no meal." }
 }

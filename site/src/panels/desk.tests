@@ -37,7 +37,9 @@ test "the dawn accounts for every portion, and for whoever went without" {
   ]
   expect tab.count(css("[data-bat=canela] .full")) == 4
   tab.click("On to night 2")
-  expect tab.is_visible("Eco and Haba found no meal. Bruma is in care tonight.")
+  expect tab.has_text(css(".advice"), "widen the circle. Bruma is in care tonight.")
+  for _ in 0..3 { pass_night(tab) }
+  expect tab.is_visible("Alba, Bruma and Canela found no meal. Haba is in care tonight.")
 }
 
 test "the dawn lists hand feeding, which adds to the roost before the sharing" {

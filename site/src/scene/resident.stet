@@ -76,7 +76,7 @@ pub view Resident(bat: Bat) {
 
 // On a phone her case is out of sight, so the picture has to say that she's heading for care.
 view Plea(bat: Bat) {
-  <g class="plea" transform="translate(0 44)">
+  <g class="plea" transform="translate(0 30)">
     <rect x="-33" y="-12" width="66" height="24" rx="12"/>
     <text y="5">"{sharing.shortfall(game.dawn.roost.bellies[bat.index()])} short"</text>
   </g>

@@ -36,6 +36,12 @@ test "a well kept roost wins every star, and that outlasts a reload" {
   expect tab.texts(css(".ending")) == ["Nobody is left out.", "Nobody is left out."]
 }
 
+test "exactly half the feed is enough for its star" {
+  tab = open_saved(keeper.play(2, true))
+  tab.click("Release them")
+  expect tab.texts(css(".honors .won p")).last() == "3 of 6 portions left"
+}
+
 test "the keeper can try any two bats' bad night" {
   tab = release_well()
   for bat in ["Greta", "Isla", "Canela", "Dulce"] { tab.click("Give {bat} a bad night") }
@@ -46,6 +52,10 @@ test "the keeper can try any two bats' bad night" {
   ]
   expect tab.count(css("[data-gift=greta-canela] .portion")) == 2
   expect tab.count(css("[data-site=well] .full")) == 12
+
+  // The stream starts under Greta, on the far left, and ends under Canela, on the far right.
+  curve = tab.attribute(css("[data-gift=greta-canela] .current"), "d") else ""
+  expect curve.starts_with("M 146 230 ") and curve.ends_with(" 414 230")
 }
 
 test "a neglected roost is told who is left out" {

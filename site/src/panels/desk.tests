@@ -35,6 +35,7 @@ test "the dawn accounts for every portion, and for whoever went without" {
     "Groomed for the first time, and will now share: Alba & Greta, Alba & Eco, Greta & Eco, Haba & Fresa, Canela & Isla, Dulce & Isla.",
     "The roost held 39 portions before sharing, and 39 after.",
   ]
+  expect tab.count(css(".passing:has(> :first-child .canela):has(> :last-child .dulce) .full")) == 1
   expect tab.count(css("[data-bat=canela] .full")) == 4
   tab.click("On to night 2")
   expect tab.has_text(css(".advice"), "widen the circle. Bruma is in care tonight.")
@@ -65,4 +66,18 @@ test "a bat who was picked before dawn isn't swapped by the next night's first p
   pass_night(tab)
   tab.click(helpers.in_roost(:isla))
   expect lineup(tab) == "AGEHBFCDI"
+}
+
+test "a bat who's in care isn't suggested as a helper" {
+  tab = open_tab("/")
+
+  // On the second night, Haba is parted from Fresa and goes into care.
+  pass_night(tab)
+  swap(tab, :haba, :isla)
+  pass_night(tab)
+
+  // Haba and Isla have both groomed Fresa, but only Isla is there to ask.
+  swap(tab, :isla, :canela)
+  expect tab.texts(css("[data-case=fresa] .hint"))
+    == ["Eco and Isla would share, but can't reach her."]
 }

@@ -32,7 +32,7 @@ test "a repaid favor shows in the ledger, the web and the count" {
 
   // Fresa now has her mother and a friend.
   expect tab.is_visible("1 friendship") and tab.is_visible("1 of 9 ready for a bad night")
-  expect tab.texts(css(".knot.safe")) == ["Fresa"]
+  expect tab.texts(css(".knot.safe")) == ["Fresa"] and tab.count(css(".meter .lit")) == 1
 }
 
 test "a bat's profile and the tags over the others say what she remembers" {
@@ -45,4 +45,15 @@ test "a bat's profile and the tags over the others say what she remembers" {
   ]
   expect tab.texts(css(".relation:not(.stranger)")) == ["is owed", "groomed", "daughter"]
   expect tab.count(css(".thread:not(.faded)")) == 3
+}
+
+test "a debt's arrow points at the bat who's owed, and only repaid favors thicken a thread" {
+  tab = open_tab("/")
+  reach_third_dawn(tab)
+
+  // The thread runs from Alba to Eco, and it's Eco who owes, so the tip is on the side of the
+  // start.
+  expect tab.attribute(css("[data-pair=alba-eco] .arrow"), "d") == "M 5 -5 L -6 0 L 5 5 Z"
+  expect tab.attribute(css("[data-pair=alba-eco] .line"), "style") == "--repaid: 0;"
+  expect tab.attribute(css("[data-pair=fresa-haba] .line"), "style") == "--repaid: 1;"
 }

@@ -57,3 +57,6 @@ pub fn pairs(bats: [Bat]) -> List<(Bat, Bat)> {
 
 expect pairs([:alba, :eco, :isla]) == [(:alba, :eco), (:alba, :isla), (:eco, :isla)]
 expect Bat.all.size == bat_count
+
+// Ties in sharing go by the alphabet, and the rule finds that order from a bat's index.
+expect Bat.all.map(bat => Text(bat.label)) == Bat.all.map(bat => Text(bat.label)).sorted()

@@ -24,6 +24,8 @@ pub fn are_together(huddles: [Huddle], bat: Bat, other: Bat) -> Bool {
 
 pub data Gift { giver: Bat, taker: Bat, portions: Belly }
 
+pub fn Gift.pair(self) -> (Bat, Bat) { (@giver, @taker) }
+
 pub fn given(gifts: [Gift], bat: Bat) -> Int {
   gifts.sum(gift => if gift.giver == bat { gift.portions } else { 0 })
 }
@@ -35,12 +37,26 @@ pub fn received(gifts: [Gift], bat: Bat) -> Int {
 // One bat's willingness to give another up to `limit` portions.
 data Offer { giver: Bat, taker: Bat, trust: Int, limit: Int }
 
+spec fn Offer.pair(self) -> (Bat, Bat) { (@giver, @taker) }
+
 fn offer(bonds: Bonds, giver: Bat, taker: Bat) -> Offer {
   bond = bonds.between(giver, taker)
   Offer { giver, taker, trust: bond.trust(), limit: bond.generosity() }
 }
 
-// The most trusting come first, and ties go by the alphabet.
+// Whether one giver and taker have their turn before another two. The most trusting giver goes
+// first, and ties go by the alphabet: the givers' names, and then the takers'.
+spec fn goes_before(bonds: Bonds, first: (Bat, Bat), second: (Bat, Bat)) -> Bool {
+  first_trust = bonds.between(first.0, first.1).trust()
+  second_trust = bonds.between(second.0, second.1).trust()
+  first_trust > second_trust or (first_trust == second_trust and is_alphabetical(first, second))
+}
+
+spec fn is_alphabetical(first: (Bat, Bat), second: (Bat, Bat)) -> Bool {
+  first.0.index() < second.0.index() or (first.0 == second.0 and first.1.index() < second.1.index())
+}
+
+// An offer for each two bats within reach, in the order of their turns.
 fn ranked_offers(bonds: Bonds, huddles: [Huddle]) -> List<Offer> {
   claim every it in result {
     it == offer(bonds, it.giver, it.taker) and are_together(huddles, it.giver, it.taker)
@@ -53,7 +69,9 @@ fn ranked_offers(bonds: Bonds, huddles: [Huddle]) -> List<Offer> {
   }
 
   claim every later in 0..result.size {
-    every earlier in 0..later { result[earlier].trust >= result[later].trust }
+    every earlier in 0..later {
+      goes_before(bonds, result[earlier].pair(), result[later].pair())
+    }
   }
 
   var offers = List<Offer>()
@@ -64,7 +82,19 @@ fn ranked_offers(bonds: Bonds, huddles: [Huddle]) -> List<Offer> {
       }
     }
 
+    invariant every it in offers { it.giver.index() < from }
+    invariant every later in 0..offers.size {
+      every earlier in 0..later {
+        is_alphabetical(offers[earlier].pair(), offers[later].pair())
+      }
+    }
+
     takers = Bat.all.filter(taker => are_together(huddles, giver, taker))
+    prove giver.index() == from
+    prove every later in 0..takers.size {
+      every earlier in 0..later { takers[earlier].index() < takers[later].index() }
+    }
+
     offers.extend(takers.map(taker => offer(bonds, giver, taker)))
   }
 
@@ -75,6 +105,19 @@ fn ranked_offers(bonds: Bonds, huddles: [Huddle]) -> List<Offer> {
 spec fn gave_her_limit(gifts: [Gift], bonds: Bonds, giver: Bat, taker: Bat) -> Bool {
   limit = bonds.between(giver, taker).generosity()
   limit == 0 or gifts.has(Gift { giver, taker, portions: limit })
+}
+
+// She gave her limit, unless her spare food or the taker's need ran out by the end of their turn.
+spec fn had_her_turn(gifts: [Gift], after: Bellies, bonds: Bonds, giver: Bat, taker: Bat) -> Bool {
+  had_no_more = after[giver.index()] <= daily_need and every gift in gifts {
+    if gift.giver == giver { not goes_before(bonds, (giver, taker), gift.pair()) }
+  }
+
+  needed_no_more = after[taker.index()] >= daily_need and every gift in gifts {
+    if gift.taker == taker { not goes_before(bonds, (giver, taker), gift.pair()) }
+  }
+
+  gave_her_limit(gifts, bonds, giver, taker) or had_no_more or needed_no_more
 }
 
 // Whether the taker has had all of the offer, or has no need of the rest.
@@ -128,6 +171,24 @@ pub fn share(edit bellies: Bellies, bonds: Bonds, huddles: [Huddle]) -> List<Gif
     }
   }
 
+  // A giver feeds a taker only once, so her limit is for the whole night, and it's one favor.
+  claim every later in 0..result.size {
+    every earlier in 0..later { result[earlier].pair() != result[later].pair() }
+  }
+
+  // Gifts are made in turn, and nobody loses the chance of a favor to a bat whose turn is later.
+  claim every later in 0..result.size {
+    every earlier in 0..later {
+      goes_before(bonds, result[earlier].pair(), result[later].pair())
+    }
+  }
+
+  claim every giver: Bat {
+    every taker: Bat {
+      if are_together(huddles, giver, taker) { had_her_turn(result, bellies, bonds, giver, taker) }
+    }
+  }
+
   offers = ranked_offers(bonds, huddles)
   var gifts = List<Gift>()
   for at, next in offers {
@@ -146,6 +207,14 @@ pub fn share(edit bellies: Bellies, bonds: Bonds, huddles: [Huddle]) -> List<Gif
           is_met(other, bellies, gifts)
         }
       }
+    }
+
+    invariant every gift in gifts {
+      every later in at..offers.size { goes_before(bonds, gift.pair(), offers[later].pair()) }
+    }
+
+    invariant every past in offers[..at] {
+      had_her_turn(gifts, bellies, bonds, past.giver, past.taker)
     }
 
     (from, to) = (next.giver.index(), next.taker.index())

@@ -1,3 +1,5 @@
+import ./drawn { Pasts, bonds_from }
+
 fn befriend(edit bonds: Bonds, bat: Bat, other: Bat) {
   bonds.note_grooming(bat, other)
   bonds.note_favor(bat, other)
@@ -46,10 +48,28 @@ test "an old friend gets there first, and leaves a new acquaintance nothing to d
     == [Gift { giver: :haba, taker: :isla, portions: 2 }]
 }
 
+test "of two givers who trust her alike, the first in the alphabet earns the favor" {
+  var bonds = Bonds()
+  bonds.note_grooming(:haba, :isla)
+  bonds.note_grooming(:greta, :isla)
+  var bellies: Bellies = [5, 5, 5, 5, 5, 5, 5, 5, 2]
+  expect share(edit bellies, bonds, [[:isla, :haba, :greta]])
+    == [Gift { giver: :greta, taker: :isla, portions: 1 }]
+}
+
+test "two bats who are listed together twice still share only once" {
+  var bonds = Bonds()
+  bonds.note_grooming(:haba, :isla)
+  var bellies: Bellies = [5, 5, 5, 5, 5, 5, 5, 5, 0]
+  expect share(edit bellies, bonds, [[:haba, :isla, :haba], [:isla, :haba]])
+    == [Gift { giver: :haba, taker: :isla, portions: 1 }]
+}
+
 type Memory = groomed(Bat, Bat) | fed(Bat, Bat)
 
 // The slow way: hand over one portion at a time, always between the most trusting pair that can.
-fn share_slowly(edit bellies: Bellies, bonds: Bonds, huddle: [Bat]) {
+// Returns each portion's giver and taker.
+fn share_slowly(edit bellies: Bellies, bonds: Bonds, huddle: [Bat]) -> List<(Bat, Bat)> {
   var handed = List<(Bat, Bat)>()
   loop {
     var best: (Bat, Bat)? = none, most_trust = -1
@@ -64,11 +84,25 @@ fn share_slowly(edit bellies: Bellies, bonds: Bonds, huddle: [Bat]) {
       }
     }
 
-    (from, to) = best else return
+    (from, to) = best else return handed
     bellies[Int(from)] -= 1
     bellies[Int(to)] += 1
     handed.push((from, to))
   }
+}
+
+fn expect_agreement(before: Bellies, bonds: Bonds, apart: List<Bat>) {
+  huddles = [Bat.all.filter(bat => not apart.has(bat)), apart]
+  var quick = before, slow = before
+  gifts = share(edit quick, bonds, huddles)
+  for huddle in huddles {
+    handed = gifts
+      .filter(gift => huddle.has(gift.giver))
+      .flat_map(gift => List.filled(gift.portions, (gift.giver, gift.taker)))
+    expect handed == share_slowly(edit slow, bonds, huddle)
+  }
+
+  expect quick == slow
 }
 
 test "sharing agrees with handing over one portion at a time" (
@@ -84,9 +118,13 @@ test "sharing agrees with handing over one portion at a time" (
     }
   }
 
-  huddles = [Bat.all.filter(bat => not apart.has(bat)), apart]
-  var quick = before, slow = before
-  _ = share(edit quick, bonds, huddles)
-  for huddle in huddles { share_slowly(edit slow, bonds, huddle) }
-  expect quick == slow
+  expect_agreement(before, bonds, apart)
+}
+
+test "they also agree when most bats have a past, and many compete for each favor" (
+  before: Bellies,
+  pasts: Pasts,
+  apart: List<Bat>,
+) {
+  expect_agreement(before, bonds_from(pasts), apart)
 }

@@ -26,10 +26,24 @@ pub fn Bond.is_lasting(self) -> Bool { @is_kin or @repaid() > 0 }
 
 // Of two hungry bats, the one who's trusted more is fed first.
 pub fn Bond.trust(self) -> Int {
+  claim result
+    == 4 * Int(@is_kin)
+      + Int(@days_groomed > 0)
+      + Int(@favors_had > @favors_done)
+      + 2 * min(@favors_done, @favors_had)
+
   kinship = if @is_kin { kin_trust } else { 0 }
   grooming = if @days_groomed > 0 { groomed_trust } else { 0 }
   debt = if @owes() { owed_trust } else { 0 }
   kinship + grooming + debt + repaid_trust * @repaid()
+}
+
+// Feeding a bat never costs the giver any of her trust, or any of what she's willing to give.
+pub proof fn a_favor_is_never_resented(before: Bond, after: Bond) {
+  require after.favors_had > before.favors_had
+  require after == Bond { ..before, favors_had: after.favors_had }
+
+  claim after.trust() >= before.trust() and after.generosity() >= before.generosity()
 }
 
 // The most portions that she'll give the other in one night.
@@ -48,8 +62,22 @@ pub type Bonds {
   groomed: Tally = [[0; bat_count]; bat_count],
   fed: Tally = [[0; bat_count]; bat_count],
 }
+  // Grooming is always mutual.
+  claim every bat: Bat {
+    every other: Bat {
+      @groomed[bat.index()][other.index()] == @groomed[other.index()][bat.index()]
+    }
+  }
 
-pub fn Bonds.new() -> Bonds { Bonds {} }
+pub fn Bonds.new() -> Bonds {
+  claim every bat: Bat {
+    every other: Bat {
+      result.between(bat, other) == Bond { is_kin: are_kin(bat, other) }
+    }
+  }
+
+  Bonds {}
+}
 
 // The bond as `bat` sees it.
 pub fn Bonds.between(self, bat: Bat, other: Bat) -> Bond {
@@ -61,20 +89,46 @@ pub fn Bonds.between(self, bat: Bat, other: Bat) -> Bond {
   }
 }
 
-// Grooming is always mutual.
+// Two bats never disagree about their past.
+pub proof fn both_remember_alike(bonds: Bonds, bat: Bat, other: Bat) {
+  spec hers = bonds.between(bat, other)
+  claim bonds.between(other, bat)
+    == Bond { ..hers, favors_done: hers.favors_had, favors_had: hers.favors_done }
+}
+
 pub fn Bonds.note_grooming(edit self, bat: Bat, other: Bat) {
   claim @fed == old @fed
+  claim every one: Bat {
+    every two: Bat {
+      @between(one, two).days_groomed
+        == (old self).between(one, two).days_groomed
+          + Int((one, two) == (bat, other))
+          + Int((two, one) == (bat, other))
+    }
+  }
 
   @groomed[bat.index()][other.index()] += 1
   @groomed[other.index()][bat.index()] += 1
 }
 
 pub fn Bonds.note_favor(edit self, giver: Bat, taker: Bat) {
+  claim @groomed == old @groomed
+  claim every one: Bat {
+    every two: Bat {
+      @between(one, two).favors_done
+        == (old self).between(one, two).favors_done + Int((one, two) == (giver, taker))
+    }
+  }
+
   @fed[giver.index()][taker.index()] += 1
 }
 
 // Her family and her friends.
 pub fn Bonds.allies(self, bat: Bat) -> List<Bat> {
+  claim every other: Bat {
+    result.has(other) == (@between(other, bat).generosity() == 2)
+  }
+
   Bat.all.filter(other => @between(bat, other).is_lasting())
 }
 
@@ -82,8 +136,27 @@ pub fn Bonds.friendship_count(self) -> Size {
   bats.pairs(Bat.all).count(((bat, other)) => @between(bat, other).is_friendship())
 }
 
+spec fn lasting_part(bond: Bond) -> Bond {
+  repaid = min(bond.favors_done, bond.favors_had)
+  Bond { is_kin: bond.is_kin, favors_done: repaid, favors_had: repaid }
+}
+
 // What's left after the upheaval of a release, which wipes out grooming and favors still owed.
 pub fn Bonds.after_journey(self) -> Bonds {
+  claim every bat: Bat {
+    every other: Bat {
+      result.between(bat, other) == lasting_part(@between(bat, other))
+    }
+  }
+
+  // Family and friends give as much as they did, and nobody else gives anything.
+  claim every bat: Bat {
+    every other: Bat {
+      result.between(bat, other).generosity()
+        == if @between(bat, other).generosity() == 2 { 2 } else { 0 }
+    }
+  }
+
   var lasting = Bonds()
   for giver in 0..bat_count {
     for taker in 0..bat_count {

@@ -1,7 +1,7 @@
 // Who hangs where. There are three perches in a row, with three places on each.
 import json { Json }
 import ./bats { Bat, bat_count }
-import ./sharing { Huddle }
+import ./sharing { Huddle, are_together }
 
 pub const perch_count = 3
 pub const perch_size = 3
@@ -28,21 +28,49 @@ pub fn Seating.new() -> Seating {
 
 pub fn Seating.place_of(self, bat: Bat) -> Place {
   claim @places[result] == bat
+  claim every place in 0..bat_count {
+    if @places[place] == bat { place == result }
+  }
 
+  // Nine bats fill nine places, so none of them has a second.
+  proof pigeonhole(Bat.all, it => it, @places)
   @places.find(bat) else panic("every bat has a place")
 }
 
 pub fn Seating.perch_of(self, bat: Bat) -> Perch { @place_of(bat) / perch_size }
 
 pub fn Seating.swap(edit self, bat: Bat, other: Bat) {
+  claim @is_closed == old @is_closed
+  claim every place, was in old @places {
+    @places[place] == if was == bat { other } else if was == other { bat } else { was }
+  }
+
   (here, there) = (@place_of(bat), @place_of(other))
   @places.swap(here, there)
 }
 
-pub fn Seating.set_gap(edit self, gap: Gap, is_closed: Bool) { @is_closed[gap] = is_closed }
+pub fn Seating.set_gap(edit self, gap: Gap, is_closed: Bool) {
+  claim @places == old @places
+  claim @is_closed[gap] == is_closed and @is_closed[1 - gap] == (old @is_closed)[1 - gap]
+
+  @is_closed[gap] = is_closed
+}
+
+// Two bats can reach each other unless there's an open gap between them.
+pub spec fn Seating.can_reach(self, bat: Bat, other: Bat) -> Bool {
+  every gap in 0..2 {
+    @is_closed[gap] or (@perch_of(bat) <= gap) == (@perch_of(other) <= gap)
+  }
+}
 
 // The bats on one perch, who groom each other. Any who are away leave their places empty.
 pub fn Seating.perch_mates(self, perch: Perch, away: [Bat]) -> List<Bat> {
+  claim every bat: Bat {
+    result.has(bat) == (@perch_of(bat) == perch and not away.has(bat))
+  }
+
+  claim result.all_distinct(bat => bat)
+
   @places[perch * perch_size..(perch + 1) * perch_size].filter(bat => not away.has(bat))
 }
 
@@ -50,6 +78,13 @@ pub fn Seating.perch_mates(self, perch: Perch, away: [Bat]) -> List<Bat> {
 pub fn Seating.huddles(self, away: [Bat]) -> List<Huddle> {
   claim every huddle in result {
     every bat in huddle { not away.has(bat) }
+  }
+
+  claim every bat: Bat {
+    every other: Bat {
+      are_together(result, bat, other)
+        == (@can_reach(bat, other) and not away.has(bat) and not away.has(other))
+    }
   }
 
   first = @perch_mates(0, away)

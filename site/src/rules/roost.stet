@@ -36,9 +36,25 @@ pub type Night {
 // The day uses up what each bat needed for it, and then all but the unlucky drink their fill.
 pub fn Roost.hunt(self, unlucky: [Bat]) -> Night {
   claim result.feed == @feed and result.hand_fed.is_empty()
+  claim identical(result.bonds, @bonds) and result.away == @in_care
 
   // Care always works.
   claim every bat in @in_care { result.bellies[bat.index()] == full_belly }
+
+  // A bat in care doesn't hunt, so she can't miss.
+  claim every bat: Bat {
+    result.missed.has(bat) == (unlucky.has(bat) and not @in_care.has(bat))
+  }
+
+  claim every bat: Bat {
+    result.bellies[bat.index()]
+      == if result.missed.has(bat) { @bellies[bat.index()] - daily_need } else { full_belly }
+  }
+
+  // The page has a case for each bat who missed, so no hungry bat is hidden from the keeper.
+  claim every bat: Bat {
+    result.missed.has(bat) == (result.bellies[bat.index()] < daily_need)
+  }
 
   var bellies = @bellies
   for bat in Bat.all {
@@ -63,6 +79,14 @@ pub fn Night.hand_feed(edit self, bat: Bat) -> ignorable Bool {
   claim @feed == old @feed - (if result { 1 } else { 0 })
   claim @feed + @bellies.sum() == old @feed + (old @bellies).sum()
   claim identical(@bonds, old @bonds)
+  claim @away == old @away and @missed == old @missed
+
+  // The portion reaches the bat who was named, and the ledger has her name.
+  claim every other: Bat {
+    @bellies[other.index()] == (old @bellies)[other.index()] + Int(result and other == bat)
+  }
+
+  claim if result { @hand_fed == old @hand_fed + [bat] } else { identical(self, old self) }
 
   if not @can_hand_feed(bat) { return false }
   @feed -= 1

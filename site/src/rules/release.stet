@@ -2,6 +2,7 @@
 import json { Json }
 import ./bats { Bat, bat_count }
 import ./bonds { Bonds }
+import ./fairness { Supper }
 import ./sharing { Bellies, Gift, daily_need, full_belly }
 
 // The most bats that either site has room for.
@@ -50,14 +51,41 @@ pub fn Groups.move(edit self, bat: Bat, site: Site, position: Size) {
 
 pub data BadNight { unlucky: List<Bat>, gifts: List<Gift>, bellies: Bellies, left_out: List<Bat> }
 
+fn bellies_after_hunt(unlucky: [Bat]) -> Bellies {
+  claim every bat: Bat {
+    result[bat.index()] == if unlucky.has(bat) { daily_need - 2 } else { full_belly }
+  }
+
+  var bellies: Bellies = [full_belly; bat_count]
+  for bat in unlucky { bellies[bat.index()] = bad_night_belly }
+  bellies
+}
+
 // Plays a night in the wild on which the unlucky find nothing, and the rest of the group eat well.
 pub fn bad_night(bonds: Bonds, group: [Bat], unlucky: [Bat]) -> BadNight {
   claim every bat: Bat {
     result.left_out.has(bat) == (result.bellies[bat.index()] < daily_need)
   }
 
-  var bellies: Bellies = [full_belly; bat_count]
-  for bat in unlucky { bellies[bat.index()] = bad_night_belly }
+  claim result.unlucky == unlucky
+  claim Supper {
+    before: bellies_after_hunt(unlucky),
+    after: result.bellies,
+    gifts: result.gifts,
+    bonds: bonds.after_journey(),
+    huddles: [group],
+  }.is_fair()
+
+  // Only family and friends at the same site share, and it never leaves one who ate well out.
+  claim every gift in result.gifts {
+    group.has(gift.giver)
+      and group.has(gift.taker)
+      and bonds.between(gift.giver, gift.taker).is_lasting()
+  }
+
+  claim every bat in result.left_out { unlucky.has(bat) }
+
+  var bellies = bellies_after_hunt(unlucky)
   gifts = sharing.share(edit bellies, bonds.after_journey(), [group])
   left_out = Bat.all.filter(bat => bellies[bat.index()] < daily_need)
   BadNight { unlucky, gifts, bellies, left_out }

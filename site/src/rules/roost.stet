@@ -2,6 +2,7 @@
 // feed bats by hand. That ends in a `Dawn`, which has the next Roost.
 import ./bats { Bat, bat_count }
 import ./bonds { Bonds }
+import ./fairness { Supper }
 import ./perches { Seating, perch_count }
 import ./sharing { Bellies, Gift, daily_need, full_belly }
 
@@ -95,17 +96,31 @@ pub fn Night.hand_feed(edit self, bat: Bat) -> ignorable Bool {
   true
 }
 
-// How a night ended.
-pub data Dawn {
-  night: Night,
-  seating: Seating,
-  gifts: List<Gift>,
-  groomed: List<(Bat, Bat)>,
-  roost: Roost,
+// How a night ended. Its claims hold of every dawn that the page shows or foresees.
+pub type Dawn {
+  pub readonly night: Night,
+  pub readonly seating: Seating,
+  pub readonly gifts: List<Gift>,
+  pub readonly groomed: List<(Bat, Bat)>,
+  pub readonly roost: Roost,
 }
+  claim Supper {
+    before: @night.bellies,
+    after: @roost.bellies,
+    gifts: @gifts,
+    bonds: @night.bonds,
+    huddles: @seating.huddles(@night.away),
+  }.is_fair()
+  // No food crosses an open gap, or passes to or from a bat who's in care.
+  claim every gift in @gifts {
+    @seating.can_reach(gift.giver, gift.taker)
+      and not @night.away.has(gift.giver)
+      and not @night.away.has(gift.taker)
+  }
 
 // The bats share, any who are still hungry are taken into care, and the rest settle down to groom.
 pub fn Night.until_dawn(self, seating: Seating) -> Dawn {
+  claim identical(result.night, self) and result.seating == seating
   claim result.roost.bellies.sum() == @bellies.sum() and result.roost.feed == @feed
 
   // Generosity never lands a bat in care.

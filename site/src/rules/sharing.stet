@@ -1,6 +1,7 @@
 // How food passes from bat to bat. The sanctuary and the wild both go by this one rule.
 import ./bats { Bat, bat_count }
 import ./bonds { Bonds }
+import ./fairness { Supper, goes_before, had_her_turn, is_alphabetical }
 
 pub const full_belly = 5
 
@@ -42,18 +43,6 @@ spec fn Offer.pair(self) -> (Bat, Bat) { (@giver, @taker) }
 fn offer(bonds: Bonds, giver: Bat, taker: Bat) -> Offer {
   bond = bonds.between(giver, taker)
   Offer { giver, taker, trust: bond.trust(), limit: bond.generosity() }
-}
-
-// Whether one giver and taker have their turn before another two. The most trusting giver goes
-// first, and ties go by the alphabet: the givers' names, and then the takers'.
-spec fn goes_before(bonds: Bonds, first: (Bat, Bat), second: (Bat, Bat)) -> Bool {
-  first_trust = bonds.between(first.0, first.1).trust()
-  second_trust = bonds.between(second.0, second.1).trust()
-  first_trust > second_trust or (first_trust == second_trust and is_alphabetical(first, second))
-}
-
-spec fn is_alphabetical(first: (Bat, Bat), second: (Bat, Bat)) -> Bool {
-  first.0.index() < second.0.index() or (first.0 == second.0 and first.1.index() < second.1.index())
 }
 
 // An offer for each two bats within reach, in the order of their turns.
@@ -101,25 +90,6 @@ fn ranked_offers(bonds: Bonds, huddles: [Huddle]) -> List<Offer> {
   offers.sorted_by(it => -it.trust)
 }
 
-// Whether the giver gave this taker all that she's willing to.
-spec fn gave_her_limit(gifts: [Gift], bonds: Bonds, giver: Bat, taker: Bat) -> Bool {
-  limit = bonds.between(giver, taker).generosity()
-  limit == 0 or gifts.has(Gift { giver, taker, portions: limit })
-}
-
-// She gave her limit, unless her spare food or the taker's need ran out by the end of their turn.
-spec fn had_her_turn(gifts: [Gift], after: Bellies, bonds: Bonds, giver: Bat, taker: Bat) -> Bool {
-  had_no_more = after[giver.index()] <= daily_need and every gift in gifts {
-    if gift.giver == giver { not goes_before(bonds, (giver, taker), gift.pair()) }
-  }
-
-  needed_no_more = after[taker.index()] >= daily_need and every gift in gifts {
-    if gift.taker == taker { not goes_before(bonds, (giver, taker), gift.pair()) }
-  }
-
-  gave_her_limit(gifts, bonds, giver, taker) or had_no_more or needed_no_more
-}
-
 // Whether the taker has had all of the offer, or has no need of the rest.
 spec fn is_met(it: Offer, bellies: Bellies, gifts: [Gift]) -> Bool {
   bellies[it.taker.index()] >= daily_need
@@ -129,65 +99,7 @@ spec fn is_met(it: Offer, bellies: Bellies, gifts: [Gift]) -> Bool {
 
 // Lets every bat feed whom she will, and returns the gifts in the order that they were made.
 pub fn share(edit bellies: Bellies, bonds: Bonds, huddles: [Huddle]) -> List<Gift> {
-  // Portions only move, and the gifts account for every one that does.
-  claim bellies.sum() == (old bellies).sum()
-  claim every bat: Bat {
-    bellies[bat.index()] == (old bellies)[bat.index()] + received(result, bat) - given(result, bat)
-  }
-
-  // Nobody gives away what she needs, and nobody is given more than she needs.
-  claim every at in 0..bat_count {
-    min((old bellies)[at], daily_need) <= bellies[at] <= max((old bellies)[at], daily_need)
-  }
-
-  claim every gift in result { bellies[gift.giver.index()] >= daily_need }
-
-  // A gift is whole portions, to a bat within reach, and no more than their bond allows.
-  claim every gift in result {
-    1 <= gift.portions <= bonds.between(gift.giver, gift.taker).generosity()
-      and are_together(huddles, gift.giver, gift.taker)
-  }
-
-  // Nobody stays hungry beside a bat who could give her more, and is willing to.
-  claim every giver: Bat {
-    every taker: Bat {
-      if are_together(huddles, giver, taker)
-          and bellies[giver.index()] > daily_need
-          and bellies[taker.index()] < daily_need {
-        gave_her_limit(result, bonds, giver, taker)
-      }
-    }
-  }
-
-  // A giver never passes over a hungry bat for one whom she trusts less.
-  claim every gift in result {
-    every other: Bat {
-      if are_together(huddles, gift.giver, other)
-          and bellies[other.index()] < daily_need
-          and bonds.between(gift.giver, other).trust()
-            > bonds.between(gift.giver, gift.taker).trust() {
-        gave_her_limit(result, bonds, gift.giver, other)
-      }
-    }
-  }
-
-  // A giver feeds a taker only once, so her limit is for the whole night, and it's one favor.
-  claim every later in 0..result.size {
-    every earlier in 0..later { result[earlier].pair() != result[later].pair() }
-  }
-
-  // Gifts are made in turn, and nobody loses the chance of a favor to a bat whose turn is later.
-  claim every later in 0..result.size {
-    every earlier in 0..later {
-      goes_before(bonds, result[earlier].pair(), result[later].pair())
-    }
-  }
-
-  claim every giver: Bat {
-    every taker: Bat {
-      if are_together(huddles, giver, taker) { had_her_turn(result, bellies, bonds, giver, taker) }
-    }
-  }
+  claim Supper { before: old bellies, after: bellies, gifts: result, bonds, huddles }.is_fair()
 
   offers = ranked_offers(bonds, huddles)
   var gifts = List<Gift>()

@@ -45,11 +45,52 @@ claim every bat: Bat {
 
 claim every bat: Bat { not are_kin(bat, bat) }
 
+// How often these two are listed together, either way around.
+pub spec fn times_paired(listed: [(Bat, Bat)], bat: Bat, other: Bat) -> Int {
+  listed.count(pair => pair == (bat, other)) + listed.count(pair => pair == (other, bat))
+}
+
 // Every way to pick two of these bats, once each and in their order.
 pub fn pairs(bats: [Bat]) -> List<(Bat, Bat)> {
+  claim every bat: Bat {
+    every other: Bat {
+      if bats.all_distinct(it => it) {
+        times_paired(result, bat, other) == Int(bat != other and bats.has(bat) and bats.has(other))
+      }
+    }
+  }
+
   var found = List<(Bat, Bat)>()
   for at, bat in bats {
-    for other in bats[at + 1..] { found.push((bat, other)) }
+    invariant every one: Bat {
+      every two: Bat {
+        if bats.all_distinct(it => it) {
+          times_paired(found, one, two) == Int(
+            one != two
+              and bats.has(one)
+              and bats.has(two)
+              and (bats[..at].has(one) or bats[..at].has(two))
+          )
+        }
+      }
+    }
+
+    spec before = found
+    later = bats[at + 1..]
+    for done, other in later {
+      invariant every one: Bat {
+        every two: Bat {
+          if bats.all_distinct(it => it) {
+            times_paired(found, one, two)
+              == times_paired(before, one, two)
+                + Int(one == bat and later[..done].has(two))
+                + Int(two == bat and later[..done].has(one))
+          }
+        }
+      }
+
+      found.push((bat, other))
+    }
   }
 
   found

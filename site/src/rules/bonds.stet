@@ -123,6 +123,17 @@ pub fn Bonds.note_favor(edit self, giver: Bat, taker: Bat) {
   @fed[giver.index()][taker.index()] += 1
 }
 
+// Friendships begin with grooming: outside a family, there's no favor without it.
+pub spec fn Bonds.begin_with_grooming(self) -> Bool {
+  every bat: Bat {
+    every other: Bat {
+      if @between(bat, other).favors_done > 0 and not are_kin(bat, other) {
+        @between(bat, other).days_groomed > 0
+      }
+    }
+  }
+}
+
 // Her family and her friends.
 pub fn Bonds.allies(self, bat: Bat) -> List<Bat> {
   claim every other: Bat {

@@ -1,6 +1,6 @@
 // One night in the sanctuary. A `Roost` goes hunting and becomes a `Night`, in which the keeper may
 // feed bats by hand. That ends in a `Dawn`, which has the next Roost.
-import ./bats { Bat, bat_count }
+import ./bats { Bat, bat_count, times_paired }
 import ./bonds { Bonds }
 import ./fairness { Supper }
 import ./perches { Seating, perch_count }
@@ -19,6 +19,7 @@ pub type Roost {
 }
   // A bat who's dangerously hungry at dawn is always in care, and nobody else is.
   claim every bat: Bat { @in_care.has(bat) == (@bellies[bat.index()] < daily_need) }
+  claim @bonds.begin_with_grooming()
 
 pub fn Roost.new() -> Roost {
   Roost { bellies: [full_belly; bat_count], bonds: Bonds(), feed: feed_supply, in_care: [] }
@@ -33,6 +34,7 @@ pub type Night {
   pub readonly missed: List<Bat>,
   pub readonly hand_fed: List<Bat> = [],
 }
+  claim @bonds.begin_with_grooming()
 
 // The day uses up what each bat needed for it, and then all but the unlucky drink their fill.
 pub fn Roost.hunt(self, unlucky: [Bat]) -> Night {
@@ -117,6 +119,37 @@ pub type Dawn {
       and not @night.away.has(gift.giver)
       and not @night.away.has(gift.taker)
   }
+  // Each gift in the ledger is remembered as one favor, and nothing else is.
+  claim every giver: Bat {
+    every taker: Bat {
+      @roost.bonds.between(giver, taker).favors_done
+        == @night.bonds.between(giver, taker).favors_done
+          + Int(@gifts.any(gift => gift.pair() == (giver, taker)))
+    }
+  }
+  // Perch mates groom once, unless either is in care or on her way there, and nobody else does.
+  claim every bat: Bat {
+    every other: Bat {
+      times_paired(@groomed, bat, other) == Int(
+        can_groom(@seating, @night.away, bat, other)
+          and not @roost.in_care.has(bat)
+          and not @roost.in_care.has(other)
+      )
+    }
+  }
+  claim every bat: Bat {
+    every other: Bat {
+      @roost.bonds.between(bat, other).days_groomed
+        == @night.bonds.between(bat, other).days_groomed + times_paired(@groomed, bat, other)
+    }
+  }
+
+spec fn can_groom(seating: Seating, absent: [Bat], bat: Bat, other: Bat) -> Bool {
+  bat != other
+    and seating.perch_of(bat) == seating.perch_of(other)
+    and not absent.has(bat)
+    and not absent.has(other)
+}
 
 // The bats share, any who are still hungry are taken into care, and the rest settle down to groom.
 pub fn Night.until_dawn(self, seating: Seating) -> Dawn {
@@ -131,13 +164,46 @@ pub fn Night.until_dawn(self, seating: Seating) -> Dawn {
   gifts = sharing.share(edit bellies, @bonds, seating.huddles(@away))
   in_care = Bat.all.filter(bat => bellies[bat.index()] < daily_need)
   groomed = grooming_pairs(seating, @away + in_care)
-  roost = Roost { bellies, bonds: remember(@bonds, gifts, groomed), feed: @feed, in_care }
+  bonds = remember(@bonds, gifts, groomed)
+  prove every giver: Bat {
+    every taker: Bat {
+      gifts.count(gift => gift.pair() == (giver, taker))
+        == Int(gifts.any(gift => gift.pair() == (giver, taker)))
+    }
+  }
+
+  prove every gift in gifts {
+    bats.are_kin(gift.giver, gift.taker) or @bonds.between(gift.giver, gift.taker).days_groomed > 0
+  }
+
+  prove every giver: Bat {
+    every taker: Bat {
+      if gifts.any(gift => gift.pair() == (giver, taker)) {
+        bats.are_kin(giver, taker) or @bonds.between(giver, taker).days_groomed > 0
+      }
+    }
+  }
+
+  roost = Roost { bellies, bonds, feed: @feed, in_care }
   Dawn { night: self, seating, gifts, groomed, roost }
 }
 
 fn grooming_pairs(seating: Seating, absent: [Bat]) -> List<(Bat, Bat)> {
+  claim every bat: Bat {
+    every other: Bat {
+      times_paired(result, bat, other) == Int(can_groom(seating, absent, bat, other))
+    }
+  }
+
   var groomed = List<(Bat, Bat)>()
   for perch in 0..perch_count {
+    invariant every bat: Bat {
+      every other: Bat {
+        times_paired(groomed, bat, other)
+          == Int(can_groom(seating, absent, bat, other) and seating.perch_of(bat) < perch)
+      }
+    }
+
     groomed.append(bats.pairs(seating.perch_mates(perch, absent)))
   }
 
@@ -145,6 +211,21 @@ fn grooming_pairs(seating: Seating, absent: [Bat]) -> List<(Bat, Bat)> {
 }
 
 fn remember(take bonds: Bonds, gifts: [Gift], groomed: [(Bat, Bat)]) -> Bonds {
+  claim every giver: Bat {
+    every taker: Bat {
+      result.between(giver, taker).favors_done
+        == (old bonds).between(giver, taker).favors_done
+          + gifts.count(gift => gift.pair() == (giver, taker))
+    }
+  }
+
+  claim every bat: Bat {
+    every other: Bat {
+      result.between(bat, other).days_groomed
+        == (old bonds).between(bat, other).days_groomed + times_paired(groomed, bat, other)
+    }
+  }
+
   for gift in gifts { bonds.note_favor(gift.giver, gift.taker) }
   for (bat, other) in groomed { bonds.note_grooming(bat, other) }
   bonds

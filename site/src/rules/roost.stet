@@ -22,6 +22,9 @@ pub type Roost {
   claim @bonds.begin_with_grooming()
 
 pub fn Roost.new() -> Roost {
+  claim result.feed == feed_supply and identical(result.bonds, Bonds())
+  claim every belly in result.bellies { belly == full_belly }
+
   Roost { bellies: [full_belly; bat_count], bonds: Bonds(), feed: feed_supply, in_care: [] }
 }
 

@@ -5,7 +5,8 @@ import ./bats { Bat }
 import ./hunts { season_length }
 import ./perches { Gap, Seating }
 import ./release { Groups, Site }
-import ./roost { Dawn, Night, Roost }
+import ./roost { Dawn, Night, Roost, feed_supply }
+import ./sharing { daily_need, full_belly }
 
 pub const last_seed = 9999
 
@@ -33,9 +34,44 @@ pub Season is Json
 
 pub fn Season.new(seed: Seed) -> Season { Season { seed, tonight: Choices { seating: Seating() } } }
 
+// The night takes over the roost's bonds, feed and patients. Only the hunt and the keeper's hand
+// have changed any belly.
+spec fn begins_from(night: Night, roost: Roost, unlucky: [Bat]) -> Bool {
+  identical(night.bonds, roost.bonds)
+    and night.away == roost.in_care
+    and night.feed == roost.feed - night.hand_fed.size
+    and every bat: Bat {
+      has_missed = unlucky.has(bat) and not roost.in_care.has(bat)
+      hunted = if has_missed { roost.bellies[bat.index()] - daily_need } else { full_belly }
+      night.missed.has(bat) == has_missed
+        and night.bellies[bat.index()] == hunted + night.hand_fed.count(fed => fed == bat)
+    }
+}
+
+// Each bat had the portions that were meant for her, unless the feed or her hunger ran out first.
+spec fn is_fed_as_chosen(night: Night, chosen: [Bat]) -> Bool {
+  every bat: Bat {
+    had = night.hand_fed.count(fed => fed == bat)
+    meant = chosen.count(fed => fed == bat)
+    had == meant or (had < meant and (night.feed == 0 or night.bellies[bat.index()] >= daily_need))
+  }
+}
+
+// The roost as the first few of these dawns left it.
+spec fn roost_after(dawns: [Dawn], count: Int) -> Roost {
+  if count == 0 { Roost() } else { dawns[count - 1].roost }
+}
+
 fn begin_night(roost: Roost, unlucky: [Bat], choices: Choices) -> Night {
+  claim begins_from(result, roost, unlucky) and is_fed_as_chosen(result, choices.hand_fed)
+
   var night = roost.hunt(unlucky)
-  for bat in choices.hand_fed { night.hand_feed(bat) }
+  for at, bat in choices.hand_fed {
+    invariant begins_from(night, roost, unlucky) and is_fed_as_chosen(night, choices.hand_fed[..at])
+
+    night.hand_feed(bat)
+  }
+
   night
 }
 
@@ -43,15 +79,49 @@ fn begin_night(roost: Roost, unlucky: [Bat], choices: Choices) -> Night {
 pub fn replay(seed: Seed, nights: [Choices]) -> List<Dawn> {
   claim result.size == nights.size
 
+  // Each night follows from the last dawn, the season's luck and the keeper's choices for it.
+  claim every at, dawn in result {
+    begins_from(dawn.night, roost_after(result, at), hunts.unlucky_bats(seed)[at])
+      and is_fed_as_chosen(dawn.night, nights[at].hand_fed)
+      and dawn.seating == nights[at].seating
+  }
+
+  // No feed is lost or made up, whatever a save says.
+  claim roost_after(result, result.size).feed + result.sum(dawn => dawn.night.hand_fed.size)
+    == feed_supply
+
   unlucky = hunts.unlucky_bats(seed)
   var roost = Roost(), dawns = List<Dawn>()
   for at, choices in nights {
+    invariant dawns.size == at and identical(roost, roost_after(dawns, at))
+    invariant roost.feed + dawns.sum(dawn => dawn.night.hand_fed.size) == feed_supply
+    invariant every past, dawn in dawns {
+      begins_from(dawn.night, roost_after(dawns, past), unlucky[past])
+        and is_fed_as_chosen(dawn.night, nights[past].hand_fed)
+        and dawn.seating == nights[past].seating
+    }
+
     dawn = begin_night(roost, unlucky[at], choices).until_dawn(choices.seating)
     roost = dawn.roost
     dawns.push(dawn)
   }
 
   dawns
+}
+
+// What a keeper would least forgive: a friendship that's forgotten, or care that doesn't work.
+pub proof fn the_next_dawn_undoes_nothing(dawn: Dawn, next: Dawn, unlucky: [Bat]) {
+  require begins_from(next.night, dawn.roost, unlucky)
+
+  claim every bat: Bat {
+    every other: Bat {
+      next.roost.bonds.between(bat, other).generosity()
+        >= dawn.roost.bonds.between(bat, other).generosity()
+    }
+  }
+
+  claim every bat in dawn.roost.in_care { not next.roost.in_care.has(bat) }
+  claim every bat in next.roost.in_care { next.night.missed.has(bat) }
 }
 
 // The latest dawn. During a night, that's the dawn to come, if the keeper changes nothing more.

@@ -45,6 +45,12 @@ test "a save reads back, unless its stage is impossible" {
   expect json.try_decode<Season>(json.encode(Season(1)).replace(`:"night"`, `:"dawn"`)) is none
 }
 
+test "a save that asks for too much feed gets only what's needed" {
+  greedy = Choices { seating: Seating(), hand_fed: [:alba, :bruma, :bruma, :bruma] }
+  dawn = replay(1, [greedy])[0]
+  expect dawn.night.hand_fed == [:bruma] and dawn.roost.feed == 5
+}
+
 type Move = swap(Bat, Bat) | set_gap(Gap, Bool) | feed(Bat) | take_back(Bat)
 
 test "whatever the keeper does, the dawn is as it was foreseen, and the feed adds up" (

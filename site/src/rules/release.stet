@@ -40,6 +40,7 @@ pub fn Groups.fit(self) -> Bool { @fig.size <= site_room and @well.size <= site_
 // A position past the end of the group puts her last.
 pub fn Groups.move(edit self, bat: Bat, site: Site, position: Size) {
   claim @at(site).has(bat)
+  claim every other: Bat { other == bat or @fig.has(other) == (old @fig).has(other) }
 
   @fig.retain(other => other != bat)
   @well.retain(other => other != bat)

@@ -29,6 +29,8 @@ pub type Season {
     :choosing(_) => @past.size == season_length
     :released(groups) => @past.size == season_length and groups.fit()
   }
+  // A dawn is final: no move changes the season's luck, or a night that's over.
+  claim every method { @seed == old @seed and @past.starts_with(old @past) }
 
 pub Season is Json
 
@@ -126,6 +128,9 @@ pub proof fn the_next_dawn_undoes_nothing(dawn: Dawn, next: Dawn, unlucky: [Bat]
 
 // The latest dawn. During a night, that's the dawn to come, if the keeper changes nothing more.
 pub fn Season.latest_dawn(self) -> Dawn {
+  spec choices = if @stage is :night { @tonight } else { @past[@past.size - 1] }
+  claim result.seating == choices.seating and is_fed_as_chosen(result.night, choices.hand_fed)
+
   nights = if @stage is :night { @past + [@tonight] } else { @past }
   replay(@seed, nights).last() else panic("a season always has a night")
 }
@@ -137,23 +142,61 @@ pub fn Season.night_number(self) -> Int {
 
 // Each of the keeper's moves does nothing at any stage but its own.
 
+spec fn only_plans_tonight(before: Season, after: Season) -> Bool {
+  after.past == before.past
+    and after.stage == before.stage
+    and (before.stage is :night or after.tonight == before.tonight)
+}
+
 pub fn Season.swap(edit self, bat: Bat, other: Bat) {
+  claim only_plans_tonight(old self, self) and @tonight.hand_fed == old @tonight.hand_fed
+
   if @stage is :night { @tonight.seating.swap(bat, other) }
 }
 
 pub fn Season.set_gap(edit self, gap: Gap, is_closed: Bool) {
+  claim only_plans_tonight(old self, self) and @tonight.hand_fed == old @tonight.hand_fed
+
   if @stage is :night { @tonight.seating.set_gap(gap, is_closed) }
 }
 
 pub fn Season.hand_feed(edit self, bat: Bat) {
+  claim only_plans_tonight(old self, self) and @tonight.seating == old @tonight.seating
+  claim if old @stage is :night and (old self).latest_dawn().night.can_hand_feed(bat) {
+    @tonight.hand_fed == old @tonight.hand_fed + [bat]
+  } else {
+    identical(self, old self)
+  }
+
   if @stage is :night and @latest_dawn().night.can_hand_feed(bat) { @tonight.hand_fed.push(bat) }
 }
 
 pub fn Season.take_back_feed(edit self, bat: Bat) {
+  claim only_plans_tonight(old self, self) and @tonight.seating == old @tonight.seating
+  claim every other: Bat {
+    had = (old @tonight.hand_fed).count(fed => fed == other)
+    @tonight.hand_fed.count(fed => fed == other)
+      == had - Int(@stage is :night and other == bat and had > 0)
+  }
+
+  if @stage is not :night { return }
   if @tonight.hand_fed.find(bat) is some(at) { _ = @tonight.hand_fed.remove(at) }
 }
 
 pub fn Season.wait_for_dawn(edit self) {
+  claim if old @stage is :night {
+    @stage is :dawn
+      and @past == old @past + [old @tonight]
+      and @tonight == Choices { seating: old @tonight.seating }
+  } else {
+    identical(self, old self)
+  }
+
+  // The dawn is just what the night foresaw.
+  claim if (old self).latest_dawn() returns foreseen and @latest_dawn() returns dawn {
+    dawn == foreseen
+  }
+
   if @stage is not :night { return }
   @past.push(@tonight)
   @tonight.hand_fed.clear()
@@ -162,6 +205,9 @@ pub fn Season.wait_for_dawn(edit self) {
 
 // Goes on to the next night, or after the last one, to the choice of groups.
 pub fn Season.leave_dawn(edit self) {
+  claim identical(self, Season { ..old self, stage: @stage })
+  claim if old @stage is :dawn { @stage is :night | :choosing(_) } else { @stage == old @stage }
+
   if @stage is not :dawn { return }
   @stage = if @past.size < season_length {
     :night
@@ -171,6 +217,13 @@ pub fn Season.leave_dawn(edit self) {
 }
 
 pub fn Season.regroup(edit self, bat: Bat, site: Site, position: Size) {
+  claim identical(self, Season { ..old self, stage: @stage })
+  claim if old @stage is :choosing(_) {
+    @stage is :choosing(groups) and groups.at(site).has(bat)
+  } else {
+    @stage == old @stage
+  }
+
   :choosing(groups) = @stage else return
   var moved = groups
   moved.move(bat, site, position)
@@ -178,5 +231,12 @@ pub fn Season.regroup(edit self, bat: Bat, site: Site, position: Size) {
 }
 
 pub fn Season.release(edit self) {
+  claim identical(self, Season { ..old self, stage: @stage })
+  claim if old @stage is :choosing(groups) and groups.fit() {
+    @stage == :released(groups)
+  } else {
+    @stage == old @stage
+  }
+
   if @stage is :choosing(groups) and groups.fit() { @stage = :released(groups) }
 }

@@ -30,6 +30,14 @@ test "a move that comes at the wrong stage changes nothing" {
   expect season == before
 }
 
+test "feed can't be taken back at dawn, even if a save has some planned" {
+  choices = Choices { seating: Seating(), hand_fed: [:bruma] }
+  saved = Season { seed: 1, past: [choices], tonight: choices, stage: :dawn }
+  var season = json.decode<Season>(json.encode(saved))
+  season.take_back_feed(:bruma)
+  expect season == saved
+}
+
 test "an overfull site holds up the release" {
   var season = at_release()
   season.regroup(:isla, :fig, 0)

@@ -60,6 +60,10 @@ pub fn pairs(bats: [Bat]) -> List<(Bat, Bat)> {
     }
   }
 
+  claim every later in 0..bats.size {
+    every earlier in 0..later { result.has((bats[earlier], bats[later])) }
+  }
+
   var found = List<(Bat, Bat)>()
   for at, bat in bats {
     invariant every one: Bat {
@@ -75,6 +79,10 @@ pub fn pairs(bats: [Bat]) -> List<(Bat, Bat)> {
       }
     }
 
+    invariant every second in 0..bats.size {
+      every first in 0..min(second, at) { found.has((bats[first], bats[second])) }
+    }
+
     spec before = found
     later = bats[at + 1..]
     for done, other in later {
@@ -88,6 +96,9 @@ pub fn pairs(bats: [Bat]) -> List<(Bat, Bat)> {
           }
         }
       }
+
+      invariant every pair in before { found.has(pair) }
+      invariant every second in at + 1..at + 1 + done { found.has((bat, bats[second])) }
 
       found.push((bat, other))
     }

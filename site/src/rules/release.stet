@@ -98,19 +98,58 @@ pub fn weak_spot(bonds: Bonds, group: [Bat], bat: Bat) -> Bat? {
   claim (result is none)
     == every other in group + [bat] { not bad_night(bonds, group, [bat, other]).left_out.has(bat) }
 
+  claim if result is some(other) {
+    (other == bat or group.has(other)) and bad_night(bonds, group, [bat, other]).left_out.has(bat)
+  }
+
+  claim (result == bat) == bad_night(bonds, group, [bat, bat]).left_out.has(bat)
+
   if bad_night(bonds, group, [bat, bat]).left_out.has(bat) { return bat }
   group.first_where(other => bad_night(bonds, group, [bat, other]).left_out.has(bat))
 }
 
+fn safe_among(bonds: Bonds, group: [Bat]) -> List<Bat> {
+  claim every bat: Bat {
+    result.count(it => it == bat)
+      == if group.has(bat) and weak_spot(bonds, group, bat) is none {
+        group.count(it => it == bat)
+      } else {
+        0
+      }
+  }
+
+  group.filter(bat => weak_spot(bonds, group, bat) is none)
+}
+
 pub fn Groups.safe_bats(self, bonds: Bonds) -> List<Bat> {
-  Site.all.flat_map(site => {
-    group = @at(site)
-    group.filter(bat => weak_spot(bonds, group, bat) is none)
-  })
+  // Each safe bat is listed once, and no other is listed.
+  claim every bat in @fig {
+    result.count(it => it == bat) == Int(weak_spot(bonds, @fig, bat) is none)
+  }
+
+  claim every bat in @well {
+    result.count(it => it == bat) == Int(weak_spot(bonds, @well, bat) is none)
+  }
+
+  safe_among(bonds, @fig) + safe_among(bonds, @well)
 }
 
 // The first of the nights that leave the most bats out, or else of those that take the most gifts.
 pub fn hardest_night(bonds: Bonds, group: [Bat]) -> BadNight? {
+  claim if group.size >= 2 { result is not none }
+  claim if result is some(hardest) {
+    any pair in bats.pairs(group) { hardest == bad_night(bonds, group, [pair.0, pair.1]) }
+  }
+
+  claim if result is some(hardest) {
+    every later in 0..group.size {
+      every earlier in 0..later {
+        bad_night(bonds, group, [group[earlier], group[later]]).left_out.size
+          <= hardest.left_out.size
+      }
+    }
+  }
+
   bats.pairs(group)
     .map(((bat, other)) => bad_night(bonds, group, [bat, other]))
     .min_by(night => (-night.left_out.size, -night.gifts.size))
@@ -129,5 +168,10 @@ fn all_splits() -> List<Groups> {
 
 // A split that keeps as many bats safe as any can.
 pub fn best_groups(bonds: Bonds) -> Groups {
+  claim all_splits().has(result)
+  claim every groups in all_splits() {
+    groups.safe_bats(bonds).size <= result.safe_bats(bonds).size
+  }
+
   all_splits().max_by(groups => groups.safe_bats(bonds).size) else panic("there are 126 splits")
 }

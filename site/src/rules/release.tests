@@ -1,3 +1,6 @@
+import random
+import ./drawn { Pasts, bonds_from }
+
 fn with_friends(friends: [(Bat, Bat)]) -> Bonds {
   var bonds = Bonds()
   for (bat, other) in friends {
@@ -59,4 +62,87 @@ test "a move can overfill a site" {
   expect groups.at(:fig) == [:alba, :isla, :bruma, :canela, :dulce, :eco] and not groups.fit()
   groups.move(:alba, :well, 99)
   expect groups.at(:well) == [:fresa, :greta, :haba, :alba] and groups.fit()
+}
+
+// The keeper may put a group in any order.
+fn shuffled(seed: Int) -> List<Bat> {
+  var order: List<Bat> = Bat.all
+  var rng = random.new(seed)
+  rng.shuffle(edit order)
+  order
+}
+
+// The slow way: play every night on which one or two of the group miss.
+fn every_bad_night(bonds: Bonds, group: [Bat]) -> List<BadNight> {
+  var nights = List<BadNight>()
+  for at, bat in group {
+    for other in group[..at + 1] { nights.push(bad_night(bonds, group, [bat, other])) }
+  }
+
+  nights
+}
+
+fn never_left_out(bonds: Bonds, group: [Bat]) -> List<Bat> {
+  nights = every_bad_night(bonds, group)
+  group.filter(bat => not nights.any(night => night.left_out.has(bat)))
+}
+
+fn every_subset(order: [Bat]) -> List<List<Bat>> {
+  var subsets: List<List<Bat>> = [[]]
+  for bat in order { subsets.append(subsets.map(subset => subset + [bat])) }
+  subsets
+}
+
+test "no split that fits does better than the best, at either site and in any order" (
+  pasts: Pasts,
+  seed: Int,
+) {
+  set_time_limit(120s)
+  (bonds, order) = (bonds_from(pasts), shuffled(seed))
+  var counts = List<Int>()
+  for fig in every_subset(order).filter(subset => subset.size is 4 | 5) {
+    well = order.filter(bat => not fig.has(bat))
+    counts.push(never_left_out(bonds, fig).size + never_left_out(bonds, well).size)
+  }
+
+  best = best_groups(bonds)
+  expect counts.size == 252 and best.fit()
+  expect counts.max() == best.safe_bats(bonds).size
+}
+
+type Headcount = Int where 0 <= it <= bat_count
+
+test "the safe bats are those whom no bad night leaves out, even at an overfull site" (
+  pasts: Pasts,
+  seed: Int,
+  at_fig: Headcount,
+) {
+  (bonds, order) = (bonds_from(pasts), shuffled(seed))
+  groups = Groups { fig: order[..at_fig], well: order[at_fig..] }
+  expect groups.safe_bats(bonds)
+    == never_left_out(bonds, groups.fig) + never_left_out(bonds, groups.well)
+  expect groups.fit() == (at_fig is 4 | 5)
+}
+
+test "no night leaves more out than the hardest, or as many with more gifts" (
+  pasts: Pasts,
+  seed: Int,
+  size: Headcount,
+) {
+  (bonds, order) = (bonds_from(pasts), shuffled(seed))
+  nights =
+    every_bad_night(bonds, order[..size]).filter(night => night.unlucky[0] != night.unlucky[1])
+  expect hardest_night(bonds, order[..size]).map(night => (night.left_out.size, night.gifts.size))
+    == nights.map(night => (night.left_out.size, night.gifts.size)).max()
+}
+
+test "the report's hardest night leaves nobody out just when the whole group is safe" (
+  pasts: Pasts,
+  seed: Int,
+  is_five: Bool,
+) {
+  (bonds, order) = (bonds_from(pasts), shuffled(seed))
+  group = order[..4 + Int(is_five)]
+  hardest = hardest_night(bonds, group) else panic("four bats make a pair")
+  expect hardest.left_out.is_empty() == (safe_among(bonds, group) == group)
 }

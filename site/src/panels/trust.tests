@@ -19,6 +19,14 @@ test "a chance to repay is pointed out when it's being missed" {
   swap(tab, :haba, :isla)
   expect tab.texts(css("[data-case=fresa] .chance"))
     == ["Haba owes her, and could repay it tonight."]
+
+  // Fresa needs two, so the chance lasts until the keeper has given her both.
+  tab.click("Hand feed Fresa")
+  expect tab.count(css(".chance")) == 1
+  tab.click("Hand feed Fresa")
+  expect tab.count(css(".chance")) == 0
+  tab.click("Take back from Fresa")
+  expect tab.count(css(".chance")) == 1
 }
 
 test "a repaid favor shows in the ledger, the web and the count" {

@@ -1,7 +1,8 @@
 // What can be read off the roost: how two bats stand, what a gift means, and who else might help.
 import ./bats { Bat }
 import ./bonds { Bond }
-import ./roost { Dawn }
+import ./perches { Seating }
+import ./roost { Dawn, Night }
 import ./sharing { Gift, are_together }
 
 // The strongest thing that one bat is to another, strongest first.
@@ -45,6 +46,10 @@ pub fn meaning_of(dawn: Dawn, gift: Gift) -> Meaning {
 
 pub fn gifts_to(dawn: Dawn, bat: Bat) -> List<Gift> { dawn.gifts.filter(gift => gift.taker == bat) }
 
+fn feeds(dawn: Dawn, giver: Bat, taker: Bat) -> Bool {
+  dawn.gifts.any(gift => gift.pair() == (giver, taker))
+}
+
 // Pairs who groomed for the first time, and so will share from now on. Family always would.
 pub fn new_partners(dawn: Dawn) -> List<(Bat, Bat)> {
   dawn.groomed.filter(((bat, other)) => dawn.night.bonds.between(bat, other).generosity() == 0)
@@ -64,12 +69,35 @@ pub fn out_of_reach(dawn: Dawn, bat: Bat) -> List<Bat> {
   })
 }
 
+// Whether she'd feed the taker if they had a perch to themselves, with the right third bat on it.
+fn could_feed(night: Night, giver: Bat, taker: Bat) -> Bool {
+  claim if result {
+    any seating: Seating { feeds(night.until_dawn(seating), giver, taker) }
+  }
+
+  for third in Bat.all {
+    if third == giver or third == taker { continue }
+    var seating = Seating()
+    for place, bat in [giver, taker, third] { seating.swap(bat, seating.places[place]) }
+    if feeds(night.until_dawn(seating), giver, taker) { return true }
+  }
+
+  false
+}
+
 // Those who'd become her friends by feeding her tonight, but won't as things are.
 pub fn missed_chances(dawn: Dawn, bat: Bat) -> List<Bat> {
+  // The keeper is never sent looking for a seating that doesn't exist.
+  claim every debtor in result {
+    dawn.night.bonds.between(debtor, bat).owes()
+      and not feeds(dawn, debtor, bat)
+      and any seating: Seating { feeds(dawn.night.until_dawn(seating), debtor, bat) }
+  }
+
   Bat.all.filter(other => {
-    has_food_to_spare(dawn, other)
-      and meaning(dawn.night.bonds.between(other, bat)) == :new_friendship
-      and not gifts_to(dawn, bat).any(gift => gift.giver == other)
+    meaning(dawn.night.bonds.between(other, bat)) == :new_friendship
+      and not feeds(dawn, other, bat)
+      and could_feed(dawn.night, other, bat)
   })
 }
 

@@ -1,3 +1,6 @@
+// A well fed roost that already has these bonds.
+pub fn with_bonds(bonds: Bonds) -> Roost { Roost { ..Roost(), bonds } }
+
 test "a day costs three portions, and a meal fills the belly" {
   var seating = Seating()
   seating.swap(:bruma, :greta)

@@ -1,0 +1,101 @@
+import random
+import ./bonds { Bonds }
+import ./hunts
+import ./roost { Roost, with_bonds }
+
+// The ways to hang three bats on each perch, with each gap open or closed.
+fn every_seating() -> List<Seating> {
+  var found = List<Seating>()
+  for first in trios(Bat.all) {
+    for middle in trios(Bat.all.filter(bat => not first.has(bat))) {
+      var seating = hung(first + middle)
+      for closed in 0..4 {
+        seating.set_gap(0, closed % 2 == 1)
+        seating.set_gap(1, closed >= 2)
+        found.push(seating)
+      }
+    }
+  }
+
+  found
+}
+
+fn trios(among: [Bat]) -> List<List<Bat>> {
+  var found = List<List<Bat>>()
+  for at, bat in among {
+    for (second, third) in bats.pairs(among[at + 1..]) { found.push([bat, second, third]) }
+  }
+
+  found
+}
+
+// A seating that begins with these bats.
+fn hung(order: [Bat]) -> Seating {
+  var seating = Seating()
+  for at, bat in order { seating.swap(bat, seating.places[at]) }
+  seating
+}
+
+expect every_seating().size == 1680 * 4
+
+fn befriends(dawn: Dawn, debtor: Bat, bat: Bat) -> Bool {
+  not dawn.night.bonds.between(debtor, bat).is_lasting()
+    and dawn.roost.bonds.between(debtor, bat).is_lasting()
+}
+
+test "the hint names just the debtors whom another seating would let repay" (
+  seed: Int,
+  keeper: Int,
+) {
+  set_time_limit(120s)
+  seatings = every_seating()
+  var rng = random.new(keeper), roost = Roost(), order: List<Bat> = Bat.all
+  for unlucky in hunts.unlucky_bats(seed) {
+    var night = roost.hunt(unlucky)
+    night.hand_feed(Bat.all[rng.below(9)])
+    rng.shuffle(edit order)
+    var now = hung(order)
+    for gap in 0..2 { now.set_gap(gap, rng.below(2) == 0) }
+    dawn = night.until_dawn(now)
+    for bat in night.missed {
+      expect missed_chances(dawn, bat) == Bat.all.filter(debtor => {
+        night.bonds.between(debtor, bat).owes()
+          and not night.bonds.between(debtor, bat).is_lasting()
+          and not befriends(dawn, debtor, bat)
+          and night.bellies[Int(bat)] < 3 < night.bellies[Int(debtor)]  // This saves a long search.
+          and seatings.any(seating => befriends(night.until_dawn(seating), debtor, bat))
+      })
+    }
+
+    roost = dawn.roost
+  }
+}
+
+// Haba owes Isla a favor.
+fn isla_with(friends: [Bat]) -> Roost {
+  var bonds = Bonds()
+  for bat in friends + [:haba] {
+    bonds.note_grooming(:isla, bat)
+    bonds.note_favor(:isla, bat)
+  }
+
+  for bat in friends { bonds.note_favor(bat, :isla) }
+  with_bonds(bonds)
+}
+
+test "nobody could repay a bat whom the keeper has fed enough" {
+  var night = isla_with([]).hunt([:isla])
+  expect missed_chances(night.until_dawn(Seating()), :isla) == [:haba]
+  night.hand_feed(:isla)
+  expect missed_chances(night.until_dawn(Seating()), :isla).is_empty()
+}
+
+test "nobody could repay a bat if whoever else hangs on their perch would feed her first" {
+  crowded = isla_with(Bat.all[..7]).hunt([:isla])
+  expect not every_seating().any(seating => befriends(crowded.until_dawn(seating), :haba, :isla))
+  expect missed_chances(crowded.until_dawn(Seating()), :isla).is_empty()
+
+  // Greta is a stranger, so she can take the third place.
+  roomy = isla_with(Bat.all[..6]).hunt([:isla])
+  expect missed_chances(roomy.until_dawn(Seating()), :isla) == [:haba]
+}

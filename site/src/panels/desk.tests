@@ -81,3 +81,16 @@ test "a bat who's in care isn't suggested as a helper" {
   expect tab.texts(css("[data-case=fresa] .hint"))
     == ["Eco and Isla would share, but can't reach her."]
 }
+
+test "a case doesn't deny help from another perch while that help is coming" {
+  tab = open_tab("/")
+  for _ in 0..6 { pass_night(tab) }
+  swap(tab, :haba, :greta)
+  tab.click("Push the first two perches together")
+  expect case_of(tab, :fresa) == [
+    "Fresa needs 3",
+    "1 short: she'd go into care",
+    "2 from Haba friends",
+    "Nobody out of her reach would feed her.",
+  ]
+}

@@ -71,7 +71,7 @@ view Hints(bat: Bat, is_in_danger: Bool) {
   if is_in_danger {
     <p class="hint">
       if @willing.is_empty() {
-        "Nobody on another perch can help."
+        "Nobody out of her reach would feed her."
       } else {
         "{names(@willing)} would share, but can't reach her."
       }

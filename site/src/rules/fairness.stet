@@ -14,6 +14,7 @@ pub data Supper {
 pub spec fn Supper.is_fair(self) -> Bool {
   @adds_up()
     and @starves_no_giver()
+    and @feeds_only_the_hungry()
     and @keeps_to_reach_and_limits()
     and @leaves_nobody_needlessly_hungry()
     and @favors_the_trusted()
@@ -34,6 +35,13 @@ pub spec fn Supper.starves_no_giver(self) -> Bool {
   }
 
   stops_at_need and every gift in @gifts { @after[gift.giver.index()] >= daily_need }
+}
+
+// No food is passed on or traded back, which would earn favors and leave the bellies as they were.
+pub spec fn Supper.feeds_only_the_hungry(self) -> Bool {
+  every gift in @gifts {
+    @before[gift.taker.index()] < daily_need < @before[gift.giver.index()]
+  }
 }
 
 // A gift is whole portions, to a bat within reach, and no more than their bond allows. A giver

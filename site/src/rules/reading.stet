@@ -41,6 +41,13 @@ pub fn meaning(bond: Bond) -> Meaning {
 }
 
 pub fn meaning_of(dawn: Dawn, gift: Gift) -> Meaning {
+  // The ledger announces a friendship just when one begins.
+  claim if dawn.gifts.has(gift) {
+    (result == :new_friendship)
+      == (not dawn.night.bonds.between(gift.giver, gift.taker).is_friendship()
+        and dawn.roost.bonds.between(gift.giver, gift.taker).is_friendship())
+  }
+
   meaning(dawn.night.bonds.between(gift.giver, gift.taker))
 }
 
@@ -50,8 +57,32 @@ fn feeds(dawn: Dawn, giver: Bat, taker: Bat) -> Bool {
   dawn.gifts.any(gift => gift.pair() == (giver, taker))
 }
 
+spec fn begin_to_share(dawn: Dawn, bat: Bat, other: Bat) -> Bool {
+  dawn.night.bonds.between(bat, other).generosity() == 0
+    and dawn.roost.bonds.between(bat, other).generosity() > 0
+}
+
+proof fn only_grooming_wins_over_a_stranger(dawn: Dawn, bat: Bat, other: Bat) {
+  spec are_strangers = dawn.night.bonds.between(bat, other).generosity() == 0
+  claim are_strangers == (dawn.night.bonds.between(other, bat).generosity() == 0)
+  claim begin_to_share(dawn, bat, other)
+    == (are_strangers and (dawn.groomed.has((bat, other)) or dawn.groomed.has((other, bat))))
+
+  prove if are_strangers { not feeds(dawn, bat, other) and not feeds(dawn, other, bat) }
+  prove (dawn.groomed.has((bat, other)) or dawn.groomed.has((other, bat)))
+    == (bats.times_paired(dawn.groomed, bat, other) > 0)
+}
+
 // Pairs who groomed for the first time, and so will share from now on. Family always would.
 pub fn new_partners(dawn: Dawn) -> List<(Bat, Bat)> {
+  claim every bat: Bat {
+    every other: Bat {
+      (result.has((bat, other)) or result.has((other, bat))) == begin_to_share(dawn, bat, other)
+    }
+  } by {
+    only_grooming_wins_over_a_stranger(dawn, bat, other)
+  }
+
   dawn.groomed.filter(((bat, other)) => dawn.night.bonds.between(bat, other).generosity() == 0)
 }
 
@@ -61,6 +92,16 @@ fn has_food_to_spare(dawn: Dawn, bat: Bat) -> Bool {
 
 // Those who have food and would give her some, if they hung closer.
 pub fn out_of_reach(dawn: Dawn, bat: Bat) -> List<Bat> {
+  claim if not dawn.night.away.has(bat) {
+    every other: Bat {
+      result.has(other)
+        == (not dawn.seating.can_reach(other, bat)
+          and not dawn.night.away.has(other)
+          and dawn.night.bellies[other.index()] > sharing.daily_need
+          and dawn.night.bonds.between(other, bat).generosity() > 0)
+    }
+  }
+
   huddles = dawn.seating.huddles(dawn.night.away)
   Bat.all.filter(other => {
     has_food_to_spare(dawn, other)

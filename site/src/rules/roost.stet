@@ -167,6 +167,10 @@ pub fn Night.until_dawn(self, seating: Seating) -> Dawn {
   gifts = sharing.share(edit bellies, @bonds, seating.huddles(@away))
   in_care = Bat.all.filter(bat => bellies[bat.index()] < daily_need)
   groomed = grooming_pairs(seating, @away + in_care)
+  prove every bat: Bat {
+    (@away + in_care).has(bat) == (@away.has(bat) or in_care.has(bat))
+  }
+
   bonds = remember(@bonds, gifts, groomed)
   prove every giver: Bat {
     every taker: Bat {

@@ -108,6 +108,25 @@ pub fn share(edit bellies: Bellies, bonds: Bonds, huddles: [Huddle]) -> List<Gif
       bellies[bat.index()] == (old bellies)[bat.index()] + received(gifts, bat) - given(gifts, bat)
     }
 
+    invariant every place in 0..bat_count {
+      min((old bellies)[place], daily_need)
+        <= bellies[place]
+        <= max((old bellies)[place], daily_need)
+    }
+
+    invariant every gift in gifts {
+      (old bellies)[gift.taker.index()] < daily_need < (old bellies)[gift.giver.index()]
+        and 1 <= gift.portions <= bonds.between(gift.giver, gift.taker).generosity()
+        and are_together(huddles, gift.giver, gift.taker)
+    }
+
+    invariant bellies.sum() == (old bellies).sum()
+    invariant every later in 0..gifts.size {
+      every earlier in 0..later {
+        goes_before(bonds, gifts[earlier].pair(), gifts[later].pair())
+      }
+    }
+
     invariant every past in offers[..at] {
       bellies[past.giver.index()] <= daily_need or is_met(past, bellies, gifts)
     }

@@ -42,6 +42,13 @@ test "exactly half the feed is enough for its star" {
   expect tab.texts(css(".honors .won p")).last() == "3 of 6 portions left"
 }
 
+test "less than half the feed loses its star, though nobody needed care" {
+  tab = open_saved(keeper.play(8, true))
+  tab.click("Release them")
+  expect tab.texts(css(".honors .won p")).last() == "0 stays in care"
+  expect tab.texts(css(".honors p")).last() == "2 of 6 portions left"
+}
+
 test "the keeper can try any two bats' bad night" {
   tab = release_well()
   for bat in ["Greta", "Isla", "Canela", "Dulce"] { tab.click("Give {bat} a bad night") }
@@ -95,4 +102,11 @@ test "a new season has new luck, and trying again has the same" {
   again = release_well()
   again.click("Try this one again")
   expect again.is_visible("Night 1: A dark night") and saved_seed(again) == 1
+}
+
+test "the last season is followed by the first" {
+  tab = open_saved(keeper.play(season.last_seed, false))
+  tab.click("Release them")
+  tab.click("Start a new season")
+  expect saved_seed(tab) == 1
 }

@@ -46,3 +46,7 @@ test "each night has as many misses as its weather says, and every bat has a tur
   expect nights.map(night => Set.of(night).size) == forecast.map(weather => weather.misses)
   for bat in Bat.all { expect nights.count(night => night.has(bat)) >= 2 }
 }
+
+test "the first two nights are the same in every season" (seed: Int) {
+  expect unlucky_bats(seed)[..2] == [[:bruma, :dulce], [:eco, :haba]]
+}

@@ -97,9 +97,6 @@ pub fn pairs(bats: [Bat]) -> List<(Bat, Bat)> {
         }
       }
 
-      invariant every pair in before { found.has(pair) }
-      invariant every second in at + 1..at + 1 + done { found.has((bat, bats[second])) }
-
       found.push((bat, other))
     }
   }

@@ -68,6 +68,7 @@ proof fn only_grooming_wins_over_a_stranger(dawn: Dawn, bat: Bat, other: Bat) {
   claim begin_to_share(dawn, bat, other)
     == (are_strangers and (dawn.groomed.has((bat, other)) or dawn.groomed.has((other, bat))))
 
+  // Strangers give each other nothing, so no favor can have changed their bond.
   prove if are_strangers { not feeds(dawn, bat, other) and not feeds(dawn, other, bat) }
   prove (dawn.groomed.has((bat, other)) or dawn.groomed.has((other, bat)))
     == (bats.times_paired(dawn.groomed, bat, other) > 0)

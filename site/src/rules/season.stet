@@ -68,12 +68,7 @@ fn begin_night(roost: Roost, unlucky: [Bat], choices: Choices) -> Night {
   claim begins_from(result, roost, unlucky) and is_fed_as_chosen(result, choices.hand_fed)
 
   var night = roost.hunt(unlucky)
-  for at, bat in choices.hand_fed {
-    invariant begins_from(night, roost, unlucky) and is_fed_as_chosen(night, choices.hand_fed[..at])
-
-    night.hand_feed(bat)
-  }
-
+  for bat in choices.hand_fed { night.hand_feed(bat) }
   night
 }
 

@@ -24,34 +24,71 @@ The brief leaves the numbers open, so these are this page's choices.
 
 - A good hunt fills a bat to five portions, and a day uses three. With fewer than three she's hungry. If she still is at dawn, she's taken into care, misses a night and comes back full.
 - Perch mates groom at dawn. Strangers give each other nothing, bats who have groomed give one portion a night, and family and friends give up to two. Two bats are friends once each has fed the other.
-- Trust is 4 for kinship, 1 for having groomed, 1 for owing a favor and 2 for each favor repaid. The most trusting giver goes first, and ties go by the alphabet.
+- Trust is 4 for kinship, 1 for having groomed, 1 for owing a favor and 2 for each favor repaid. The most trusting giver goes first, and ties go by the alphabet: first the giver's name, and then the taker's.
+- A hint says that a bat "could repay it tonight" only if some seating lets her, with the hand feeding as it stands. If it names several, each could, though perhaps not all at once.
 - Two to four hunts fail each night, by the weather. The first two nights are the same in every season, and the rest follow from the season's number, whatever the keeper does.
 - Each release site has room for five, and only family and friendship survive the journey. A bat is safe if she's fed whenever she and any one group mate both come home two portions short.
 - There's a star if all nine are safe, one if nobody ever needed care, and one for managing that with half the feed left.
 
 ## What's proved
 
-These hold for every input, by the claims in site/src/rules.
+These hold for every input, by the claims in site/src/rules. A claim covers the calls that return: that the page never panics is only tested.
 
-- **Sharing moves whole portions, and never changes the roost's total.** The list of gifts accounts exactly for each bat's gain or loss.
-- **A bat never gives away what she needs to reach tomorrow,** so no giver ends up in care that dawn. Nobody is given more than she needs.
-- **A bat chooses by kinship and remembered favors.** No gift is more than the bond allows, or goes to a bat out of reach. A giver never passes over a hungry bat for one she trusts less, and nobody stays hungry beside a willing bat with food to spare, unless that bat has given her its limit. The trust score, the recording of grooming and favors, and which perches are within reach are only tested.
-- **A bat left dangerously hungry at dawn is always in care,** and no other bat is. She's full again the next night.
-- Hand feeding moves one portion from the supply to the roost, only for a hungry bat, and changes no bond.
-- Every bat has one place on a perch, and goes to exactly one site. No site is overfull at the release.
-- The check on a bat's safety passes just when no pairing with a group mate leaves her unfed. Counting the safe bats, and finding the best split and the hardest night, are only tested.
+**Sharing,** at every dawn, foreseen or past, and on every bad night in the wild:
+
+- It moves whole portions, and never changes the total. The list of gifts accounts exactly for each bat's gain or loss.
+- Food goes only from a bat with some to spare to a hungry one. Nobody gives away what she needs to reach tomorrow, or is given more than she needs.
+- A giver feeds a taker at most once a night, within the bond's limit. No food crosses an open gap, or passes to or from a bat in care. In the wild, only family and friends at the same site share.
+- The most trusting giver goes first, and ties go by the alphabet. In her turn a bat gives all that she's willing and able to, so nobody loses a favor to one whose turn is later.
+
+**Bonds:**
+
+- Trust and each night's limit are as the rules above say, and two bats always agree about their past.
+- A dawn records one favor for each gift in its ledger, one grooming for each two perch mates who aren't in care, and nothing else.
+- Outside a family there's no favor before grooming, and no night makes a bat willing to give less than she was.
+- The journey keeps kinship and repaid favors, and nothing else.
+
+**Care and feed:**
+
+- A bat left dangerously hungry at dawn is always in care, and no other bat is. She's full the next night. Only a failed hunt can put her there.
+- A failed hunt leaves a bat a day's need poorer, and a good one fills her.
+- Hand feeding moves one portion from the supply to the bat who was named, just when she's hungry and there's feed left. It changes no bond. Over a season, what's left and what was fed add up to the supply.
+
+**The season:**
+
+- In a replay, each night starts from the last dawn's bellies, bonds, feed and patients, with that night's luck, seating and hand feeding.
+- Each dawn is the one that the night foresaw. No move changes the choices of a night that's over, or does anything at the wrong stage.
+- Every bat has just one place, and a swap moves only the two who were named. Every bat goes to exactly one site, and no site is overfull at the release.
+
+**The release:**
+
+- A bat is counted as safe just when no pairing with a group mate leaves her unfed. If the page names such a mate, that night does leave her unfed.
+- No two bats' bad night leaves more out than the hardest night does.
+- The best split keeps as many safe as any of the 126 that are tried. That those stand for every split, at either site and in any order, is only tested.
+
+**Hints and news:**
+
+- A bat who "could repay it tonight" owes the favor, isn't repaying it as things stand, and would in some seating. That the hint misses nobody is only tested, since it tries just the seatings that give the two a perch with both gaps open.
+- Those who "would share, but can't reach her" are just the willing bats with food to spare beyond an open gap. That doesn't promise that moving one will be enough.
+- A gift is tagged as making new friends, and two bats as newly willing to share, just when that's so.
+
+A save is checked as it's read. One that has lost or copied a bat, or is at an impossible stage, gives a fresh season.
 
 ## What's only tested
 
-- Sharing agrees with a slow model that hands over one portion at a time, and each dawn is what the night foresaw.
+- What the claims take from the code: the numbers (five portions, three a day, six of feed, three to a perch and room for five), who is family, and that the bats are listed by the alphabet.
+- Which hunts fail. Three seasons' luck is pinned, since saves depend on it.
+- Sharing agrees, gift by gift, with a slow model that hands over one portion at a time.
+- On generated bonds, the best split is compared with all 252 that fit, and the hardest night with every pair's, including its tie on gifts. In generated seasons, the hint about repaying is compared with a search of all 6,720 seatings.
+- The stars, the count of friendships, the season's table, and that starting over needs a yes.
 - A computer keeper wins all three stars in the first season, and one who never moves a bat falls short in each of the first five. Whether every later season can be won outright isn't known.
-- Everything that's drawn or written on the page. The page tests read back the cases, ledger, web, streams, verdicts and table, and try dragging, touch, the keys, interrupted gestures, two tabs, a damaged save and a phone's width. The animations and the look were checked only by eye.
+- That each control makes the right move, and everything that's drawn or written on the page, including which dawn and bonds it's drawn from. The page tests read back the cases, ledger, web, streams, verdicts and table, and try dragging, touch, the keys, interrupted gestures, two tabs, a damaged save and a phone's width. The animations and the look were checked only by eye.
 
 ## The code
 
 | In site/src | |
 |-|-|
-| rules/ | The game, with no vars or views. Start at sharing.stet |
+| rules/ | The game, with no vars or views. Start at sharing.stet, whose claims are in fairness.stet |
 | game.stet, attention.stet | The saved season, and which bat is picked |
 | scene/ | The roost's picture, and dragging in it |
 | panels/ | The calendar, tonight's cases, the ledger, the web of trust and the guide |

@@ -57,7 +57,7 @@ These hold for every input, by the claims in site/src/rules. A claim covers the 
 **The season:**
 
 - In a replay, each night starts from the last dawn's bellies, bonds, feed and patients, with that night's luck, seating and hand feeding.
-- Each dawn is the one that the night foresaw. No move changes the choices of a night that's over, or does anything at the wrong stage.
+- Each dawn is the one that the night foresaw. Short of starting over, no move changes the choices of a night that's over, or does anything at the wrong stage.
 - Every bat has just one place, and a swap moves only the two who were named. Every bat goes to exactly one site, and no site is overfull at the release.
 
 **The release:**

@@ -72,6 +72,31 @@ pub fn play(seed: Seed, moves_bats: Bool) -> Season {
   season
 }
 
+fn named(initial: u8) -> Bat {
+  Bat.all.first_where(bat => bat.name[0] == initial) else panic("no bat has that initial")
+}
+
+// Plays a season from notes, and stops before the last one's dawn. A night such as "AGE-HBF+CDI/b"
+// has the first gap open and the second closed, and one portion of feed for Bruma.
+pub fn follow(seed: Seed, notes: Str) -> Season {
+  var season = Season(seed)
+  for at, note in notes.lower_ascii().words().list() {
+    if at > 0 {
+      season.wait_for_dawn()
+      season.leave_dawn()
+    }
+
+    for place in 0..9 {
+      season.swap(named(note[place + place / 3]), season.tonight.seating.places[place])
+    }
+
+    for gap in 0..2 { season.set_gap(gap, note[4 * gap + 3] == '+') }
+    for fed in 12..note.size { season.hand_feed(named(note[fed])) }
+  }
+
+  season
+}
+
 // The bats who can be kept safe, the stays in care and the feed that's left.
 fn outcome(played: Season) -> (Int, Int, Int) {
   dawns = season.replay(played.seed, played.past)

@@ -1,7 +1,8 @@
 import random
 import ./bonds { Bonds }
+import ./drawn { Pasts, bonds_from }
 import ./hunts
-import ./roost { Roost, with_bonds }
+import ./roost { Roost, with_bonds, with_lean_bats }
 
 // The ways to hang three bats on each perch, with each gap open or closed.
 fn every_seating() -> List<Seating> {
@@ -69,6 +70,36 @@ test "the hint names just the debtors whom another seating would let repay" (
 
     roost = dawn.roost
   }
+}
+
+// Random seasons leave most bats out of each other's way. Here nobody is: each of the others is
+// either a friend who'd feed the hungry bat first, or a hungry friend of her debtor.
+test "the hint agrees with a search of every seating when the roost is thick with friends" (
+  pasts: Pasts,
+  seed: Int,
+) {
+  set_time_limit(120s)
+  var rng = random.new(seed), order: List<Bat> = Bat.all
+  rng.shuffle(edit order)
+  (debtor, bat, others) = (order[0], order[1], order[2..])
+  if bats.are_kin(debtor, bat) { return }
+  dependents = others[..rng.below(4)]
+
+  var drawn = pasts
+  for at, pair in bats.pairs(Bat.all) {
+    if pair == (bat, debtor) { drawn[at] = :fed(done: 1, had: 0) }
+    if pair == (debtor, bat) { drawn[at] = :fed(done: 0, had: 1) }
+    for other in others {
+      friend = if dependents.has(other) { debtor } else { bat }
+      if pair == (other, friend) or pair == (friend, other) { drawn[at] = :fed(done: 1, had: 1) }
+    }
+  }
+
+  night = with_lean_bats(bonds_from(drawn), dependents).hunt(dependents + [bat])
+  dawn = night.until_dawn(Seating())
+  expect missed_chances(dawn, bat).has(debtor)
+    == (not befriends(dawn, debtor, bat)
+      and every_seating().any(seating => befriends(night.until_dawn(seating), debtor, bat)))
 }
 
 // Haba owes Isla a favor.

@@ -1,6 +1,13 @@
 // A well fed roost that already has these bonds.
 pub fn with_bonds(bonds: Bonds) -> Roost { Roost { ..Roost(), bonds } }
 
+// The same, but these bats have only what they need, so a failed hunt will leave them empty.
+pub fn with_lean_bats(bonds: Bonds, lean: [Bat]) -> Roost {
+  var bellies = Roost().bellies
+  for bat in lean { bellies[bat.index()] = daily_need }
+  Roost { ..Roost(), bonds, bellies }
+}
+
 test "a day costs three portions, and a meal fills the belly" {
   var seating = Seating()
   seating.swap(:bruma, :greta)

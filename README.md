@@ -25,7 +25,7 @@ The brief leaves the numbers open, so these are this page's choices.
 - A good hunt fills a bat to five portions, and a day uses three. With fewer than three she's hungry. If she still is at dawn, she's taken into care, misses a night and comes back full.
 - Perch mates groom at dawn. Strangers give each other nothing, bats who have groomed give one portion a night, and family and friends give up to two. Two bats are friends once each has fed the other.
 - Trust is 4 for kinship, 1 for having groomed, 1 for owing a favor and 2 for each favor repaid. The most trusting giver goes first, and ties go by the alphabet: first the giver's name, and then the taker's.
-- A hint says that a bat "could repay it tonight" only if some seating lets her, with the hand feeding as it stands. If it names several, each could, though perhaps not all at once.
+- A hint says that a bat "could repay it tonight" if that would make a new friendship, and some seating lets her, with the hand feeding as it stands. If it names several, each could, though perhaps not all at once.
 - Two to four hunts fail each night, by the weather. The first two nights are the same in every season, and the rest follow from the season's number, whatever the keeper does.
 - Each release site has room for five, and only family and friendship survive the journey. A bat is safe if she's fed whenever she and any one group mate both come home two portions short.
 - There's a star if all nine are safe, one if nobody ever needed care, and one for managing that with half the feed left.
@@ -68,7 +68,7 @@ These hold for every input, by the claims in site/src/rules. A claim covers the 
 
 **Hints and news:**
 
-- A bat who "could repay it tonight" owes the favor, isn't repaying it as things stand, and would in some seating. That the hint misses nobody is only tested, since it tries just the seatings that give the two a perch with both gaps open.
+- A bat who "could repay it tonight" owes the favor, isn't repaying it as things stand, and would in some seating. That the hint misses nobody is only tested: it tries one seating for each set of bats that could be within reach of the two.
 - Those who "would share, but can't reach her" are just the willing bats with food to spare beyond an open gap. That doesn't promise that moving one will be enough.
 - A gift is tagged as making new friends, and two bats as newly willing to share, just when that's so.
 
@@ -79,7 +79,7 @@ A save is checked as it's read. One that has lost or copied a bat, or is at an i
 - What the claims take from the code: the numbers (five portions, three a day, six of feed, three to a perch and room for five), who is family, and that the bats are listed by the alphabet.
 - Which hunts fail. Three seasons' luck is pinned, since saves depend on it.
 - Sharing agrees, gift by gift, with a slow model that hands over one portion at a time.
-- On generated bonds, the best split is compared with all 252 that fit, and the hardest night with every pair's, including its tie on gifts. In generated seasons, the hint about repaying is compared with a search of all 6,720 seatings.
+- On generated bonds, the best split is compared with all 252 that fit, and the hardest night with every pair's, including its tie on gifts. In generated seasons, and in roosts that are thick with friends, the hint about repaying is compared with a search of all 6,720 seatings.
 - The stars, the count of friendships, the season's table, and that starting over needs a yes.
 - A computer keeper wins all three stars in the first season, and one who never moves a bat falls short in each of the first five. Whether every later season can be won outright isn't known.
 - That each control makes the right move, and everything that's drawn or written on the page, including which dawn and bonds it's drawn from. The page tests read back the cases, ledger, web, streams, verdicts and table, and try dragging, touch, the keys, interrupted gestures, two tabs, a damaged save and a phone's width. The animations and the look were checked only by eye.

@@ -104,6 +104,27 @@ pub fn pairs(bats: [Bat]) -> List<(Bat, Bat)> {
   found
 }
 
+// Every way to pick this many of the nine, once each.
+pub fn selections(count: Int) -> List<List<Bat>> {
+  var found = List<List<Bat>>()
+  for chosen in 0..(1 << bat_count) {
+    picked = Bat.all.filter(bat => (chosen >> bat.index()) & 1 == 1)
+    if picked.size == count { found.push(picked) }
+  }
+
+  found
+}
+
+// There are just this many, so if none is repeated, none is missing.
+test "the selections are all there, and all different" {
+  (count, ways) = each((3, 84), (5, 126), (6, 84), (9, 1))
+  found = selections(count)
+  expect found.size == ways and Set.of(found).size == ways
+  expect found.all(
+    picked => picked.size == count and picked == Bat.all.filter(bat => picked.has(bat))
+  )
+}
+
 expect pairs([:alba, :eco, :isla]) == [(:alba, :eco), (:alba, :isla), (:eco, :isla)]
 expect Bat.all.size == bat_count
 

@@ -1,7 +1,7 @@
 // What can be read off the roost: how two bats stand, what a gift means, and who else might help.
 import ./bats { Bat }
 import ./bonds { Bond }
-import ./perches { Seating }
+import ./perches { Seating, perch_count, perch_size }
 import ./roost { Dawn, Night }
 import ./sharing { Gift, are_together }
 
@@ -111,17 +111,22 @@ pub fn out_of_reach(dawn: Dawn, bat: Bat) -> List<Bat> {
   })
 }
 
-// Whether she'd feed the taker if they had a perch to themselves, with the right third bat on it.
+// Whether she'd feed the taker in some seating. All that matters is who's within their reach, so
+// this tries each huddle that one, two or three perches could hold. A larger one can work where no
+// single perch does, since the others in it may see to each other.
 fn could_feed(night: Night, giver: Bat, taker: Bat) -> Bool {
   claim if result {
     any seating: Seating { feeds(night.until_dawn(seating), giver, taker) }
   }
 
-  for third in Bat.all {
-    if third == giver or third == taker { continue }
-    var seating = Seating()
-    for place, bat in [giver, taker, third] { seating.swap(bat, seating.places[place]) }
-    if feeds(night.until_dawn(seating), giver, taker) { return true }
+  for perches in 1..=perch_count {
+    for huddle in bats.selections(perches * perch_size) {
+      if not huddle.has(giver) or not huddle.has(taker) { continue }
+      var seating = Seating()
+      for place, bat in huddle { seating.swap(bat, seating.places[place]) }
+      for gap in 0..perches - 1 { seating.set_gap(gap, true) }
+      if feeds(night.until_dawn(seating), giver, taker) { return true }
+    }
   }
 
   false

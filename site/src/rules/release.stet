@@ -156,15 +156,7 @@ pub fn hardest_night(bonds: Bonds, group: [Bat]) -> BadNight? {
 }
 
 // The two sites are alike, so this only has the splits in which the fig takes five.
-fn all_splits() -> List<Groups> {
-  var splits = List<Groups>()
-  for chosen in 0..(1 << bat_count) {
-    at_fig = Bat.all.filter(bat => (chosen >> bat.index()) & 1 == 1)
-    if at_fig.size == site_room { splits.push(Groups(at_fig)) }
-  }
-
-  splits
-}
+fn all_splits() -> List<Groups> { bats.selections(site_room).map(at_fig => Groups(at_fig)) }
 
 // A split that keeps as many bats safe as any can.
 pub fn best_groups(bonds: Bonds) -> Groups {

@@ -2,7 +2,7 @@
 import json
 import test_tabs { BrowserTab, css, open_blank_tab }
 import ./rules/bats { Bat }
-import ./rules/season { Season }
+import ./rules/season { Season, Seed }
 
 pub fn in_roost(bat: Bat) -> Text { css(".bat[data-bat={bat.name}]") }
 
@@ -51,4 +51,25 @@ pub fn open_saved(season: Season) -> BrowserTab {
   tab.store(:local, "season", json.encode(season))
   tab.visit("/")
   tab
+}
+
+// A season in which this many nights have gone by, and the keeper did nothing.
+pub fn after_nights(seed: Seed, nights: Int) -> Season {
+  var idle = Season(seed)
+  for _ in 0..nights {
+    idle.wait_for_dawn()
+    idle.leave_dawn()
+  }
+
+  idle
+}
+
+pub fn released(seed: Seed) -> Season {
+  var over = after_nights(seed, 12)
+  over.release()
+  over
+}
+
+pub fn saved_in(tab: BrowserTab) -> Season? {
+  json.try_decode<Season>(try tab.stored(:local, "season"))
 }

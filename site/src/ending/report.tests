@@ -1,8 +1,7 @@
-import json
 import test_tabs { BrowserTab, css }
-import ../helpers { open_saved }
+import ../helpers { open_saved, released, saved_in }
 import ../rules/keeper
-import ../rules/season { Season }
+import ../rules/season
 
 with test_tabs
 
@@ -15,16 +14,7 @@ fn release_well() -> BrowserTab {
 }
 
 // Nobody moves and nobody is hand fed.
-fn release_neglected() -> BrowserTab {
-  var season = Season(1)
-  for _ in 0..12 {
-    season.wait_for_dawn()
-    season.leave_dawn()
-  }
-
-  season.release()
-  open_saved(season)
-}
+fn release_neglected() -> BrowserTab { open_saved(released(1)) }
 
 test "a well kept roost wins every star, and that outlasts a reload" {
   tab = release_well()
@@ -91,22 +81,18 @@ test "the table adds up each bat's season, with the most generous first" {
   expect kept.texts(css("tbody td:nth-child(5)", text: "1")).size == 2
 }
 
-fn saved_seed(tab: BrowserTab) -> Int? {
-  (try json.try_decode<Season>(try tab.stored(:local, "season"))).seed
-}
-
 test "a new season has new luck, and trying again has the same" {
   tab = release_well()
   tab.click("Start a new season")
-  expect tab.is_visible("Night 1: A dark night") and saved_seed(tab) == 2
+  expect tab.is_visible("Night 1: A dark night") and saved_in(tab)?.seed == 2
   again = release_well()
   again.click("Try this one again")
-  expect again.is_visible("Night 1: A dark night") and saved_seed(again) == 1
+  expect again.is_visible("Night 1: A dark night") and saved_in(again)?.seed == 1
 }
 
 test "the last season is followed by the first" {
   tab = open_saved(keeper.play(season.last_seed, false))
   tab.click("Release them")
   tab.click("Start a new season")
-  expect saved_seed(tab) == 1
+  expect saved_in(tab)?.seed == 1
 }

@@ -16,7 +16,7 @@ Each night a few bats come home hungry, and the page shows who would feed them a
 - **Hand feed** a bat from the season's six portions. You can take them back until dawn.
 - **Wait for dawn** to see who gave what to whom. The moons at the top open earlier dawns.
 
-After the last night you split the roost between two release sites. The season is saved in the browser after every move.
+After the last night you split the roost between two release sites. The season is saved in the browser after every move, and every tab shares it. In a tab that has fallen behind, as a frozen one may, the first move is dropped and the page catches up.
 
 ## The rules
 

@@ -82,6 +82,13 @@ test "the game goes on when nothing can be saved" {
   expect tab.is_visible("Night 2: A dark night")
 }
 
+test "it also goes on past the last night that could be saved" {
+  tab = open_saved(helpers.after_nights(1, 3))
+  tab.set_storage_full(true)
+  for _ in 0..2 { pass_night(tab) }
+  expect tab.is_visible("Night 6: Full moon")
+}
+
 test "pressing things at random never breaks the page" {
   set_time_limit(180s)
   open_tab("/").run_random_steps(60)

@@ -1,7 +1,7 @@
 // The season that's being played, which is saved in the browser after every move.
 import storage
 import ./rules/bats { Bat }
-import ./rules/perches { Gap }
+import ./rules/perches { Gap, Perch, perch_count }
 import ./rules/release { Site }
 import ./rules/season { Season }
 
@@ -24,26 +24,39 @@ pub live bonds = if @is_night { @dawn.night.bonds } else { @dawn.roost.bonds }
 // The bats whom the best choice of groups would keep safe, if they were released now.
 pub live could_be_safe = release.best_groups(@bonds).safe_bats(@bonds)
 
-pub fn swap(bat: Bat, other: Bat) { @saved.change(it => it.swap(bat, other)) }
-
-pub fn set_gap(gap: Gap, is_closed: Bool) { @saved.change(it => it.set_gap(gap, is_closed)) }
-
-pub fn hand_feed(bat: Bat) { @saved.change(it => it.hand_feed(bat)) }
-
-pub fn take_back_feed(bat: Bat) { @saved.change(it => it.take_back_feed(bat)) }
-
-pub fn wait_for_dawn() { @saved.change(it => it.wait_for_dawn()) }
-
-pub fn leave_dawn() { @saved.change(it => it.leave_dawn()) }
-
-pub fn regroup(bat: Bat, site: Site, position: Size) {
-  @saved.change(it => it.regroup(bat, site, position))
+// A tab that was frozen hasn't heard what another has saved since. So a move is made only if the
+// saved season is the one on the screen, and otherwise the page just catches up.
+fn play(move: pure fn(edit Season)) {
+  shown = @current
+  @saved.change(it => if it == shown { move(edit it) })
 }
 
-pub fn release_groups() { @saved.change(it => it.release()) }
+pub fn swap(bat: Bat, other: Bat) { play(it => it.swap(bat, other)) }
+
+pub fn set_gap(gap: Gap, is_closed: Bool) { play(it => it.set_gap(gap, is_closed)) }
+
+// A perch joins the neighbor that it's pulled toward, and leaves the one behind it.
+pub fn slide(perch: Perch, is_forward: Bool) {
+  play(it => {
+    if perch > 0 { it.set_gap(perch - 1, not is_forward) }
+    if perch < perch_count - 1 { it.set_gap(perch, is_forward) }
+  })
+}
+
+pub fn hand_feed(bat: Bat) { play(it => it.hand_feed(bat)) }
+
+pub fn take_back_feed(bat: Bat) { play(it => it.take_back_feed(bat)) }
+
+pub fn wait_for_dawn() { play(it => it.wait_for_dawn()) }
+
+pub fn leave_dawn() { play(it => it.leave_dawn()) }
+
+pub fn regroup(bat: Bat, site: Site, position: Size) { play(it => it.regroup(bat, site, position)) }
+
+pub fn release_groups() { play(it => it.release()) }
 
 // Begins the same season again.
-pub fn retry() { @saved.set(Season(@current.seed)) }
+pub fn retry() { play(it => it = Season(it.seed)) }
 
 // Each season has its own run of luck.
-pub fn begin_next_season() { @saved.set(Season(@current.seed % season.last_seed + 1)) }
+pub fn begin_next_season() { play(it => it = Season(it.seed % season.last_seed + 1)) }

@@ -4,7 +4,7 @@ import extra/sortable/dragging
 import ../attention
 import ../game
 import ../rules/bats { Bat }
-import ../rules/perches { Perch, perch_count }
+import ../rules/perches { Perch }
 import ./frame
 import ./layout { Point }
 
@@ -82,17 +82,11 @@ fn follow() {
 fn put_down() {
   match @load {
     some(:bat(bat)) => if @target is some(other) { game.swap(bat, other) }
-    some(:perch(perch)) => if @pull.abs() >= least_pull { slide(perch, @pull > 0.0) }
+    some(:perch(perch)) => if @pull.abs() >= least_pull { game.slide(perch, @pull > 0.0) }
     none => {}
   }
 
   let_go()
-}
-
-// A perch joins the neighbor that it's pulled toward, and leaves the one behind it.
-fn slide(perch: Perch, is_forward: Bool) {
-  if perch > 0 { game.set_gap(perch - 1, not is_forward) }
-  if perch < perch_count - 1 { game.set_gap(perch, is_forward) }
 }
 
 // Puts back whatever is picked or carried.

@@ -81,6 +81,14 @@ test "the table adds up each bat's season, with the most generous first" {
   expect kept.texts(css("tbody td:nth-child(5)", text: "1")).size == 2
 }
 
+test "leaving the report needs a yes" {
+  tab = release_neglected()
+  tab.click(each("Start a new season", "Try this one again"))
+  expect saved_in(tab) == released(1)
+  tab.click("Cancel")
+  expect saved_in(tab) == released(1) and tab.is_visible("2 of 9 can weather a bad night")
+}
+
 test "a new season has new luck, and trying again has the same" {
   tab = release_well()
   tab.click("Start a new season")

@@ -9,6 +9,11 @@ import ./panels/trust { Trust }
 import ./scene/carrying
 import ./scene/scene { Scene }
 
+// A season is erased only after a yes, and nothing goes around the check that's made before a save.
+claim before game.retry() { dialog.confirm returned true }
+claim before game.begin_next_season() { dialog.confirm returned true }
+claim never uses Storage.set except [game.play]
+
 view Page() {
   <div class="page dark" on.keydown.escape={carrying.cancel()}>
     <Masthead/>

@@ -72,6 +72,8 @@ These hold for every input, by the claims in site/src/rules. A claim covers the 
 - Those who "would share, but can't reach her" are just the willing bats with food to spare beyond an open gap. That doesn't promise that moving one will be enough.
 - A gift is tagged as making new friends, and two bats as newly willing to share, just when that's so.
 
+**The save:** the page starts a season over, or leaves it for the next, only after a yes. It saves through just one function, and that this leaves an unseen season alone is only tested. These claims about the page rest on Stet's experimental model of it.
+
 A save is checked as it's read. One that has lost or copied a bat, or is at an impossible stage, gives a fresh season.
 
 ## What's only tested
@@ -80,7 +82,7 @@ A save is checked as it's read. One that has lost or copied a bat, or is at an i
 - Which hunts fail. Three seasons' luck is pinned, since saves depend on it.
 - Sharing agrees, gift by gift, with a slow model that hands over one portion at a time.
 - On generated bonds, the best split is compared with all 252 that fit, and the hardest night with every pair's, including its tie on gifts. In generated seasons, and in roosts that are thick with friends, the hint about repaying is compared with a search of all 6,720 seatings.
-- The stars, the count of friendships, the season's table, and that starting over needs a yes.
+- The stars, the count of friendships and the season's table.
 - A computer keeper wins all three stars in the first season, and one who never moves a bat falls short in each of the first five. Whether every later season can be won outright isn't known.
 - That each control makes the right move, and everything that's drawn or written on the page, including which dawn and bonds it's drawn from. The page tests read back the cases, ledger, web, streams, verdicts and table, and try dragging, touch, the keys, interrupted gestures, two tabs, a damaged save and a phone's width. The animations and the look were checked only by eye.
 
@@ -89,7 +91,8 @@ A save is checked as it's read. One that has lost or copied a bat, or is at an i
 | In site/src | |
 |-|-|
 | rules/ | The game, with no vars or views. Start at sharing.stet, whose claims are in fairness.stet |
-| game.stet, attention.stet | The saved season, and which bat is picked |
+| game.stet, starting_over.stet | The saved season, and the questions before it's erased |
+| attention.stet | Which bat is picked |
 | scene/ | The roost's picture, and dragging in it |
 | panels/ | The calendar, tonight's cases, the ledger, the web of trust and the guide |
 | ending/ | The choice of groups, and the report |

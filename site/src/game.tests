@@ -23,7 +23,7 @@ test "a tab that's behind doesn't end a night that the keeper hasn't seen" {
 test "an old report doesn't erase the season that has been started since" {
   tab = open_saved(released(1))
   save_unheard(tab, after_nights(2, 5))
-  tab.click("Start a new season")
+  make(tab, :next_season)
   expect saved_in(tab) == after_nights(2, 5) and tab.is_visible("Night 6: Full moon")
 }
 
@@ -68,12 +68,19 @@ fn make(tab: BrowserTab, gesture: Gesture) {
       tab.click("Start over")
       tab.click("Back to night 1")
     }
-    :try_again => tab.click("Try this one again")
-    :next_season => tab.click("Start a new season")
+    :try_again => {
+      tab.click("Try this one again")
+      tab.click("Back to night 1")
+    }
+    :next_season => {
+      tab.click("Start a new season")
+      tab.click("On to the next season")
+    }
   }
 }
 
 test "each gesture changes the season that's on the screen" {
+  set_time_limit(120s)
   gesture = each(Gesture.all)
   tab = open_saved(ready_for(gesture, 1))
   make(tab, gesture)
@@ -81,6 +88,7 @@ test "each gesture changes the season that's on the screen" {
 }
 
 test "no gesture changes a season that isn't, even at the same stage" {
+  set_time_limit(120s)
   gesture = each(Gesture.all)
   tab = open_saved(ready_for(gesture, 1))
   save_unheard(tab, ready_for(gesture, 2))

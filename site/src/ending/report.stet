@@ -4,6 +4,7 @@ import ../game
 import ../rules/bats { Bat, bat_count }
 import ../rules/release { Groups, Site }
 import ../rules/roost { feed_supply }
+import ../starting_over
 import ../words { names_then }
 import ./records { Records }
 import ./wild { Wild }
@@ -31,8 +32,10 @@ pub view Report(groups: Groups) {
       </p>
       <Honors safe={@safe.size}/>
       <div class="again">
-        <button class="primary" on.click={game.begin_next_season()}>"Start a new season"</button>
-        <button on.click={game.retry()}>"Try this one again"</button>
+        <button class="primary" on.click={await starting_over.ask_for_next_season()}>
+          "Start a new season"
+        </button>
+        <button on.click={await starting_over.ask_to_retry()}>"Try this one again"</button>
       </div>
     </header>
     for site in Site.all {

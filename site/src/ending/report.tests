@@ -92,9 +92,11 @@ test "leaving the report needs a yes" {
 test "a new season has new luck, and trying again has the same" {
   tab = release_well()
   tab.click("Start a new season")
+  tab.click("On to the next season")
   expect tab.is_visible("Night 1: A dark night") and saved_in(tab)?.seed == 2
   again = release_well()
   again.click("Try this one again")
+  again.click("Back to night 1")
   expect again.is_visible("Night 1: A dark night") and saved_in(again)?.seed == 1
 }
 
@@ -102,5 +104,6 @@ test "the last season is followed by the first" {
   tab = open_saved(keeper.play(season.last_seed, false))
   tab.click("Release them")
   tab.click("Start a new season")
+  tab.click("On to the next season")
   expect saved_in(tab)?.seed == 1
 }

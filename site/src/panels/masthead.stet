@@ -3,10 +3,10 @@ import icons { Icon }
 import widgets/dialog
 import ../art/drops { Drops }
 import ../art/sky { Moon }
-import ../attention
 import ../game
 import ../rules/hunts { NightIndex, forecast, season_length }
 import ../rules/roost { feed_supply }
+import ../starting_over
 import ./guide { Guide }
 import ./ledger { Ledger }
 
@@ -28,25 +28,13 @@ pub view Masthead() {
         class="ghost icon"
         aria-label="Start over"
         data-tip="Start over"
-        on.click={await ask_to_start_over()}
+        on.click={await starting_over.ask_to_retry()}
       >
         <Icon name={icons.rotate_ccw}/>
       </button>
     </div>
   </header>
   if @is_guide_open { <Guide on.close={@is_guide_open = false}/> }
-}
-
-fn ask_to_start_over() {
-  is_sure = await dialog.confirm(
-    "Start this season over?",
-    detail: "The bats will forget every favor. The same hunts will fail on the same nights.",
-    accept: "Back to night 1",
-    is_destructive: true,
-  )
-  if not is_sure { return }
-  attention.pick(none)
-  game.retry()
 }
 
 // A moon for each night. Those that are over open their dawn's ledger.

@@ -108,3 +108,22 @@ test "a bat who's heading for care is marked until she's provided for" {
   swap(tab, :bruma, :greta)
   expect tab.count(css(".plea")) == 0
 }
+
+test "a key that's held down presses a bat just once" {
+  tab = open_tab("/")
+  tab.press_in(in_roost(:alba), "enter")
+  tab.focus(in_roost(:isla))
+  tab.key_down("enter")
+  tab.key_repeat("enter")
+  tab.key_up("enter")
+  expect lineup(tab) == "IGEHBFCDA" and tab.count(css(picked)) == 0
+}
+
+// A screen reader or a voice command clicks without any pointer going down.
+test "a click with no pointer picks a bat, even after a drag" {
+  tab = open_roost()
+  start_drag(tab, (500.0, 220.0), (175.0, 200.0))
+  tab.pointer_up()
+  tab.fire_event(in_roost(:isla), "click")
+  expect tab.texts(css("{picked} .name")) == ["Isla"]
+}

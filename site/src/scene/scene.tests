@@ -1,5 +1,5 @@
-import test_tabs { BrowserTab, css, open_tab, wait }
-import ../helpers { in_roost, left_of, lineup, swap }
+import test_tabs { BrowserTab, css, open_tab, role, wait }
+import ../helpers { after_nights, in_roost, left_of, lineup, open_saved, released, swap }
 
 with test_tabs
 
@@ -126,4 +126,40 @@ test "a click with no pointer picks a bat, even after a drag" {
   tab.pointer_up()
   tab.fire_event(in_roost(:isla), "click")
   expect tab.texts(css("{picked} .name")) == ["Isla"]
+}
+
+type Press = enter | space | pointerless
+
+// What a press can change: the save, and which bats are picked or unlucky.
+fn after_press(tab: BrowserTab) -> (Text?, List<Text>) {
+  (tab.stored(:local, "season"), tab.texts(css("[aria-pressed=true] > text")))
+}
+
+// The buttons that are drawn in SVG get none of this from the browser.
+test "every way to press a drawn button does what one click does" {
+  set_time_limit(120s)
+  (season, target) = each(
+    (after_nights(1, 0), "Eco"),
+    (after_nights(1, 0), "Push the last two perches together"),
+    (released(1), "Give Isla a bad night"),
+  )
+  clicked = open_saved(season)
+  before = after_press(clicked)
+  clicked.click(role(:button, target))
+  expected = after_press(clicked)
+  expect expected != before
+  clicked.close()
+
+  tab = open_saved(season)
+  press = each(Press.all)
+  if press == :pointerless {
+    tab.fire_event(role(:button, target), "click")
+  } else {
+    tab.focus(role(:button, target))
+    tab.key_down(press.name)
+    for _ in 0..each(0, 1) { tab.key_repeat(press.name) }
+    tab.key_up(press.name)
+  }
+
+  expect after_press(tab) == expected
 }

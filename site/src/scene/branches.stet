@@ -51,8 +51,8 @@ pub view GapButton(gap: Gap) {
     data-tip={@label}
     style.translate="{@at.x}px {@at.y}px"
     on.click={toggle()}
-    on.keydown.enter={toggle()}
-    on.keydown.space.prevent={toggle()}
+    on.keydown.enter={if not event.repeat { toggle() }}
+    on.keydown.space.prevent={if not event.repeat { toggle() }}
   >
     <circle r={if frame.is_narrow { 26 } else { 20 }}/>
     <path

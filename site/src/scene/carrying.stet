@@ -20,6 +20,15 @@ var pressed_at = Point { x: 0.0, y: 0.0 }
 // The browser follows a drag with a click, which mustn't count as a press.
 pub var has_dragged = false
 
+// That click comes at once or not at all. A later one may be a screen reader's.
+task forget_drag {
+  run while @has_dragged
+
+  await Window.wait_for(["pointerup", "pointercancel"])
+  await sleep(300ms)
+  @has_dragged = false
+}
+
 // How far the load has been carried, in the picture's units.
 var offset = Point { x: 0.0, y: 0.0 }
 

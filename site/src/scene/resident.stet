@@ -46,8 +46,8 @@ pub view Resident(bat: Bat) {
     on.pointerenter={if not event.touch { attention.hover(bat) }}
     on.pointerleave={attention.hover(none)}
     on.click={if not carrying.has_dragged { attention.press(bat) }}
-    on.keydown.enter={attention.press(bat)}
-    on.keydown.space.prevent={attention.press(bat)}
+    on.keydown.enter={if not event.repeat { attention.press(bat) }}
+    on.keydown.space.prevent={if not event.repeat { attention.press(bat) }}
   >
     <rect class="spot" x="-44" y="-58" width="88" height="216" rx="18"/>
     <rect class="reach" x="-44" y="-58" width="88" height="48"/>

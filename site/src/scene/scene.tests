@@ -1,5 +1,7 @@
+import json
 import test_tabs { BrowserTab, css, open_tab, role, wait }
 import ../helpers { after_nights, in_roost, left_of, lineup, open_saved, released, swap }
+import ../rules/season { Season }
 
 with test_tabs
 
@@ -69,6 +71,15 @@ test "a drag that's canceled, or ends over nobody, changes nothing" {
   expect lineup(tab) == "AGEHBFCDI" and tab.count(css(picked)) == 0
 }
 
+test "a bat who's carried about and put back isn't left picked" {
+  tab = open_roost()
+  start_drag(tab, (500.0, 220.0), (300.0, 440.0))
+  wait(1s)
+  tab.point_at(css("#roost"), 500.0, 220.0)
+  tab.pointer_up()
+  expect lineup(tab) == "AGEHBFCDI" and tab.count(css(picked)) == 0
+}
+
 test "a perch that's dragged joins one neighbor and leaves the other" {
   tab = open_roost()
   tab.click("Push the first two perches together")
@@ -119,47 +130,50 @@ test "a key that's held down presses a bat just once" {
   expect lineup(tab) == "IGEHBFCDA" and tab.count(css(picked)) == 0
 }
 
-// A screen reader or a voice command clicks without any pointer going down.
+// A screen reader or a voice command may click without any pointer going down.
 test "a click with no pointer picks a bat, even after a drag" {
   tab = open_roost()
   start_drag(tab, (500.0, 220.0), (175.0, 200.0))
   tab.pointer_up()
+  wait(1s)
   tab.fire_event(in_roost(:isla), "click")
   expect tab.texts(css("{picked} .name")) == ["Isla"]
 }
-
-type Press = enter | space | pointerless
 
 // What a press can change: the save, and which bats are picked or unlucky.
 fn after_press(tab: BrowserTab) -> (Text?, List<Text>) {
   (tab.stored(:local, "season"), tab.texts(css("[aria-pressed=true] > text")))
 }
 
+fn go_back_to(tab: BrowserTab, start: Season) {
+  tab.store(:local, "season", json.encode(start))
+  tab.reload()
+}
+
 // The buttons that are drawn in SVG get none of this from the browser.
 test "every way to press a drawn button does what one click does" {
   set_time_limit(120s)
-  (season, target) = each(
+  (start, target) = each(
     (after_nights(1, 0), "Eco"),
     (after_nights(1, 0), "Push the last two perches together"),
     (released(1), "Give Isla a bad night"),
   )
-  clicked = open_saved(season)
-  before = after_press(clicked)
-  clicked.click(role(:button, target))
-  expected = after_press(clicked)
+  button = role(:button, target)
+  tab = open_saved(start)
+  before = after_press(tab)
+  tab.click(button)
+  expected = after_press(tab)
   expect expected != before
-  clicked.close()
 
-  tab = open_saved(season)
-  press = each(Press.all)
-  if press == :pointerless {
-    tab.fire_event(role(:button, target), "click")
-  } else {
-    tab.focus(role(:button, target))
-    tab.key_down(press.name)
-    for _ in 0..each(0, 1) { tab.key_repeat(press.name) }
-    tab.key_up(press.name)
-  }
-
+  go_back_to(tab, start)
+  tab.fire_event(button, "click")
   expect after_press(tab) == expected
+  for (key, repeats) in [("enter", 0), ("enter", 1), ("space", 0), ("space", 1)] {
+    go_back_to(tab, start)
+    tab.focus(button)
+    tab.key_down(key)
+    for _ in 0..repeats { tab.key_repeat(key) }
+    tab.key_up(key)
+    expect after_press(tab) == expected
+  }
 }

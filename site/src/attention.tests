@@ -27,3 +27,35 @@ test "a bat who was under the pointer at the last dawn doesn't hide the next sea
   for label in ["Release them", "Start a new season", "On to the next season"] { tab.click(label) }
   expect tab.texts(css(".detail h3")) == ["0 of 9 ready for a bad night"]
 }
+
+type Interest = picked | pointed_at | old_dawn | bad_night
+
+// Alba and Isla have traded sites.
+fn released_otherwise() -> Season {
+  var other = after_nights(1, 12)
+  other.regroup(:alba, :well, 0)
+  other.regroup(:isla, :fig, 0)
+  other.release()
+  other
+}
+
+fn take_interest(interest: Interest) -> BrowserTab {
+  tab = open_saved(if interest == :bad_night { released(1) } else { after_nights(1, 2) })
+  match interest {
+    :picked => tab.press_in(in_roost(:eco), "enter")
+    :pointed_at => tab.hover(in_roost(:eco))
+    :old_dawn => tab.click("Read dawn 2")
+    :bad_night => tab.click("Give Isla a bad night")
+  }
+
+  tab
+}
+
+test "once another tab has moved on, the page shows just what a reload would" {
+  set_time_limit(120s)
+  tab = take_interest(each(Interest.all))
+  moves_on = [released_otherwise(), Season(2), after_nights(2, 2)]
+  for newer in moves_on[..each(1, 3)] { tab.store(:local, "season", json.encode(newer)) }
+
+  expect tab.screen() == open_tab("/").screen()
+}

@@ -8,6 +8,14 @@ var hovered: Bat? = none
 // The bat whose bonds are shown. It stays on the picked one while her new place is being chosen.
 pub live subject: Bat? = if @picked is some(bat) { bat } else { @hovered }
 
+// Each night and each dawn starts with nobody singled out, even if another tab brought it on.
+task look_afresh {
+  restart on game.past_dawns, game.is_night
+
+  @picked = none
+  @hovered = none
+}
+
 pub fn hover(bat: Bat?) { @hovered = bat }
 
 pub fn pick(bat: Bat?) { @picked = bat }

@@ -59,3 +59,10 @@ test "once another tab has moved on, the page shows just what a reload would" {
 
   expect tab.screen() == open_tab("/").screen()
 }
+
+test "a move within the night doesn't put a picked bat down" {
+  tab = open_saved(after_nights(1, 1))
+  tab.press_in(in_roost(:eco), "enter")
+  tab.click("Hand feed Haba")
+  expect tab.is_visible("Choose a bat to trade places with Eco.")
+}

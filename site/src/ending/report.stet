@@ -39,7 +39,7 @@ pub view Report(groups: Groups) {
       </div>
     </header>
     for site in Site.all {
-      <Wild site={site} group={groups.at(site)} bonds={game.bonds}/>
+      <Wild key={copy groups.at(site)} site={site} group={groups.at(site)} bonds={game.bonds}/>
     }
     <Records dawns={game.past_dawns}/>
   </main>

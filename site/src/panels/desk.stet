@@ -30,7 +30,6 @@ live next_step = if game.is_night {
 }
 
 fn go_on() {
-  attention.pick(none)
   if game.is_night { game.wait_for_dawn() } else { game.leave_dawn() }
 }
 

@@ -41,6 +41,13 @@ pub view Masthead() {
 view Calendar() {
   var reading: NightIndex? = none
 
+  // Another tab may erase the dawn that's being read.
+  task close_ledger {
+    restart on game.past_dawns
+
+    @reading = none
+  }
+
   <nav class="calendar" aria-label="The season's nights">
     for night in 0..season_length {
       is_over = night < game.past_dawns.size

@@ -25,6 +25,8 @@ pub type Groups { fig: List<Bat>, well: List<Bat> }
 pub Groups is Json
 
 pub fn Groups.new(at_fig: [Bat]) -> Groups {
+  claim every bat: Bat { result.fig.has(bat) == at_fig.has(bat) }
+
   Groups {
     fig: Bat.all.filter(bat => at_fig.has(bat)),
     well: Bat.all.filter(bat => not at_fig.has(bat)),
@@ -35,7 +37,11 @@ pub fn Groups.at(self, site: Site) -> read List<Bat> {
   if site == :fig { @fig } else { @well }
 }
 
-pub fn Groups.fit(self) -> Bool { @fig.size <= site_room and @well.size <= site_room }
+pub fn Groups.fit(self) -> Bool {
+  claim result == every site: Site { @at(site).size <= site_room }
+
+  @fig.size <= site_room and @well.size <= site_room
+}
 
 // A position past the end of the group puts her last.
 pub fn Groups.move(edit self, bat: Bat, site: Site, position: Size) {

@@ -34,7 +34,11 @@ pub type Season {
 
 pub Season is Json
 
-pub fn Season.new(seed: Seed) -> Season { Season { seed, tonight: Choices { seating: Seating() } } }
+pub fn Season.new(seed: Seed) -> Season {
+  claim result.seed == seed and result.past.is_empty() and result.tonight.hand_fed.is_empty()
+
+  Season { seed, tonight: Choices { seating: Seating() } }
+}
 
 // The night takes over the roost's bonds, feed and patients. Only the hunt and the keeper's hand
 // have changed any belly.
@@ -126,6 +130,13 @@ pub fn Season.latest_dawn(self) -> Dawn {
   spec choices = if @stage is :night { @tonight } else { @past[@past.size - 1] }
   claim result.seating == choices.seating and is_fed_as_chosen(result.night, choices.hand_fed)
 
+  // It comes of this season's luck, and of every night so far.
+  claim if @stage is :night {
+    replay(@seed, @past + [@tonight]).last() == result
+  } else {
+    replay(@seed, @past).last() == result
+  }
+
   nights = if @stage is :night { @past + [@tonight] } else { @past }
   replay(@seed, nights).last() else panic("a season always has a night")
 }
@@ -145,12 +156,22 @@ spec fn only_plans_tonight(before: Season, after: Season) -> Bool {
 
 pub fn Season.swap(edit self, bat: Bat, other: Bat) {
   claim only_plans_tonight(old self, self) and @tonight.hand_fed == old @tonight.hand_fed
+  claim @tonight.seating.is_closed == old @tonight.seating.is_closed
+  claim if @stage is :night {
+    every place, was in old @tonight.seating.places {
+      @tonight.seating.places[place]
+        == if was == bat { other } else if was == other { bat } else { was }
+    }
+  }
 
   if @stage is :night { @tonight.seating.swap(bat, other) }
 }
 
 pub fn Season.set_gap(edit self, gap: Gap, is_closed: Bool) {
   claim only_plans_tonight(old self, self) and @tonight.hand_fed == old @tonight.hand_fed
+  claim @tonight.seating.places == old @tonight.seating.places
+  claim @tonight.seating.is_closed[1 - gap] == (old @tonight.seating.is_closed)[1 - gap]
+  claim if @stage is :night { @tonight.seating.is_closed[gap] == is_closed }
 
   if @stage is :night { @tonight.seating.set_gap(gap, is_closed) }
 }
@@ -217,6 +238,13 @@ pub fn Season.regroup(edit self, bat: Bat, site: Site, position: Size) {
     @stage is :choosing(groups) and groups.at(site).has(bat)
   } else {
     @stage == old @stage
+  }
+
+  // Nobody else changes sites.
+  claim if old @stage is :choosing(before) and @stage is :choosing(after) {
+    every other: Bat {
+      other == bat or after.at(:fig).has(other) == before.at(:fig).has(other)
+    }
   }
 
   :choosing(groups) = @stage else return

@@ -115,3 +115,16 @@ test "dragging a perch moves neither of its gaps in a season that isn't on the s
   tab.pointer_up()
   expect saved_in(tab) == after_nights(1, 5) and tab.is_visible("Night 6: Full moon")
 }
+
+test "a yes erases only the season that it was asked about" {
+  (question, yes) = each(
+    ("Start over", "Back to night 1"),
+    ("Try this one again", "Back to night 1"),
+    ("Start a new season", "On to the next season"),
+  )
+  tab = open_saved(released(1))
+  tab.click(question)
+  tab.store(:local, "season", json.encode(after_nights(2, 5)))
+  tab.click(yes)
+  expect saved_in(tab) == after_nights(2, 5) and tab.is_visible("Night 6: Full moon")
+}

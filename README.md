@@ -7,6 +7,13 @@ A game in a web page. You keep nine vampire bats for twelve nights, and build en
     stet test           # runs the tests, some of them in Chromium
     stet release        # writes the site to site/dist
 
+## Questions for the owner
+
+- **How bad is the wild's bad night?** Two bats come home two portions short. In the sanctuary a bat who shared or was fed the night before can be three short, and up to four hunts fail at once, so a "safe" bat isn't safe from every night that she's had. No group of four could feed two who are three short, so a harder test would need other group sizes.
+- **Should "Wait for dawn" have the focus as a night begins, and after a reload?** It does from night 2, which is quick with a keyboard. But Space, pressed to scroll, then ends the night for good. The heading could take the focus instead.
+- **Should the keeper be told of a save that can't be read?** The page starts the first season without a word, and the old text stays in the browser as "season.unread".
+- **Should a keeper be able to go back to an earlier season?** Its number isn't shown, and only the next one can be started.
+
 ## How to play
 
 Each night a few bats come home hungry, and the page shows who would feed them as things stand.
@@ -16,7 +23,7 @@ Each night a few bats come home hungry, and the page shows who would feed them a
 - **Hand feed** a bat from the season's six portions. You can take them back until dawn.
 - **Wait for dawn** to see who gave what to whom. The moons at the top open earlier dawns.
 
-After the last night you split the roost between two release sites. The season is saved in the browser after every move, and every tab shares it. In a tab that has fallen behind, as a frozen one may, the first move is dropped and the page catches up.
+After the last night you split the roost between two release sites. The season is saved in the browser after every move, and every tab shares it. In a tab that has fallen behind, as a frozen one may, the first move is dropped and the page catches up. Starting over or starting a new season asks first, and the yes is dropped if another tab has played on meanwhile.
 
 ## The rules
 
@@ -56,9 +63,9 @@ These hold for every input, by the claims in site/src/rules. A claim covers the 
 
 **The season:**
 
-- In a replay, each night starts from the last dawn's bellies, bonds, feed and patients, with that night's luck, seating and hand feeding.
+- In a replay, each night starts from the last dawn's bellies, bonds, feed and patients, with that night's luck, seating and hand feeding. The latest dawn is the last of the season's own replay.
 - Each dawn is the one that the night foresaw. Short of starting over, no move changes the choices of a night that's over, or does anything at the wrong stage.
-- Every bat has just one place, and a swap moves only the two who were named. Every bat goes to exactly one site, and no site is overfull at the release.
+- Every bat has just one place, a swap moves just the two who were named, and a gap opens or closes only as it's told. Every bat goes to exactly one site, moving one leaves the others where they were, and no site is overfull at the release.
 
 **The release:**
 
@@ -72,19 +79,20 @@ These hold for every input, by the claims in site/src/rules. A claim covers the 
 - Those who "would share, but can't reach her" are just the willing bats with food to spare beyond an open gap. That doesn't promise that moving one will be enough.
 - A gift is tagged as making new friends, and two bats as newly willing to share, just when that's so.
 
-**The save:** the page starts a season over, or leaves it for the next, only after a yes. It saves through just one function, and that this leaves an unseen season alone is only tested. These claims about the page rest on Stet's experimental model of it.
+**The save:** the page starts a season over, or leaves it for the next, only after a yes. It saves through just one function. That this leaves an unseen season alone, and that a yes is for the season it was asked about, are only tested. These claims about the page rest on Stet's experimental model of it.
 
 A save is checked as it's read. One that has lost or copied a bat, or is at an impossible stage, gives a fresh season.
 
 ## What's only tested
 
 - What the claims take from the code: the numbers (five portions, three a day, six of feed, three to a perch and room for five), who is family, and that the bats are listed by the alphabet.
+- That the list of splits has each choice of five bats just once.
 - Which hunts fail. Three seasons' luck is pinned, since saves depend on it.
 - Sharing agrees, gift by gift, with a slow model that hands over one portion at a time.
 - On generated bonds, the best split is compared with all 252 that fit, and the hardest night with every pair's, including its tie on gifts. In generated seasons, and in roosts that are thick with friends, the hint about repaying is compared with a search of all 6,720 seatings.
 - The stars, the count of friendships and the season's table.
-- A computer keeper wins all three stars in the first season, and one who never moves a bat falls short in each of the first five. Whether every later season can be won outright isn't known.
-- That each control makes the right move, and everything that's drawn or written on the page, including which dawn and bonds it's drawn from. The page tests read back the cases, ledger, web, streams, verdicts and table, and try dragging, touch, the keys, interrupted gestures, two tabs, a damaged save and a phone's width. The animations and the look were checked only by eye.
+- A computer keeper wins all three stars in the first season, and one who never moves a bat falls short in each of the first five. A one-time search found a three-star plan for each of the 9,999 seasons, and each plan was replayed through these rules. That search knew the whole season's luck, and isn't among the tests.
+- That each control makes the right move, and everything that's drawn or written on the page, including which dawn and bonds it's drawn from. The page tests read back the cases, ledger, web, streams, verdicts and table, and try dragging, touch, the keys and held keys, interrupted gestures, two tabs, a tab that has fallen behind, a damaged save and a phone's width. The animations and the look were checked only by eye.
 
 ## The code
 
@@ -92,7 +100,7 @@ A save is checked as it's read. One that has lost or copied a bat, or is at an i
 |-|-|
 | rules/ | The game, with no vars or views. Start at sharing.stet, whose claims are in fairness.stet |
 | game.stet, starting_over.stet | The saved season, and the questions before it's erased |
-| attention.stet | Which bat is picked |
+| attention.stet | Which bat is picked, or pointed at |
 | scene/ | The roost's picture, and dragging in it |
 | panels/ | The calendar, tonight's cases, the ledger, the web of trust and the guide |
 | ending/ | The choice of groups, and the report |

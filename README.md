@@ -79,7 +79,7 @@ These hold for every input, by the claims in site/src/rules. A claim covers the 
 - Those who "would share, but can't reach her" are just the willing bats with food to spare beyond an open gap. That doesn't promise that moving one will be enough.
 - A gift is tagged as making new friends, and two bats as newly willing to share, just when that's so.
 
-**The save:** the page starts a season over, or leaves it for the next, only after a yes. It saves through just one function. That this leaves an unseen season alone, and that a yes is for the season it was asked about, are only tested. These claims about the page rest on Stet's experimental model of it.
+**The save:** the two functions that erase a season, to start it over or to begin the next, are called only after a yes. No claim stops game.stet from gaining a third. The page saves through just one function. That this leaves an unseen season alone, and that a yes is for the season it was asked about, are only tested. These claims about the page rest on Stet's experimental model of it.
 
 A save is checked as it's read. One that has lost or copied a bat, or is at an impossible stage, gives a fresh season.
 

@@ -1,5 +1,5 @@
 import test_tabs { BrowserTab, css, open_tab }
-import ../helpers { lineup, pass_night, swap }
+import ../helpers { after_nights, lineup, open_saved, pass_night, saved_in, swap }
 import ../rules/bats { Bat }
 
 with test_tabs
@@ -57,6 +57,24 @@ test "a double click doesn't skip the dawn, and nobody can be moved then" {
   expect tab.is_focused("On to night 2")
   swap(tab, :alba, :isla)
   expect lineup(tab) == "AGEHBFCDI"
+}
+
+test "Space and Enter don't end a night that has just been reopened" {
+  tab = open_saved(after_nights(1, 4))
+  tab.resize(390, 800)
+  tab.reload()
+  for key in ["space", "space", "space", "enter"] { tab.press(key) }
+  expect saved_in(tab) == after_nights(1, 4) and tab.is_visible("Night 5: Moonlight")
+}
+
+test "the keys go on from a dawn, but it takes a Tab to end the next night" {
+  tab = open_tab("/")
+  tab.click("Wait for dawn")
+  expect tab.is_focused("On to night 2")
+  for _ in 0..2 { tab.press("enter") }
+  expect tab.is_focused(css("h2", text: "Night 2: A dark night"))
+  for key in ["tab", "enter"] { tab.press(key) }
+  expect tab.is_visible("Dawn 2: Who gave what to whom") and tab.is_focused("On to night 3")
 }
 
 test "a bat who was picked before dawn isn't swapped by the next night's first press" {

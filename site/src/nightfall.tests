@@ -1,0 +1,103 @@
+// However a night comes to be on the screen, it mustn't end until the keeper means it to.
+import json
+import test_tabs { BrowserTab, css, open_blank_tab, wait }
+import ./helpers { after_nights, released, saved_in }
+import ./rules/season { Season }
+
+with test_tabs
+
+type Way =
+  | first_visit
+  | reopened
+  | reloaded
+  | after_dawn
+  | after_a_double_click
+  | started_over
+  | started_over_on_the_first_night
+  | tried_again
+  | next_season
+  | another_tab_went_on
+  | another_tab_changed_seasons
+  | caught_up
+
+fn save_before(way: Way) -> Season? {
+  match way {
+    :first_visit | :started_over_on_the_first_night | :another_tab_changed_seasons => none
+    :tried_again | :next_season => released(1)
+    else => after_nights(1, 4)
+  }
+}
+
+fn bring_on_night(tab: BrowserTab, way: Way) {
+  match way {
+    :first_visit | :reopened => {}
+    :reloaded => {
+      scroll_down(tab)
+      tab.reload()
+    }
+    :after_dawn => {
+      tab.click("Wait for dawn")
+      scroll_down(tab)
+      tab.press("enter")
+    }
+    :after_a_double_click => {
+      tab.click("Wait for dawn")
+      wait(1s)
+      tab.double_click("On to night 6")
+    }
+    :started_over => click_each(tab, ["Start over", "Back to night 1"])
+    :started_over_on_the_first_night => {
+      click_each(tab, ["Hand feed Bruma", "Start over", "Back to night 1"])
+    }
+    :tried_again => click_each(tab, ["Try this one again", "Back to night 1"])
+    :next_season => click_each(tab, ["Start a new season", "On to the next season"])
+    :another_tab_went_on | :another_tab_changed_seasons => {
+      tab.focus("Wait for dawn")
+      newer = if way == :another_tab_went_on { after_nights(1, 5) } else { Season(2) }
+      tab.store(:local, "season", json.encode(newer))
+    }
+    :caught_up => {
+      tab.store(:local, "season", json.encode(after_nights(1, 5)), is_heard: false)
+      tab.double_click("Wait for dawn")
+    }
+  }
+}
+
+fn click_each(tab: BrowserTab, labels: [Str]) {
+  for label in labels { tab.click(label) }
+}
+
+fn scroll_down(tab: BrowserTab) {
+  tab.scroll_by(css(".trust"), 0.0, 2000.0)
+  wait(1s)
+}
+
+// In the last of these windows, the heading and the roost don't both fit.
+test "a night begins at its heading, with the roost in view and the dawn one Tab away" {
+  set_time_limit(300s)
+  way = each(Way.all)
+  (width, height) = each((390, 800), (1280, 800), (844, 390))
+  tab = open_blank_tab()
+  tab.resize(width, height)
+  tab.set_reduced_motion(true)
+  if save_before(way) is some(save) { tab.store(:local, "season", json.encode(save)) }
+  tab.visit("/")
+  bring_on_night(tab, way)
+  expect tab.is_focused(css(".desk h2")) and tab.has_text(css(".desk h2"), "Night")
+  expect 0.0 <= tab.bounding_box(css("#roost")).y < F64(height / 2)
+
+  before = saved_in(tab)
+  for key in ["space", "enter"] { tab.press(key) }
+  expect saved_in(tab) == before
+  for key in ["tab", "enter"] { tab.press(key) }
+  expect saved_in(tab)?.stage == some(:dawn) and tab.is_focused(css(".desk .primary"))
+}
+
+test "a move within the night leaves the focus and the page where they are" {
+  tab = helpers.open_saved(after_nights(1, 4))
+  tab.resize(390, 800)
+  tab.focus("Hand feed Bruma")
+  before = tab.bounding_box(css("#roost"))
+  tab.press("enter")
+  expect tab.is_focused("Hand feed Bruma") and tab.bounding_box(css("#roost")) == before
+}

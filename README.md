@@ -10,7 +10,6 @@ A game in a web page. You keep nine vampire bats for twelve nights, and build en
 ## Questions for the owner
 
 - **How bad is the wild's bad night?** Two bats come home two portions short. In the sanctuary a bat who shared or was fed the night before can be three short, and up to four hunts fail at once, so a "safe" bat isn't safe from every night that she's had. No group of four could feed two who are three short, so a harder test would need other group sizes.
-- **Should "Wait for dawn" have the focus as a night begins, and after a reload?** It does from night 2, which is quick with a keyboard. But Space, pressed to scroll, then ends the night for good. The heading could take the focus instead.
 - **Should the keeper be told of a save that can't be read?** The page starts the first season without a word, and the old text stays in the browser as "season.unread".
 - **Should a keeper be able to go back to an earlier season?** Its number isn't shown, and only the next one can be started.
 
@@ -22,6 +21,8 @@ Each night a few bats come home hungry, and the page shows who would feed them a
 - **Push perches together** with the round buttons, or by dragging a perch, so that food can pass between them.
 - **Hand feed** a bat from the season's six portions. You can take them back until dawn.
 - **Wait for dawn** to see who gave what to whom. The moons at the top open earlier dawns.
+
+When a night begins, or the page opens on one, the page is at its top and the night's heading has the focus. Space and Enter change nothing there, and "Wait for dawn" is one Tab away. At dawn, the button that goes on has the focus.
 
 After the last night you split the roost between two release sites. The season is saved in the browser after every move, and every tab shares it. In a tab that has fallen behind, as a frozen one may, the first move is dropped and the page catches up. Starting over or starting a new season asks first, and the yes is dropped if another tab has played on meanwhile.
 
@@ -92,6 +93,7 @@ A save is checked as it's read. One that has lost or copied a bat, or is at an i
 - On generated bonds, the best split is compared with all 252 that fit, and the hardest night with every pair's, including its tie on gifts. In generated seasons, and in roosts that are thick with friends, the hint about repaying is compared with a search of all 6,720 seatings.
 - The stars, the count of friendships and the season's table.
 - A computer keeper wins all three stars in the first season, and one who never moves a bat falls short in each of the first five. A one-time search found a three-star plan for each of the 9,999 seasons, and each plan was replayed through these rules. That search knew the whole season's luck, and isn't among the tests.
+- That no stray key ends a night. Twelve ways for a night to begin are each tried in three sizes of window.
 - That each control makes the right move, and everything that's drawn or written on the page, including which dawn and bonds it's drawn from. The page tests read back the cases, ledger, web, streams, verdicts and table, and try dragging, touch, the keys and held keys, interrupted gestures, two tabs, a tab that has fallen behind, a damaged save and a phone's width. The animations and the look were checked only by eye.
 
 ## The code

@@ -1,4 +1,4 @@
-// Which bat the keeper has picked, or is pointing at.
+// Which bat the keeper has picked, or is pointing at, and where the focus goes as a night begins.
 import ./game
 import ./rules/bats { Bat }
 
@@ -10,10 +10,22 @@ pub live subject: Bat? = if @picked is some(bat) { bat } else { @hovered }
 
 // Each night and each dawn starts with nobody singled out, even if another tab brought it on.
 task look_afresh {
-  restart on game.past_dawns, game.is_night
+  restart on game.current.seed, game.past_dawns, game.is_night
 
   @picked = none
   @hovered = none
+  if game.is_night { turn_to_tonight() }
+}
+
+// The heading takes the focus, since no key does anything there.
+pub action turn_to_tonight() {
+  overlap if running
+
+  Window.focus("heading")
+
+  // That can scroll the roost out of a short window, and so can a reload, by the next frame.
+  _ = await Window.next_frame()
+  Window.scroll("html", 0, 0)
 }
 
 pub fn hover(bat: Bat?) { @hovered = bat }

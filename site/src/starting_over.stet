@@ -15,6 +15,7 @@ pub fn ask_to_retry() {
   if not is_sure or game.current != asked_about { return }
   attention.pick(none)
   game.retry()
+  attention.turn_to_tonight()
 }
 
 pub fn ask_for_next_season() {

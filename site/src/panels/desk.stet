@@ -37,15 +37,17 @@ pub view Desk() {
   <section class="panel desk">
     <header>
       <div aria-live="polite">
-        <h2>{@heading}</h2>
+        <h2 id="heading" tabindex="-1">{@heading}</h2>
         if game.is_night { <Advice/> }
       </div>
 
-      // The key makes it another button each time, so a double click doesn't skip a dawn.
+      // The key makes it another button each time, so a double click skips no dawn or night.
+      // Nor may its second half leave the focus here, for the next Space to end the night.
       <button
         class="primary"
-        key={@next_step}
-        autofocus={game.current.past.size > 0}
+        key={(game.current.seed, game.night_number, game.is_night)}
+        autofocus={not game.is_night}
+        on.mousedown={event.prevent_default()}
         on.click={go_on()}
       >
         {@next_step}

@@ -8,6 +8,10 @@ fn case_of(tab: BrowserTab, bat: Bat) -> List<Text> {
   tab.texts(css("[data-case={bat.name}] :is(h3, p, li)"))
 }
 
+fn hints_for(tab: BrowserTab, bat: Bat) -> List<Text> {
+  tab.texts(css("[data-case={bat.name}] .hint"))
+}
+
 test "each case says what will happen, and follows the keeper's moves" {
   tab = open_tab("/")
   expect case_of(tab, :bruma)
@@ -111,4 +115,28 @@ test "a case doesn't deny help from another perch while that help is coming" {
     "2 from Haba friends",
     "Nobody out of her reach would feed her.",
   ]
+}
+
+test "a case says when a helper feeds someone else first, and when only the keeper can help" {
+  tab = open_saved(after_nights(1, 5))
+  expect hints_for(tab, :isla) == ["Canela feeds Dulce first."]
+  expect hints_for(tab, :dulce) == ["No seating is enough: she needs at least 1 more from you."]
+  tab.click("Hand feed Dulce")
+  expect case_of(tab, :dulce)[1] == "She'll reach tomorrow" and hints_for(tab, :dulce).is_empty()
+  expect hints_for(tab, :isla) == ["Canela feeds Dulce first."]
+  tab.click("Hand feed Dulce")
+  expect tab.texts(css("[data-case=isla] .sources span:first-child")) == ["1 from Canela"]
+}
+
+test "a helper who's out of reach isn't offered as though she'd be enough" {
+  tab = open_saved(after_nights(9, 10))
+  one_more = "No seating is enough: she needs at least 1 more from you."
+  expect case_of(tab, :fresa)[1] == "3 short: she'd go into care"
+  expect hints_for(tab, :fresa) == ["Eco would share, but can't reach her.", one_more]
+  expect hints_for(tab, :bruma) == ["No seating is enough: she needs at least 3 more from you."]
+  for pair in ["first", "last"] { tab.click("Push the {pair} two perches together") }
+  expect hints_for(tab, :fresa) == ["Eco feeds Alba first.", one_more]
+  tab.click("Hand feed Fresa")
+  expect case_of(tab, :fresa)[1] == "2 short: she'd go into care"
+  expect hints_for(tab, :fresa) == ["Eco feeds Alba first."]
 }

@@ -5,7 +5,7 @@ import ./hunts
 import ./roost { Roost, with_bonds, with_lean_bats }
 
 // The ways to hang three bats on each perch, with each gap open or closed.
-fn every_seating() -> List<Seating> {
+pub fn every_seating() -> List<Seating> {
   var found = List<Seating>()
   for first in trios(Bat.all) {
     for middle in trios(Bat.all.filter(bat => not first.has(bat))) {
@@ -31,7 +31,7 @@ fn trios(among: [Bat]) -> List<List<Bat>> {
 }
 
 // A seating that begins with these bats.
-fn hung(order: [Bat]) -> Seating {
+pub fn hung(order: [Bat]) -> Seating {
   var seating = Seating()
   for at, bat in order { seating.swap(bat, seating.places[at]) }
   seating

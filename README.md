@@ -33,7 +33,11 @@ The brief leaves the numbers open, so these are this page's choices.
 - A good hunt fills a bat to five portions, and a day uses three. With fewer than three she's hungry. If she still is at dawn, she's taken into care, misses a night and comes back full.
 - Perch mates groom at dawn. Strangers give each other nothing, bats who have groomed give one portion a night, and family and friends give up to two. Two bats are friends once each has fed the other.
 - Trust is 4 for kinship, 1 for having groomed, 1 for owing a favor and 2 for each favor repaid. The most trusting giver goes first, and ties go by the alphabet: first the giver's name, and then the taker's.
-- A hint says that a bat "could repay it tonight" if that would make a new friendship, and some seating lets her, with the hand feeding as it stands. If it names several, each could, though perhaps not all at once.
+- A bat who'd go into care has whichever of three hints apply, in this order, with the hand feeding as it stands:
+  - "Alba would share, but can't reach her" names the willing bats with food to spare beyond an open gap.
+  - "Canela feeds Dulce first" is said of each bat within her reach who came home with food to spare, but gives her less than their bond allows. It names all the others whom that bat feeds. The lines and the names go by the alphabet.
+  - "No seating is enough: she needs at least 1 more from you" shows just when every seating leaves her short, and gives the least that any leaves her short by. A seating includes its gaps, and counts even if it leaves another bat hungry. So two bats may each lack this hint, though no one seating feeds both.
+- After those, a hint says that a bat "could repay it tonight" if that would make a new friendship, and some seating lets her, with the hand feeding as it stands. If it names several, each could, though perhaps not all at once.
 - Two to four hunts fail each night, by the weather. The first two nights are the same in every season, and the rest follow from the season's number, whatever the keeper does.
 - Each release site has room for five, and only family and friendship survive the journey. A bat is safe if she's fed whenever she and any one group mate both come home two portions short.
 - There's a star if all nine are safe, one if nobody ever needed care, and one for managing that with half the feed left.

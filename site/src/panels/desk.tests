@@ -113,7 +113,7 @@ test "a case doesn't deny help from another perch while that help is coming" {
     "Fresa needs 3",
     "1 short: she'd go into care",
     "2 from Haba friends",
-    "Nobody out of her reach would feed her.",
+    "No seating is enough: she needs at least 1 more from you.",
   ]
 }
 

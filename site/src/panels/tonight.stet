@@ -2,6 +2,7 @@
 import ../art/bat { Portrait }
 import ../game
 import ../rules/bats { Bat }
+import ../rules/hints { Hint }
 import ../rules/reading
 import ../rules/sharing
 import ../words { names, names_then }
@@ -41,7 +42,7 @@ view Case(bat: Bat) {
       }
       if @hand_fed > 0 { <li>"{@hand_fed} from you, which earns no trust"</li> }
     </ul>
-    <Hints bat={bat} is_in_danger={@is_in_danger}/>
+    <Hints bat={bat}/>
     <footer>
       <button
         class="small"
@@ -64,22 +65,21 @@ view Case(bat: Bat) {
   </li>
 }
 
-view Hints(bat: Bat, is_in_danger: Bool) {
-  live willing = reading.out_of_reach(game.dawn, bat)
+view Hints(bat: Bat) {
   live debtors = reading.missed_chances(game.dawn, bat)
 
-  if is_in_danger {
-    <p class="hint">
-      if @willing.is_empty() {
-        "Nobody out of her reach would feed her."
-      } else {
-        "{names(@willing)} would share, but can't reach her."
-      }
-    </p>
-  }
+  for at, hint in hints.for_bat(game.dawn, bat) key at { <p class="hint">{sentence(hint)}</p> }
   if not @debtors.is_empty() {
     <p class="hint chance">
       "{names_then(@debtors, "owes", "owe")} her, and could repay it tonight."
     </p>
+  }
+}
+
+fn sentence(hint: Hint) -> Text {
+  match hint {
+    :out_of_reach(givers) => "{names(givers)} would share, but can't reach her."
+    :feeds_first(giver, takers) => "{giver.label} feeds {names(takers)} first."
+    :needs_feed(portions) => "No seating is enough: she needs at least {portions} more from you."
   }
 }

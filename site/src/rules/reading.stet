@@ -53,7 +53,7 @@ pub fn meaning_of(dawn: Dawn, gift: Gift) -> Meaning {
 
 pub fn gifts_to(dawn: Dawn, bat: Bat) -> List<Gift> { dawn.gifts.filter(gift => gift.taker == bat) }
 
-fn feeds(dawn: Dawn, giver: Bat, taker: Bat) -> Bool {
+pub fn feeds(dawn: Dawn, giver: Bat, taker: Bat) -> Bool {
   dawn.gifts.any(gift => gift.pair() == (giver, taker))
 }
 
@@ -87,8 +87,8 @@ pub fn new_partners(dawn: Dawn) -> List<(Bat, Bat)> {
   dawn.groomed.filter(((bat, other)) => dawn.night.bonds.between(bat, other).generosity() == 0)
 }
 
-fn has_food_to_spare(dawn: Dawn, bat: Bat) -> Bool {
-  not dawn.night.away.has(bat) and sharing.spare(dawn.night.bellies[bat.index()]) > 0
+pub fn has_food_to_spare(night: Night, bat: Bat) -> Bool {
+  not night.away.has(bat) and sharing.spare(night.bellies[bat.index()]) > 0
 }
 
 // Those who have food and would give her some, if they hung closer.
@@ -105,7 +105,7 @@ pub fn out_of_reach(dawn: Dawn, bat: Bat) -> List<Bat> {
 
   huddles = dawn.seating.huddles(dawn.night.away)
   Bat.all.filter(other => {
-    has_food_to_spare(dawn, other)
+    has_food_to_spare(dawn.night, other)
       and not are_together(huddles, bat, other)
       and dawn.night.bonds.between(other, bat).generosity() > 0
   })

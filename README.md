@@ -82,6 +82,9 @@ These hold for every input, by the claims in site/src/rules. A claim covers the 
 
 - A bat who "could repay it tonight" owes the favor, isn't repaying it as things stand, and would in some seating. That the hint misses nobody is only tested: it tries one seating for each set of bats that could be within reach of the two.
 - Those who "would share, but can't reach her" are just the willing bats with food to spare beyond an open gap. That doesn't promise that moving one will be enough.
+- A bat who'd go into care has at least one of the three hints, and no other bat has any.
+- "No seating is enough" shows just when every seating leaves her short. No seating leaves her short by less than it says, and some seating by just that much. That relies on no more than four bats being hungry, which is proved of every night of every season.
+- A bat who "feeds another first" is within her reach, came home with food to spare, and gives her less than their bond allows. The line names just the others whom that bat feeds, and there's at least one. That no line is missing, and the order of the hints and names, are only tested.
 - A gift is tagged as making new friends, and two bats as newly willing to share, just when that's so.
 
 **The save:** the two functions that erase a season, to start it over or to begin the next, are called only after a yes. No claim stops game.stet from gaining a third. The page saves through just one function. That this leaves an unseen season alone, and that a yes is for the season it was asked about, are only tested. These claims about the page rest on Stet's experimental model of it.
@@ -94,7 +97,7 @@ A save is checked as it's read. One that has lost or copied a bat, or is at an i
 - That the list of splits has each choice of five bats just once.
 - Which hunts fail. Three seasons' luck is pinned, since saves depend on it.
 - Sharing agrees, gift by gift, with a slow model that hands over one portion at a time.
-- On generated bonds, the best split is compared with all 252 that fit, and the hardest night with every pair's, including its tie on gifts. In generated seasons, and in roosts that are thick with friends, the hint about repaying is compared with a search of all 6,720 seatings.
+- On generated bonds, the best split is compared with all 252 that fit, and the hardest night with every pair's, including its tie on gifts. In generated seasons, and in roosts that are thick with friends, the hint about repaying is compared with a search of all 6,720 seatings. So are the other hints on the page, through six seasons of random moves.
 - The stars, the count of friendships and the season's table.
 - A computer keeper wins all three stars in the first season, and one who never moves a bat falls short in each of the first five. A one-time search found a three-star plan for each of the 9,999 seasons, and each plan was replayed through these rules. That search knew the whole season's luck, and isn't among the tests.
 - That no stray key ends a night. Twelve ways for a night to begin are each tried in three sizes of window.

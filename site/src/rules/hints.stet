@@ -1,8 +1,10 @@
 // Why a bat is heading for care, and whether another seating could save her.
 import ./bats { Bat }
-import ./reading { feeds, has_food_to_spare, out_of_reach }
-import ./roost { Dawn, Night }
-import ./sharing
+import ./perches { Seating }
+import ./prospects { least_shortfall, most_from, passed }
+import ./reading { feeds, out_of_reach }
+import ./roost { Dawn }
+import ./sharing { are_together }
 
 pub type Hint =
   | out_of_reach(givers: List<Bat>)
@@ -10,15 +12,49 @@ pub type Hint =
   | needs_feed(portions: Int)
 
 pub fn for_bat(dawn: Dawn, bat: Bat) -> List<Hint> {
-  if not dawn.roost.in_care.has(bat) { return [] }
-  var hints = List<Hint>()
-  willing = out_of_reach(dawn, bat)
-  if not willing.is_empty() { hints.push(:out_of_reach(willing)) }
-  for giver in giving_less(dawn, bat) {
-    hints.push(:feeds_first(giver, others_fed(dawn, giver, bat)))
+  // No bat goes into care without a word of why, and no other bat has these hints.
+  claim result.is_empty() == not dawn.roost.in_care.has(bat)
+
+  // The keeper is asked for feed just when no seating would do.
+  claim if result.any(hint => hint is :needs_feed(_)) {
+    every seating: Seating {
+      if dawn.night.until_dawn(seating) returns other { other.roost.in_care.has(bat) }
+    }
+  } else if dawn.night.has_few_hungry() {
+    any seating: Seating {
+      if dawn.night.until_dawn(seating) returns other { not other.roost.in_care.has(bat) }
+    }
+  }
+
+  claim every hint in result {
+    match hint {
+      :out_of_reach(givers) => not givers.is_empty() and givers == out_of_reach(dawn, bat)
+      :feeds_first(giver, takers) => giving_less(dawn, bat).has(giver)
+        and not takers.is_empty()
+        and takers == others_fed(dawn, giver, bat)
+      :needs_feed(portions) => portions == least_shortfall(dawn.night, bat)
+    }
   }
 
   least = least_shortfall(dawn.night, bat)
+  proof prospects.no_dawn_does_better(dawn, bat)
+  if not dawn.roost.in_care.has(bat) { return [] }
+  (willing, less) = (out_of_reach(dawn, bat), giving_less(dawn, bat))
+  prove every giver in less { not others_fed(dawn, giver, bat).is_empty() } by {
+    prospects.only_another_comes_first(dawn, giver, bat)
+  }
+
+  prove every giver: Bat {
+    willing.has(giver)
+      or less.has(giver)
+      or passed(dawn.gifts, giver, bat) == most_from(dawn.night, giver, bat)
+  } by {
+    prospects.passed_is_one_gift(dawn, giver, bat)
+  }
+
+  var hints = List<Hint>()
+  if not willing.is_empty() { hints.push(:out_of_reach(willing)) }
+  hints.extend(less.map(giver => Hint.feeds_first(giver, others_fed(dawn, giver, bat))))
   if least > 0 { hints.push(:needs_feed(least)) }
   hints
 }
@@ -26,28 +62,26 @@ pub fn for_bat(dawn: Dawn, bat: Bat) -> List<Hint> {
 // Those within her reach who came home with food to spare, but give her less than their bond
 // allows.
 fn giving_less(dawn: Dawn, bat: Bat) -> List<Bat> {
+  claim if not dawn.night.away.has(bat) {
+    every giver: Bat {
+      result.has(giver)
+        == (dawn.seating.can_reach(giver, bat)
+          and passed(dawn.gifts, giver, bat) < most_from(dawn.night, giver, bat))
+    }
+  }
+
   huddles = dawn.seating.huddles(dawn.night.away)
   Bat.all.filter(giver => {
-    sharing.are_together(huddles, giver, bat)
+    are_together(huddles, giver, bat)
       and passed(dawn.gifts, giver, bat) < most_from(dawn.night, giver, bat)
   })
 }
 
 fn others_fed(dawn: Dawn, giver: Bat, bat: Bat) -> List<Bat> {
+  claim every other: Bat {
+    result.has(other)
+      == (other != bat and any gift in dawn.gifts { gift.giver == giver and gift.taker == other })
+  }
+
   Bat.all.filter(other => other != bat and feeds(dawn, giver, other))
-}
-
-fn passed(gifts: [sharing.Gift], giver: Bat, taker: Bat) -> Int {
-  gifts.sum(gift => if gift.pair() == (giver, taker) { gift.portions } else { 0 })
-}
-
-// What the giver would give her if nobody else asked.
-fn most_from(night: Night, giver: Bat, bat: Bat) -> Int {
-  if has_food_to_spare(night, giver) { night.bonds.between(giver, bat).generosity() } else { 0 }
-}
-
-// The least that any seating leaves her short by. There's no need to search, since at most three
-// others are hungry. They can have one perch, which leaves her the other two and their givers.
-fn least_shortfall(night: Night, bat: Bat) -> Int {
-  max(night.shortfall(bat) - Bat.all.sum(giver => most_from(night, giver, bat)), 0)
 }

@@ -26,6 +26,8 @@ const opening: List<List<Bat>> = [[:bruma, :dulce], [:eco, :haba]]
 
 // Who comes home empty on each night. It depends only on the seed, so a season can be tried again.
 pub fn unlucky_bats(seed: Int) -> List<List<Bat>> {
+  claim every night in result { night.size <= 4 }
+
   var rng = random.new(seed)
   var nights = opening
   for weather in forecast[opening.size..] {

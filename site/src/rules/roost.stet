@@ -3,7 +3,7 @@
 import ./bats { Bat, bat_count, times_paired }
 import ./bonds { Bonds }
 import ./fairness { Supper }
-import ./perches { Seating, perch_count }
+import ./perches { Seating, perch_count, perch_size }
 import ./sharing { Bellies, Gift, daily_need, full_belly }
 
 // The portions of emergency feed that have to last the whole season.
@@ -38,6 +38,11 @@ pub type Night {
   pub readonly hand_fed: List<Bat> = [],
 }
   claim @bonds.begin_with_grooming()
+  // A bat either has nothing to spare or is full, as those in care are.
+  claim every bat: Bat {
+    @bellies[bat.index()] == full_belly
+      or (@bellies[bat.index()] <= daily_need and not @away.has(bat))
+  }
 
 // The day uses up what each bat needed for it, and then all but the unlucky drink their fill.
 pub fn Roost.hunt(self, unlucky: [Bat]) -> Night {
@@ -76,6 +81,11 @@ fn Roost.belly_after_hunt(self, bat: Bat, is_unlucky: Bool) -> sharing.Belly {
 }
 
 pub fn Night.shortfall(self, bat: Bat) -> Int { sharing.shortfall(@bellies[bat.index()]) }
+
+// Whether one perch could hold all the hungry bats but one.
+pub spec fn Night.has_few_hungry(self) -> Bool {
+  Bat.all.count(bat => @shortfall(bat) > 0) <= perch_size + 1
+}
 
 pub fn Night.can_hand_feed(self, bat: Bat) -> Bool { @feed > 0 and @shortfall(bat) > 0 }
 

@@ -76,6 +76,14 @@ fn begin_night(roost: Roost, unlucky: [Bat], choices: Choices) -> Night {
   night
 }
 
+proof fn only_the_unlucky_are_hungry(night: Night, roost: Roost, unlucky: [Bat]) {
+  require begins_from(night, roost, unlucky) and unlucky.size <= 4
+
+  claim night.has_few_hungry()
+
+  pigeonhole(Bat.all.filter(bat => night.shortfall(bat) > 0), bat => bat, unlucky)
+}
+
 // How each of these nights ended.
 pub fn replay(seed: Seed, nights: [Choices]) -> List<Dawn> {
   claim result.size == nights.size
@@ -85,6 +93,10 @@ pub fn replay(seed: Seed, nights: [Choices]) -> List<Dawn> {
     begins_from(dawn.night, roost_after(result, at), hunts.unlucky_bats(seed)[at])
       and is_fed_as_chosen(dawn.night, nights[at].hand_fed)
       and dawn.seating == nights[at].seating
+  }
+
+  claim every at, dawn in result { dawn.night.has_few_hungry() } by {
+    only_the_unlucky_are_hungry(dawn.night, roost_after(result, at), hunts.unlucky_bats(seed)[at])
   }
 
   // No feed is lost or made up, whatever a save says.
@@ -136,6 +148,9 @@ pub fn Season.latest_dawn(self) -> Dawn {
   } else {
     replay(@seed, @past).last() == result
   }
+
+  // The hint that no seating is enough relies on this.
+  claim result.night.has_few_hungry()
 
   nights = if @stage is :night { @past + [@tonight] } else { @past }
   replay(@seed, nights).last() else panic("a season always has a night")

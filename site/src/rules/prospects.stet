@@ -4,7 +4,6 @@ import ./perches { Seating }
 import ./reading { feeds, has_food_to_spare }
 import ./roost { Dawn, Night }
 import ./sharing { Gift, daily_need, given, received }
-import ./fairness
 
 // What the giver would give her if nobody else asked.
 pub fn most_from(night: Night, giver: Bat, bat: Bat) -> Int {
@@ -71,9 +70,6 @@ proof fn what_she_lacks(dawn: Dawn, bat: Bat) {
   } else {
     received(dawn.gifts, bat) == 0
   }
-
-  prove dawn.roost.bellies[bat.index()]
-    == dawn.night.bellies[bat.index()] + received(dawn.gifts, bat) - given(dawn.gifts, bat)
 }
 
 pub proof fn no_dawn_does_better(dawn: Dawn, bat: Bat) {
@@ -106,27 +102,14 @@ pub proof fn only_another_comes_first(dawn: Dawn, giver: Bat, bat: Bat) {
   claim any other: Bat { other != bat and feeds(dawn, giver, other) }
 
   passed_is_one_gift(dawn, giver, bat)
-  prove not dawn.night.away.has(bat)
+  limit = dawn.night.bonds.between(giver, bat).generosity()
   prove sharing.are_together(dawn.seating.huddles(dawn.night.away), giver, bat)
   prove dawn.roost.bellies[bat.index()] < daily_need
-  prove not dawn.gifts.has(Gift {
-    giver,
-    taker: bat,
-    portions: dawn.night.bonds.between(giver, bat).generosity(),
-  })
+  prove limit > 0 and not dawn.gifts.has(Gift { giver, taker: bat, portions: limit })
 
-  prove dawn.night.bonds.between(giver, bat).generosity() > 0
-  prove fairness.Supper {
-    before: dawn.night.bellies,
-    after: dawn.roost.bellies,
-    gifts: dawn.gifts,
-    bonds: dawn.night.bonds,
-    huddles: dawn.seating.huddles(dawn.night.away),
-  }.leaves_nobody_needlessly_hungry()
-
+  // So the giver has run out. She came home full, and at most one portion went to this bat.
   prove dawn.roost.bellies[giver.index()] <= daily_need
   prove received(dawn.gifts, giver) >= 0
-  prove given(dawn.gifts, giver) >= 2
   prove if every gift in dawn.gifts { gift.giver != giver or gift.taker == bat } {
     given(dawn.gifts, giver) == passed(dawn.gifts, giver, bat)
   }
@@ -182,12 +165,7 @@ spec fn set_apart(first: Bat, second: Bat, third: Bat) -> Seating {
 }
 
 proof fn three_can_be_set_apart(bat: Bat, first: Bat, second: Bat, third: Bat) {
-  require first != second
-    and second != third
-    and first != third
-    and bat != first
-    and bat != second
-    and bat != third
+  require [bat, first, second, third].all_distinct(it => it)
 
   claim every other: Bat {
     set_apart(first, second, third).can_reach(other, bat)
@@ -196,8 +174,8 @@ proof fn three_can_be_set_apart(bat: Bat, first: Bat, second: Bat, third: Bat) {
 }
 
 // Her rivals are the first to be set apart, and her givers the last.
-spec fn in_the_way(night: Night, bat: Bat, other: Bat) -> Int {
-  if other == bat { return 0 }
+spec fn in_the_way(night: Night, bat: Bat, other: Bat, apart: [Bat]) -> Int {
+  if other == bat or apart.has(other) { return 0 }
   if most_from(night, other, bat) > 0 { 1 } else if night.shortfall(other) == 0 { 2 } else { 3 }
 }
 
@@ -211,39 +189,28 @@ proof fn some_seating_does_as_well(night: Night, bat: Bat) {
     return
   }
 
-  first = Bat.all.max_by(it => in_the_way(night, bat, it)) else return
-  second =
-    Bat.all.max_by(it => if it == first { -1 } else { in_the_way(night, bat, it) }) else return
-  third = Bat.all.max_by(it => if it == first or it == second {
-    -1
-  } else {
-    in_the_way(night, bat, it)
-  }) else return
-
+  first = Bat.all.max_by(it => in_the_way(night, bat, it, [])) else return
+  second = Bat.all.max_by(it => in_the_way(night, bat, it, [first])) else return
+  third = Bat.all.max_by(it => in_the_way(night, bat, it, [first, second])) else return
+  (apart, seating) = ([first, second, third], set_apart(first, second, third))
   three_can_be_set_apart(bat, first, second, third)
-  seating = set_apart(first, second, third)
   prove every other: Bat {
-    if other != bat and night.shortfall(other) > 0 {
-      other == first or other == second or other == third
+    if other != bat and night.shortfall(other) > 0 { apart.has(other) }
+  } by {
+    if not apart.has(other) and other != bat and night.shortfall(other) > 0 {
+      // She'd be a fifth hungry bat.
+      prove every it in apart { night.shortfall(it) > 0 }
+      prove Bat.all.count(it => it == bat or it == other or apart.has(it)) == 5
     }
   }
 
-  prove Bat.all.sum(giver => if giver == first or giver == second or giver == third {
-    0
-  } else {
-    most_from(night, giver, bat)
-  }) >= min(daily_need, Bat.all.sum(giver => most_from(night, giver, bat)))
-
+  // If a giver had to be set apart, five are left, and they're enough.
+  prove Bat.all.sum(giver => if apart.has(giver) { 0 } else { most_from(night, giver, bat) })
+    >= min(daily_need, Bat.all.sum(giver => most_from(night, giver, bat)))
   sum_same(
     Bat.all,
     giver => in_reach_from(night, seating, giver, bat),
-    giver => if giver == first or giver == second or giver == third {
-      0
-    } else {
-      most_from(night, giver, bat)
-    },
+    giver => if apart.has(giver) { 0 } else { most_from(night, giver, bat) },
   )
-  prove suits(seating, night, bat)
   if night.until_dawn(seating) returns dawn { what_suits_her_is_best(dawn, bat) }
-  prove leaves_short(seating, night, bat, beyond_help(night, bat))
 }

@@ -75,6 +75,14 @@ test "a damaged save gives a fresh season" {
   expect lineup(tab) == "AGEHBFCDI"
 }
 
+test "a keeper whose save was cut off is told that this is a fresh season" {
+  tab = open_blank_tab()
+  tab.store(:local, "season", json.encode(helpers.after_nights(7, 4)).first_bytes(60))
+  tab.visit("/")
+  expect tab.is_visible("Night 1: A dark night")
+  expect tab.is_visible("Your saved season couldn't be read, so this is a fresh one.")
+}
+
 test "the game goes on when nothing can be saved" {
   tab = open_tab("/")
   tab.set_storage_full(true)

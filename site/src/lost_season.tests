@@ -1,0 +1,112 @@
+// A fresh season never takes the place of a saved one unless the keeper is told.
+import json
+import test_tabs { BrowserTab, css, open_blank_tab, open_tab, role }
+import ./helpers { after_nights, in_roost, open_saved, released, saved_in }
+import ./rules/season { Season }
+
+with test_tabs
+
+const notice = "Your saved season couldn't be read, so this is a fresh one."
+
+fn has_notice(tab: BrowserTab) -> Bool { tab.texts(role(:alert)).has(notice) }
+
+fn open_text(text: Str) -> BrowserTab {
+  tab = open_blank_tab()
+  tab.store(:local, "season", text)
+  tab.visit("/")
+  tab
+}
+
+fn sound() -> Text { json.encode(after_nights(7, 4)) }
+
+type Damage = cut_off(at: u16) | lost_a_character(at: u16) | overwritten(at: u16, digit: u8)
+
+fn damaged(text: Str, damage: Damage) -> Text {
+  (:cut_off(drawn) | :lost_a_character(drawn) | :overwritten(drawn, _)) = damage
+  at = Int(drawn) % text.size
+  match damage {
+    :cut_off(_) => Text(text[..at])
+    :lost_a_character(_) => "{text[..at]}{text[at + 1..]}"
+    :overwritten(_, digit) => "{text[..at]}{digit % 10}{text[at + 1..]}"
+  }
+}
+
+test "whatever has happened to a save, the page either opens it or says that it couldn't" (
+  damage: Damage,
+  is_over: Bool,
+) {
+  set_time_limit(120s)
+  tab = open_text(damaged(if is_over { json.encode(released(7)) } else { sound() }, damage))
+  expect has_notice(tab) == (saved_in(tab) is none)
+  expect tab.is_visible("Night 1: A dark night") == has_notice(tab)
+}
+
+test "the notice goes at the first move, and the old text is kept" {
+  text = each(
+    Text(sound().first_bytes(60)),
+    sound().replace("isla", "alba"),
+    sound().replace("\"night\"", "\"noon\""),
+    sound().replace("past", "pst"),
+    "",
+  )
+  tab = open_text(text)
+  expect has_notice(tab) and tab.is_visible("Night 1: A dark night")
+  tab.click("Hand feed Bruma")
+  expect not has_notice(tab) and tab.stored(:local, "season.unread") == text
+  tab.reload()
+  expect not has_notice(tab) and tab.is_visible("Feed: 5 left")
+}
+
+test "any move ends it, even one that can't be saved" {
+  presses: List<Text> = each(
+    [in_roost(:alba), in_roost(:isla)],
+    ["Push the first two perches together"],
+    ["Hand feed Bruma", "Take back from Bruma"],
+    ["Wait for dawn"],
+    ["Start over", "Back to night 1"],
+  )
+  tab = open_text("damaged")
+  tab.set_storage_full(each(false, true))
+  expect has_notice(tab)
+  for target in presses { tab.click(target) }
+  expect not has_notice(tab)
+}
+
+test "it outlasts time and looking around, until it's dismissed" {
+  tab = open_text("damaged")
+  test_tabs.wait(10m)
+  for target in ["Guide", "Back to the bats", "Start over", "Cancel"] { tab.click(target) }
+  for _ in 0..2 { tab.click(in_roost(:alba)) }
+  expect has_notice(tab)
+  tab.press_in("Dismiss", "enter")
+  expect not has_notice(tab) and tab.is_focused(css(".desk h2"))
+  expect tab.stored(:local, "season") == "damaged"
+}
+
+test "it's in view, covers nothing, and is read out with the heading that has the focus" {
+  (width, height) = each((320, 568), (390, 800), (844, 390), (1280, 800))
+  tab = open_blank_tab()
+  tab.resize(width, height)
+  tab.store(:local, "season", "damaged")
+  tab.visit("/")
+  box = tab.bounding_box(css(".notice"))
+  expect box.y >= 0.0 and box.y + box.height <= F64(height)
+  expect not tab.overflows_horizontally(css("html"))
+  for other in tab.bounding_boxes(css(".masthead, #roost, .desk .primary")) {
+    expect not box.overlaps(other)
+  }
+
+  description = tab.attribute(css(".desk h2:focus"), "aria-describedby") else ""
+  expect tab.texts(css("[id=\"{description}\"]")) == [notice]
+}
+
+test "there's no notice on a first visit, or while the keeper's own season is on the screen" {
+  expect not has_notice(open_tab("/"))
+  tab = open_saved(each(Season(1), after_nights(7, 4), released(7)))
+  expect not has_notice(tab)
+
+  // An open page holds on to its season, so nothing has been lost.
+  before = tab.screen()
+  tab.store(:local, "season", "damaged")
+  expect tab.screen() == before
+}

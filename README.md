@@ -10,7 +10,6 @@ A game in a web page. You keep nine vampire bats for twelve nights, and build en
 ## Questions for the owner
 
 - **How bad is the wild's bad night?** Two bats come home two portions short. In the sanctuary a bat who shared or was fed the night before can be three short, and up to four hunts fail at once, so a "safe" bat isn't safe from every night that she's had. No group of four could feed two who are three short, so a harder test would need other group sizes.
-- **Should the keeper be told of a save that can't be read?** The page starts the first season without a word, and the old text stays in the browser as "season.unread".
 - **Should a keeper be able to go back to an earlier season?** Its number isn't shown, and only the next one can be started.
 
 ## How to play
@@ -25,6 +24,8 @@ Each night a few bats come home hungry, and the page shows who would feed them a
 When a night begins, or the page opens on one, the page is at its top and the night's heading has the focus. Space and Enter change nothing there, and "Wait for dawn" is one Tab away. At dawn, the button that goes on has the focus.
 
 After the last night you split the roost between two release sites. The season is saved in the browser after every move, and every tab shares it. In a tab that has fallen behind, as a frozen one may, the first move is dropped and the page catches up. Starting over or starting a new season asks first, and the yes is dropped if another tab has played on meanwhile.
+
+If the save can't be read, the page opens on the first season, with a notice at its top that says so. That stays until it's dismissed or a move is made. The first move replaces the save, and the old text is kept in the browser as "season.unread". Until then, a reload brings the notice back. A page that's already showing a season holds on to it, and shows no notice.
 
 ## The rules
 
@@ -89,7 +90,7 @@ These hold for every input, by the claims in site/src/rules. A claim covers the 
 
 **The save:** the two functions that erase a season, to start it over or to begin the next, are called only after a yes. No claim stops game.stet from gaining a third. The page saves through just one function. That this leaves an unseen season alone, and that a yes is for the season it was asked about, are only tested. These claims about the page rest on Stet's experimental model of it.
 
-A save is checked as it's read. One that has lost or copied a bat, or is at an impossible stage, gives a fresh season.
+A save is checked as it's read. One that has lost or copied a bat, or is at an impossible stage, gives a fresh season. That the keeper is then told is only tested.
 
 ## What's only tested
 
@@ -101,6 +102,7 @@ A save is checked as it's read. One that has lost or copied a bat, or is at an i
 - The stars, the count of friendships and the season's table.
 - A computer keeper wins all three stars in the first season, and one who never moves a bat falls short in each of the first five. A one-time search found a three-star plan for each of the 9,999 seasons, and each plan was replayed through these rules. That search knew the whole season's luck, and isn't among the tests.
 - That no stray key ends a night. Twelve ways for a night to begin are each tried in three sizes of window.
+- The notice of a lost season, on saves that are damaged at random. Damage that leaves a possible save, such as another season's number, can't be noticed. The notice is marked as an alert, but no real screen reader was tried.
 - That each control makes the right move, and everything that's drawn or written on the page, including which dawn and bonds it's drawn from. The page tests read back the cases, ledger, web, streams, verdicts and table, and try dragging, touch, the keys and held keys, interrupted gestures, two tabs, a tab that has fallen behind, a damaged save and a phone's width. The animations and the look were checked only by eye.
 
 ## The code
@@ -109,12 +111,12 @@ A save is checked as it's read. One that has lost or copied a bat, or is at an i
 |-|-|
 | rules/ | The game, with no vars or views. Start at sharing.stet, whose claims are in fairness.stet |
 | game.stet, starting_over.stet | The saved season, and the questions before it's erased |
-| attention.stet | Which bat is picked, or pointed at |
+| attention.stet | Which bat is picked or pointed at, and the focus as a night begins |
 | scene/ | The roost's picture, and dragging in it |
-| panels/ | The calendar, tonight's cases, the ledger, the web of trust and the guide |
+| panels/ | The calendar, tonight's cases, the ledger, the web of trust, the guide and the notice of a lost season |
 | ending/ | The choice of groups, and the report |
 | art/ | The drawings |
 
 Only the keeper's choices are saved, and the roost is worked out by replaying them. So a change to the rules also changes any season that's under way.
 
-It uses Stet's look, dialog, tooltips, icons, extra/data_table, and extra/sortable for the release groups. The roost uses only sortable's `dragging`, since bats trade places inside an SVG and aren't rows of a list. It leaves out extra/undo, because each move can be reversed directly until dawn, and a dawn is meant to be final.
+It uses Stet's look, dialog, tooltips, icons, extra/data_table, and extra/sortable for the release groups. The roost uses only sortable's `dragging`, since bats trade places inside an SVG and aren't rows of a list. It leaves out extra/undo, because each move can be reversed directly until dawn, and a dawn is meant to be final. The notice is the look's `alert` and not a toast, which floats over the page, and on a phone would cover "Wait for dawn" or the bats.

@@ -5,6 +5,7 @@ import ./ending/report { Report }
 import ./game
 import ./panels/desk { Desk }
 import ./panels/masthead { Masthead }
+import ./panels/notice { LostSeason }
 import ./panels/trust { Trust }
 import ./scene/carrying
 import ./scene/scene { Scene }
@@ -16,6 +17,7 @@ claim never uses Storage.set except [game.play]
 
 view Page() {
   <div class="page dark" on.keydown.escape={carrying.cancel()}>
+    if game.has_lost_season { <LostSeason/> }
     <Masthead/>
     match game.current.stage {
       :night | :dawn => <Sanctuary/>

@@ -36,6 +36,6 @@ pub fn pick(bat: Bat?) { @picked = bat }
 pub fn press(bat: Bat) {
   first = @picked else return pick(bat)
   if first != bat and not game.is_night { return pick(bat) }
-  game.swap(first, bat)
+  if first != bat { game.swap(first, bat) }
   @picked = none
 }

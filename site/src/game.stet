@@ -1,13 +1,28 @@
 // The season that's being played, which is saved in the browser after every move.
+import json
 import storage
 import ./rules/bats { Bat }
 import ./rules/perches { Gap, Perch, perch_count }
 import ./rules/release { Site }
 import ./rules/season { Season }
 
-live saved = storage.slot("season", Season(1))
+live saved = storage.slot("season", Season(1), from_text: read_save)
+
+// Every save lists its past nights. If damage has taken that list's name, the save would otherwise
+// pass for one on its first night.
+fn read_save(text: Str) -> Season? {
+  if text.contains("\"past\"") { json.try_decode<Season>(text) } else { none }
+}
 
 pub live current = @saved.value
+
+var has_accepted_loss = false
+
+// Whether a fresh season is standing in for a save that can't be read. The first move ends that,
+// even if it can't be saved.
+pub live has_lost_season = @saved.is_unreadable and @saved.found is none and not @has_accepted_loss
+
+pub fn accept_loss() { @has_accepted_loss = true }
 
 // The dawn that has just come, or during a night, the one that's coming.
 pub live dawn = @current.latest_dawn()

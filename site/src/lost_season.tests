@@ -37,7 +37,7 @@ test "whatever has happened to a save, the page either opens it or says that it 
 ) {
   set_time_limit(120s)
   tab = open_text(damaged(if is_over { json.encode(released(7)) } else { sound() }, damage))
-  expect has_notice(tab) == (saved_in(tab) is none)
+  expect has_notice(tab) == (saved_in(tab)?.past.size != some(if is_over { 12 } else { 4 }))
   expect tab.is_visible("Night 1: A dark night") == has_notice(tab)
 }
 

@@ -37,7 +37,8 @@ pub view Desk() {
   <section class="panel desk">
     <header>
       <div aria-live="polite">
-        <h2 id="heading" tabindex="-1">{@heading}</h2>
+        // A screen reader may miss an alert that's there as the page opens, but not the focus.
+        <h2 id="heading" tabindex="-1" aria-describedby={if game.has_lost_season { "lost-season" } else { none }}>{@heading}</h2>
         if game.is_night { <Advice/> }
       </div>
 

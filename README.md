@@ -7,11 +7,6 @@ A game in a web page. You keep nine vampire bats for twelve nights, and build en
     stet test           # runs the tests, some of them in Chromium
     stet release        # writes the site to site/dist
 
-## Questions for the owner
-
-- **How bad is the wild's bad night?** Two bats come home two portions short. In the sanctuary a bat who shared or was fed the night before can be three short, and up to four hunts fail at once, so a "safe" bat isn't safe from every night that she's had. No group of four could feed two who are three short, so a harder test would need other group sizes.
-- **Should a keeper be able to go back to an earlier season?** Its number isn't shown, and only the next one can be started.
-
 ## How to play
 
 Each night a few bats come home hungry, and the page shows who would feed them as things stand.
@@ -40,7 +35,7 @@ The brief leaves the numbers open, so these are this page's choices.
   - "No seating is enough: she needs at least 1 more from you" shows just when every seating leaves her short, and gives the least that any leaves her short by. A seating includes its gaps, and counts even if it leaves another bat hungry. So two bats may each lack this hint, though no one seating feeds both.
 - After those, a hint says that a bat "could repay it tonight" if that would make a new friendship, and some seating lets her, with the hand feeding as it stands. If it names several, each could, though perhaps not all at once.
 - Two to four hunts fail each night, by the weather. The first two nights are the same in every season, and the rest follow from the season's number, whatever the keeper does.
-- Each release site has room for five, and only family and friendship survive the journey. A bat is safe if she's fed whenever she and any one group mate both come home two portions short.
+- Each release site has room for five, and only family and friendship survive the journey. A bat is safe if she's fed whenever she and any one group mate both come home two portions short. A sanctuary night can be worse: a bat who shared or was fed the night before can be three short, and up to four hunts fail at once.
 - There's a star if all nine are safe, one if nobody ever needed care, and one for managing that with half the feed left.
 
 ## What's proved

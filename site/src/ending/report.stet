@@ -25,7 +25,7 @@ pub view Report(groups: Groups) {
       <p class="summary">
         "They left with {game.bonds.friendship_count().with_noun("friendship", "friendships")}. "
         if @at_risk.is_empty() {
-          "Whichever two of a group come home empty, the others will feed them."
+          "Whichever two of a group come home two portions short, the others will feed them."
         } else {
           "{names_then(@at_risk, "needs", "need")} more friends close by."
         }

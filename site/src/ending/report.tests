@@ -20,7 +20,9 @@ test "a well kept roost wins every star, and that outlasts a reload" {
   tab = release_well()
   tab.reload()
   expect tab.is_visible("One bad night leaves nobody out")
-  expect tab.has_text(css(".summary"), "with 14 friendships")
+  expect tab.texts(css(".summary")) == [
+    "They left with 14 friendships. Whichever two of a group come home two portions short, the others will feed them.",
+  ]
   expect tab.texts(css(".honors .won p"))
     == ["9 of 9 are safe", "0 stays in care", "4 of 6 portions left"]
   expect tab.texts(css(".ending")) == ["Nobody is left out.", "Nobody is left out."]

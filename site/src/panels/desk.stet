@@ -38,7 +38,13 @@ pub view Desk() {
     <header>
       <div aria-live="polite">
         // A screen reader may miss an alert that's there as the page opens, but not the focus.
-        <h2 id="heading" tabindex="-1" aria-describedby={if game.has_lost_season { "lost-season" } else { none }}>{@heading}</h2>
+        <h2
+          id="heading"
+          tabindex="-1"
+          aria-describedby={if game.has_lost_season { "lost-season" } else { none }}
+        >
+          {@heading}
+        </h2>
         if game.is_night { <Advice/> }
       </div>
 

@@ -9,7 +9,9 @@ pub view LostSeason() {
   }
 
   <div class="notice alert warning">
-    <p id="lost-season" role="alert">"Your saved season couldn't be read, so this is a fresh one."</p>
+    <p id="lost-season" role="alert">
+      "Your saved season couldn't be read, so this is a fresh one."
+    </p>
     <button class="small" on.click={dismiss()}>"Dismiss"</button>
   </div>
 }

@@ -14,6 +14,7 @@ Each night a few bats come home hungry, and the page shows who would feed them a
 - **Swap two bats** by dragging one onto the other, or by pressing one and then the other. Enter and Space press too, and Escape cancels.
 - **Push perches together** with the round buttons, or by dragging a perch, so that food can pass between them.
 - **Hand feed** a bat from the season's six portions. You can take them back until dawn.
+- **Show me how** works out the moves that a hint leaves you to find. See "Advice", below.
 - **Wait for dawn** to see who gave what to whom. The moons at the top open earlier dawns.
 
 When a night begins, or the page opens on one, the page is at its top and the night's heading has the focus. Space and Enter change nothing there, and "Wait for dawn" is one Tab away. At dawn, the button that goes on has the focus.
@@ -37,6 +38,18 @@ The brief leaves the numbers open, so these are this page's choices.
 - Two to four hunts fail each night, by the weather. The first two nights are the same in every season, and the rest follow from the season's number, whatever the keeper does.
 - Each release site has room for five, and only family and friendship survive the journey. A bat is safe if she's fed whenever she and any one group mate both come home two portions short. A sanctuary night can be worse: a bat who shared or was fed the night before can be three short, and up to four hunts fail at once.
 - There's a star if all nine are safe, one if nobody ever needed care, and one for managing that with half the feed left.
+
+## Advice
+
+"Show me how" goes with each bat who'd go into care, unless no seating is enough, and with each who could repay a favor tonight. It also goes with the choice of groups, when another split does better or a site is overfull.
+
+- **At night,** advice is the fewest moves that meet the aim, and leave no bat shorter at dawn than she'd be as things stand. A move swaps two bats, even one in care, or opens or closes one gap. Hand feeding stays as it stands. Of equally short answers, it takes one with the most new friendships at that dawn.
+- A tie that's left goes to the list of moves that comes first, compared move by move: a swap comes before a gap, swaps go by the alphabet, and the first gap comes before the last. The swaps are made in the order that they're listed, which matters if a bat is in two of them.
+- After the moves come the friendships that the dawn would gain, and then those that it would lose, each by the alphabet.
+- **At the release,** advice moves the fewest bats to reach a split that fits, and keeps as many safe as any can, with five at either site. A tie goes to the list of movers that comes first by the alphabet. Each joins the end of her new group.
+- Asking changes nothing, and one piece of advice shows at a time. "Do it" makes all of its moves at once. "Not now" or Escape closes it, and so does any move, in this tab or another.
+- "Put them back" undoes just what "Do it" did, until the next move. Asking again isn't a move, and nor is closing that answer. Neither advice nor "Put them back" outlasts a reload.
+- The focus goes to the advice's heading when you ask, and to the line that says it's done after "Do it". No key does anything there, and the buttons are one Tab away. "Not now" and "Put them back" return it to the "Show me how" that was pressed.
 
 ## What's proved
 

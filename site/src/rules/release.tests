@@ -12,7 +12,7 @@ fn with_friends(friends: [(Bat, Bat)]) -> Bonds {
 }
 
 // With their kin, these make one ring of four and one of five.
-fn two_rings() -> Bonds {
+pub fn two_rings() -> Bonds {
   with_friends([
     (:bruma, :eco), (:fresa, :alba), (:dulce, :greta), (:greta, :haba), (:haba, :isla),
     (:isla, :canela),
@@ -65,7 +65,7 @@ test "a move can overfill a site" {
 }
 
 // The keeper may put a group in any order.
-fn shuffled(seed: Int) -> List<Bat> {
+pub fn shuffled(seed: Int) -> List<Bat> {
   var order: List<Bat> = Bat.all
   var rng = random.new(seed)
   rng.shuffle(edit order)
@@ -82,12 +82,12 @@ fn every_bad_night(bonds: Bonds, group: [Bat]) -> List<BadNight> {
   nights
 }
 
-fn never_left_out(bonds: Bonds, group: [Bat]) -> List<Bat> {
+pub fn never_left_out(bonds: Bonds, group: [Bat]) -> List<Bat> {
   nights = every_bad_night(bonds, group)
   group.filter(bat => not nights.any(night => night.left_out.has(bat)))
 }
 
-fn every_subset(order: [Bat]) -> List<List<Bat>> {
+pub fn every_subset(order: [Bat]) -> List<List<Bat>> {
   var subsets: List<List<Bat>> = [[]]
   for bat in order { subsets.append(subsets.map(subset => subset + [bat])) }
   subsets
@@ -110,7 +110,12 @@ test "no split that fits does better than the best, at either site and in any or
   expect counts.max() == best.safe_bats(bonds).size
 }
 
-type Headcount = Int where 0 <= it <= bat_count
+pub type Headcount = Int where 0 <= it <= bat_count
+
+// The first few go to the fig, and both groups keep this order.
+pub fn split_after(order: [Bat], at_fig: Headcount) -> Groups {
+  Groups { fig: order[..at_fig], well: order[at_fig..] }
+}
 
 test "the safe bats are those whom no bad night leaves out, even at an overfull site" (
   pasts: Pasts,
@@ -118,7 +123,7 @@ test "the safe bats are those whom no bad night leaves out, even at an overfull 
   at_fig: Headcount,
 ) {
   (bonds, order) = (bonds_from(pasts), shuffled(seed))
-  groups = Groups { fig: order[..at_fig], well: order[at_fig..] }
+  groups = split_after(order, at_fig)
   expect groups.safe_bats(bonds)
     == never_left_out(bonds, groups.fig) + never_left_out(bonds, groups.well)
   expect groups.fit() == (at_fig is 4 | 5)

@@ -7,7 +7,7 @@ import ./season
 import ./prospects
 
 // The ticket's words, without the code's helpers.
-fn is_answer(dawn: Dawn, now: Dawn, aim: Aim) -> Bool {
+pub fn is_answer(dawn: Dawn, now: Dawn, aim: Aim) -> Bool {
   (bellies, before) = (dawn.roost.bellies, now.roost.bellies)
   Bat.all.all(bat => bellies[Int(bat)] >= min(before[Int(bat)], 3)) and match aim {
     :reach_tomorrow(bat) => bellies[Int(bat)] >= 3
@@ -20,7 +20,7 @@ fn new_friendships(dawn: Dawn) -> Int {
 }
 
 // All that the keeper could ask about, and also the bats whom no seating would save.
-fn aims_at(now: Dawn) -> List<Aim> {
+pub fn aims_at(now: Dawn) -> List<Aim> {
   now.roost.in_care.map(bat => Aim.reach_tomorrow(bat)) + now.night.missed.flat_map(
     bat => reading.missed_chances(now, bat).map(debtor => Aim.repay(debtor, bat))
   )

@@ -25,6 +25,7 @@
   --friend: #ffcb74;
   --favor: #d49bff;
   --groomed: #9d93ba;
+  --advice: #8fd0ff;
 }
 
 h1, h2, h3 { font-family: var(--font-heading); font-weight: 600; letter-spacing: 0; }
@@ -43,6 +44,8 @@ h1, h2, h3, p { margin: 0; }
 }
 
 @media (max-width: 640px) {
+  /* What's scrolled to has to clear the button that's fixed at the bottom. */
+  html { scroll-padding-bottom: 72px; }
   .page { padding: 10px 10px 72px; }
   .panel { padding: 14px; }
 }

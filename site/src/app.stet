@@ -1,5 +1,6 @@
 import widgets/dialog
 import widgets/tooltips
+import ./asking
 import ./ending/choosing { Choosing }
 import ./ending/report { Report }
 import ./game
@@ -16,7 +17,13 @@ claim before game.begin_next_season() { dialog.confirm returned true }
 claim never uses Storage.set except [game.play]
 
 view Page() {
-  <div class="page dark" on.keydown.escape={carrying.cancel()}>
+  <div
+    class="page dark"
+    on.keydown.escape={
+      carrying.cancel()
+      asking.close()
+    }
+  >
     if game.has_lost_season { <LostSeason/> }
     <Masthead/>
     match game.current.stage {

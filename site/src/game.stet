@@ -3,10 +3,15 @@ import json
 import storage
 import ./rules/bats { Bat }
 import ./rules/perches { Gap, Perch, perch_count }
+import ./rules/plans { Plan }
 import ./rules/release { Site }
 import ./rules/season { Season }
 
-live saved = storage.slot("season", Season(1), from_text: read_save)
+// The moves that this page has made or heard of, even those that left the season as it was.
+pub var move_count = 0
+
+live saved =
+  storage.slot("season", Season(1), from_text: read_save, on.outside_change: @move_count += 1)
 
 // Every save lists its past nights. If damage has taken that list's name, the save would otherwise
 // pass for one on its first night.
@@ -41,9 +46,14 @@ pub live could_be_safe = release.best_groups(@bonds).safe_bats(@bonds)
 
 // A tab that was frozen hasn't heard what another has saved since. So a move is made only if the
 // saved season is the one on the screen, and otherwise the page just catches up.
-fn play(move: pure fn(edit Season)) {
+fn play(move: pure fn(edit Season)) -> ignorable Bool {
   shown = @current
-  @saved.change(it => if it == shown { move(edit it) })
+  @move_count += 1
+  @saved.change(it => {
+    if it != shown { return false }
+    move(edit it)
+    true
+  })
 }
 
 pub fn swap(bat: Bat, other: Bat) { play(it => it.swap(bat, other)) }
@@ -69,6 +79,11 @@ pub fn leave_dawn() { play(it => it.leave_dawn()) }
 pub fn regroup(bat: Bat, site: Site, position: Size) { play(it => it.regroup(bat, site, position)) }
 
 pub fn release_groups() { play(it => it.release()) }
+
+// These two return false if the tab had fallen behind.
+pub fn carry_out(plan: Plan) -> Bool { play(it => plan.carry_out(edit it)) }
+
+pub fn undo(plan: Plan) -> Bool { play(it => plan.undo(edit it)) }
 
 // Begins the same season again.
 pub fn retry() { play(it => it = Season(it.seed)) }

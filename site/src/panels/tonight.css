@@ -1,4 +1,5 @@
 ul { list-style: none; margin: 0; padding: 0; }
+.tonight { outline: none; }
 .cases { display: grid; grid-template-columns: repeat(auto-fit, minmax(200px, 1fr)); gap: 10px; }
 
 .case {

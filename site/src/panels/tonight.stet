@@ -6,12 +6,17 @@ import ../rules/hints { Hint }
 import ../rules/reading
 import ../rules/sharing
 import ../words { names, names_then }
+import ./answer { Answers, ShowMeHow }
 import ./meaning { MeaningTag }
 
 pub view Tonight() {
-  <ul class="cases" aria-label="Bats who found no meal">
-    for bat in game.dawn.night.missed { <Case bat={bat}/> }
-  </ul>
+  // This takes the focus if another tab's move removes the button that had it.
+  <section class="tonight" tabindex="-1" aria-label="Tonight's cases">
+    <Answers/>
+    <ul class="cases" aria-label="Bats who found no meal">
+      for bat in game.dawn.night.missed { <Case bat={bat}/> }
+    </ul>
+  </section>
 }
 
 view Case(bat: Bat) {
@@ -66,13 +71,20 @@ view Case(bat: Bat) {
 }
 
 view Hints(bat: Bat) {
+  live reasons = hints.for_bat(game.dawn, bat)
   live debtors = reading.missed_chances(game.dawn, bat)
 
-  for at, hint in hints.for_bat(game.dawn, bat) key at { <p class="hint">{sentence(hint)}</p> }
+  for at, hint in @reasons key at { <p class="hint">{sentence(hint)}</p> }
+  if game.dawn.roost.in_care.has(bat) and not @reasons.any(hint => hint is :needs_feed(_)) {
+    <ShowMeHow question={:tonight(:reach_tomorrow(bat))} caption="to keep her from care"/>
+  }
   if not @debtors.is_empty() {
     <p class="hint chance">
       "{names_then(@debtors, "owes", "owe")} her, and could repay it tonight."
     </p>
+  }
+  for debtor in @debtors {
+    <ShowMeHow question={:tonight(:repay(debtor, bat))} caption="{debtor.label} could repay her"/>
   }
 }
 

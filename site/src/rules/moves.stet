@@ -4,6 +4,10 @@ import ./perches { Gap, Perch, Seating, perch_count }
 
 pub type Move = swap(Bat, Bat) | set_gap(gap: Gap, is_closed: Bool)
 
+pub fn Move.swaps(self, bat: Bat) -> Bool {
+  self is :swap(one, other) and (bat == one or bat == other)
+}
+
 pub fn after_move(take seating: Seating, move: Move) -> Seating {
   match move {
     :swap(bat, other) => seating.swap(bat, other)

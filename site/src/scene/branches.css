@@ -12,4 +12,5 @@
 .gap circle { fill: var(--secondary); stroke: #6b5f94; stroke-width: 1.5; }
 .gap path { fill: none; stroke: var(--foreground); stroke-width: 2; stroke-linecap: round; stroke-linejoin: round; }
 .gap.closed circle { fill: #6b4a2c; stroke: var(--friend); }
+.gap circle.mark { fill: none; stroke: var(--advice); stroke-width: 3.5; stroke-dasharray: 9 5; }
 .gap:hover circle, .gap:focus-visible circle { stroke: var(--foreground); stroke-width: 3; }

@@ -1,6 +1,8 @@
 // The perches, and the buttons that push them together.
+import ../asking
 import ../game
 import ../rules/perches { Gap, Perch }
+import ../words { gap_move }
 import ./carrying
 import ./frame
 
@@ -37,14 +39,15 @@ view Ladders(half: F64) {
 pub view GapButton(gap: Gap) {
   live at = frame.shape.gap(gap)
   live is_closed = game.dawn.seating.is_closed[gap]
-  live pair = if gap == 0 { "the first two perches" } else { "the last two perches" }
-  live label = if @is_closed { "Pull {@pair} apart" } else { "Push {@pair} together" }
+  live label = gap_move(gap, not @is_closed)
+  live is_advised = asking.advised_moves.has(:set_gap(gap, not @is_closed))
 
   fn toggle() { game.set_gap(gap, not @is_closed) }
 
   <g
     class="gap"
     class.closed={@is_closed}
+    class.advised={@is_advised}
     role="button"
     tabindex="0"
     aria-label={@label}
@@ -54,6 +57,9 @@ pub view GapButton(gap: Gap) {
     on.keydown.enter={if not event.repeat { toggle() }}
     on.keydown.space.prevent={if not event.repeat { toggle() }}
   >
+    if @is_advised {
+      <circle class="mark" r={if frame.is_narrow { 33 } else { 27 }}/>
+    }
     <circle r={if frame.is_narrow { 26 } else { 20 }}/>
     <path
       transform="rotate({if frame.is_narrow { 90 } else { 0 }})"

@@ -6,6 +6,7 @@
 .reach { fill: transparent; }
 .spot { fill: transparent; stroke: transparent; stroke-width: 2; pointer-events: none; transition: fill 0.2s; }
 @media (hover: hover) { .bat:hover .spot { fill: #ffffff0f; } }
+.bat.advised .spot { fill: #8fd0ff20; stroke: var(--advice); stroke-width: 3; stroke-dasharray: 9 5; }
 .bat:focus-visible .spot { stroke: var(--foreground); }
 .bat[aria-pressed="true"]:not(.carried) .spot { fill: #ffcb7420; stroke: var(--friend); }
 .bat.target .spot { fill: #ffcb7420; stroke: var(--friend); stroke-dasharray: 6 5; }

@@ -1,6 +1,7 @@
 // One bat in her place, which the keeper can press or drag.
 import ../art/bat { Flying, Hanging, Mood, Swaddled }
 import ../art/drops { Gauge }
+import ../asking
 import ../attention
 import ../game
 import ../rules/bats { Bat, kinship }
@@ -34,6 +35,7 @@ pub view Resident(bat: Bat) {
     class.movable={game.is_night}
     class.carried={carrying.load == some(:bat(bat))}
     class.target={carrying.target == bat}
+    class.advised={asking.advised_moves.any(move => move.swaps(bat))}
     data-bat={bat.name}
     role="button"
     tabindex="0"

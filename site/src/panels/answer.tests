@@ -1,0 +1,114 @@
+// The ticket's cases. In each, the keeper made no move on any earlier night.
+import json
+import test_tabs { BrowserTab, css, open_tab }
+import ../helpers { after_nights, lineup, open_saved, saved_in, swap }
+import ../rules/season { Season, Seed }
+
+with test_tabs
+
+const refusal = "No seating does that without leaving a bat shorter."
+
+pub fn all_together(seed: Seed, night: Int) -> Season {
+  var joined = after_nights(seed, night - 1)
+  for gap in 0..2 { joined.set_gap(gap, true) }
+  joined
+}
+
+pub fn advice_in(tab: BrowserTab) -> List<Text> { tab.texts(css(".answer :is(li, p)")) }
+
+fn short_in(tab: BrowserTab) -> List<Text> { tab.texts(css(".bat:has(.plea) text")) }
+
+test "asking changes nothing, Do it makes the move, and Put them back undoes it" {
+  tab = open_saved(after_nights(1, 3))
+  for pair in ["first", "last"] { tab.click("Push the {pair} two perches together") }
+  expect short_in(tab) == ["2 short", "Haba"]
+  expect tab.texts(css("[data-case=alba] .ask span"))
+    == ["Eco could repay her", "Greta could repay her"]
+  save = tab.stored(:local, "season")
+  tab.click("Show me how Eco could repay Alba")
+  expect advice_in(tab) == [
+    "Pull the first two perches apart.",
+    "Alba and Eco would become friends.",
+    "Alba and Greta would become friends.",
+  ]
+  expect tab.stored(:local, "season") == save and not tab.is_visible("Put them back")
+
+  tab.click("Do it")
+  expect tab.texts(css("[data-case=alba] .sources span:first-child"))
+    == ["1 from Eco", "1 from Greta"]
+  expect short_in(tab) == ["1 short", "Haba"] and advice_in(tab).is_empty()
+  expect tab.is_visible("Done: Eco will repay Alba.")
+
+  tab.click("Put them back")
+  expect tab.stored(:local, "season") == save and short_in(tab) == ["2 short", "Haba"]
+  expect tab.count(css(".gap.closed")) == 2 and not tab.is_visible("Put them back")
+}
+
+test "advice takes a second move to spare another bat, and marks both in the roost" {
+  tab = open_saved(all_together(10, 5))
+  expect short_in(tab) == ["1 short", "Haba"]
+  tab.click("Show me how Greta could repay Eco")
+  expect advice_in(tab) == [
+    "Swap Alba and Fresa.",
+    "Pull the first two perches apart.",
+    "Eco and Greta would become friends.",
+  ]
+  expect tab.texts(css(".bat.advised .name")) == ["Alba", "Fresa"]
+  expect tab.name_of(css(".gap:has(.mark)")) == "Pull the first two perches apart"
+
+  tab.click("Do it")
+  expect lineup(tab) == "FGEHBACDI" and tab.is_visible("Push the first two perches together")
+  expect short_in(tab) == ["1 short", "Haba"] and tab.count(css(".advised, .mark")) == 0
+}
+
+test "advice that saves a bat says which friendship it would cost" {
+  tab = open_saved(after_nights(1, 2))
+  expect tab.has_text(css("[data-case=fresa]"), "1 short")
+  tab.click("Show me how Fresa could reach tomorrow")
+  expect advice_in(tab) == ["Swap Bruma and Eco.", "Fresa and Haba would no longer become friends."]
+  tab.click("Do it")
+  expect tab.texts(css("[data-case=fresa] .outlook")) == ["She'll reach tomorrow"]
+}
+
+test "there's no button if no seating is enough, and no Do it if every way harms a bat" {
+  tab = open_saved(after_nights(1, 5))
+  expect tab.has_text(css("[data-case=dulce]"), "No seating is enough")
+  expect not tab.is_visible("Show me how Dulce could reach tomorrow")
+  tab.click("Show me how Isla could reach tomorrow")
+  expect advice_in(tab) == [refusal] and tab.texts(css(".answer button")) == ["Not now"]
+}
+
+test "hand feeding can open a way, and advice keeps a friendship that's about to be made" {
+  tab = open_saved(after_nights(5, 3))
+  tab.click("Show me how Isla could repay Canela")
+  expect advice_in(tab) == [refusal]
+  tab.click("Hand feed Canela")
+  expect advice_in(tab).is_empty()
+  tab.click("Show me how Isla could repay Canela")
+  expect advice_in(tab) == ["Swap Bruma and Dulce.", "Canela and Isla would become friends."]
+  tab.click("Do it")
+  expect tab.is_visible("Feed: 5 left")
+  expect saved_in(tab)?.latest_dawn().roost.bonds.between(:fresa, :haba).is_friendship() == true
+}
+
+test "a move in another tab closes the advice" {
+  (first, second) = (open_saved(all_together(10, 5)), open_tab("/"))
+  first.click("Show me how Greta could repay Eco")
+  swap(second, :canela, :haba)
+  expect advice_in(first).is_empty() and first.count(css(".advised")) == 0
+
+  // It doesn't come back with the roost that it was for.
+  swap(second, :canela, :haba)
+  expect advice_in(first).is_empty()
+}
+
+test "in a tab that's behind, Do it makes none of the moves, and the page catches up" {
+  tab = open_saved(all_together(10, 5))
+  tab.click("Show me how Greta could repay Eco")
+  var moved = all_together(10, 5)
+  moved.swap(:canela, :haba)
+  tab.store(:local, "season", json.encode(moved), is_heard: false)
+  tab.click("Do it")
+  expect saved_in(tab) == moved and lineup(tab) == "AGECBFHDI"
+  expect advice_in(tab).is_empty() and not tab.is_visible("Put them back")
+}

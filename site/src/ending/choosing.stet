@@ -4,6 +4,7 @@ import extra/sortable
 import ../art/bat { Portrait }
 import ../art/web { Web }
 import ../game
+import ../panels/answer { Answers, ShowMeHow }
 import ../rules/bats { Bat, bat_count }
 import ../rules/release { Groups, Site, site_room, weak_spot }
 import ../words { names, names_then }
@@ -20,7 +21,8 @@ pub view Choosing(groups: Groups) {
 
   <main class="choosing">
     <header class="panel">
-      <div>
+      // This takes the focus if another tab's move removes the button that had it.
+      <div class="summary" tabindex="-1">
         <h2 tabindex="-1" autofocus>"Who goes with whom?"</h2>
         <p class="muted">
           "Drag the bats between the two sites. Each needs family or friends who'd feed her, even if one more of her group went hungry too."
@@ -30,7 +32,13 @@ pub view Choosing(groups: Groups) {
             "{names_then(game.dawn.roost.in_care, "has", "have")} been nursed back to health, and can travel."
           </p>
         }
-        <p class="verdict" role="status">{verdict(groups, @safe.size)}</p>
+        <div class="outlook">
+          <p class="verdict" role="status">{verdict(groups, @safe.size)}</p>
+          if not groups.fit() or @safe.size < game.could_be_safe.size {
+            <ShowMeHow question={:best_split}/>
+          }
+        </div>
+        <Answers/>
       </div>
       <button class="primary" disabled={not groups.fit()} on.click={game.release_groups()}>
         "Release them"

@@ -1,5 +1,6 @@
 import test_tabs { BrowserTab, css, open_tab }
-import ../helpers { open_saved, pass_night }
+import ../helpers { after_nights, open_saved, pass_night, saved_in }
+import ../panels/answer { advice_in }
 import ../rules/keeper
 
 with test_tabs
@@ -49,4 +50,32 @@ test "an overfull site holds up the release until a bat is moved out" {
   expect members(tab, "well") == ["Alba", "Greta", "Haba"]
   tab.click("Move Eco to the other site")
   expect tab.is_enabled("Release them")
+}
+
+const ask = "Show me how to split the groups"
+
+test "advice moves the fewest bats to a best split, and releases nobody" {
+  tab = open_saved(after_nights(1, 12))
+  expect tab.is_visible("2 of 9 would be safe. Another split would keep 5 safe.")
+  tab.click(ask)
+  expect advice_in(tab)
+    == ["Move Fresa to the hollow fig.", "Move Greta to the old well.", "5 of 9 would be safe."]
+  expect saved_in(tab) == after_nights(1, 12)
+  tab.click("Do it")
+  expect members(tab, "fig") == ["Alba", "Bruma", "Eco", "Haba", "Fresa"]
+  expect tab.is_visible("5 of 9 would be safe. No split does better.") and not tab.is_visible(ask)
+  expect tab.is_enabled("Release them")
+}
+
+test "advice mends an overfull site, and putting them back restores its order" {
+  tab = open_saved(after_nights(1, 12))
+  tab.click("Move Fresa to the other site")
+  overfull = saved_in(tab)
+  tab.click(ask)
+  expect advice_in(tab) == ["Move Greta to the old well.", "5 of 9 would be safe."]
+  tab.click("Do it")
+  expect members(tab, "well") == ["Canela", "Dulce", "Isla", "Greta"]
+  tab.click("Put them back")
+  expect members(tab, "fig") == ["Alba", "Bruma", "Eco", "Greta", "Haba", "Fresa"]
+  expect saved_in(tab) == overfull
 }

@@ -1,8 +1,10 @@
 // The button that asks for advice, and the answer.
 import ../asking { Answer, Question }
 import ../rules/advice { friends_only_at }
+import ../rules/bats { Bat, bat_count }
 import ../rules/moves { Move }
 import ../rules/plans { Plan }
+import ../rules/regrouping { destination }
 import ../words { gap_move }
 
 // The caption tells the buttons in one case apart. A screen reader has the button's name for that.
@@ -53,7 +55,10 @@ view Reply(answer: Answer) {
     <div>
       <h3 id="answer-heading" tabindex="-1">"How {topic(answer.question)}"</h3>
       if answer.plan is some(plan) {
-        if plan.steps is :reseat(moves) { <Reseating plan={plan} moves={moves}/> }
+        match plan.steps {
+          :reseat(moves) => <Reseating plan={plan} moves={moves}/>
+          :regroup(movers) => <Regrouping plan={plan} movers={movers}/>
+        }
       } else {
         <p>"No seating does that without leaving a bat shorter."</p>
       }
@@ -87,4 +92,16 @@ view Reseating(plan: Plan, moves: List<Move>) {
   for (bat, other) in friends_only_at(@now, @advised) key (bat, other) {
     <p class="loss">"{bat.label} and {other.label} would no longer become friends."</p>
   }
+}
+
+view Regrouping(plan: Plan, movers: List<Bat>) {
+  (:choosing(now), :choosing(advised)) = (plan.before.stage, plan.after.stage) else return
+  safe = advised.safe_bats(plan.after.latest_dawn().roost.bonds)
+
+  <ol class="steps">
+    for bat in movers {
+      <li>"Move {bat.label} to {destination(now, bat).label.lower_ascii()}."</li>
+    }
+  </ol>
+  <p class="gain">"{safe.size} of {bat_count} would be safe."</p>
 }

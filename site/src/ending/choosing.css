@@ -1,6 +1,6 @@
-.choosing { display: grid; grid-template-columns: minmax(0, 1fr) 350px minmax(0, 1fr); gap: 12px; }
+.choosing { display: grid; grid-template-columns: minmax(0, 1fr) 350px minmax(0, 1fr); gap: 12px; outline: none; }
 .choosing > header { grid-column: 1 / -1; display: flex; flex-wrap: wrap; align-items: center; justify-content: space-between; gap: 10px 20px; }
-.summary { flex: 1 1 420px; display: grid; gap: 4px; outline: none; }
+.summary { flex: 1 1 420px; display: grid; gap: 4px; }
 h2 { font-size: 1.6rem; outline: none; }
 .primary { min-height: 44px; padding-inline: 22px; font-weight: 600; }
 .outlook { display: flex; flex-wrap: wrap; align-items: center; gap: 4px 12px; min-height: 34px; }

@@ -19,10 +19,10 @@ pub view Choosing(groups: Groups) {
   )
   live safe = groups.safe_bats(game.bonds)
 
-  <main class="choosing">
+  // This takes the focus if a button that had it is removed, or moves from under a double click.
+  <main class="choosing" tabindex="-1">
     <header class="panel">
-      // This takes the focus if another tab's move removes the button that had it.
-      <div class="summary" tabindex="-1">
+      <div class="summary">
         <h2 tabindex="-1" autofocus>"Who goes with whom?"</h2>
         <p class="muted">
           "Drag the bats between the two sites. Each needs family or friends who'd feed her, even if one more of her group went hungry too."
@@ -40,7 +40,14 @@ pub view Choosing(groups: Groups) {
         </div>
         <Answers/>
       </div>
-      <button class="primary" disabled={not groups.fit()} on.click={game.release_groups()}>
+
+      // Closing the advice can bring this under a double click, which mustn't leave the focus here.
+      <button
+        class="primary"
+        disabled={not groups.fit()}
+        on.mousedown={event.prevent_default()}
+        on.click={game.release_groups()}
+      >
         "Release them"
       </button>
     </header>

@@ -1,0 +1,203 @@
+// How long advice and "Put them back" last, and where the focus and the page go meanwhile.
+import json
+import test_tabs { BrowserTab, css, open_blank_tab, open_tab, wait }
+import ./helpers { after_nights, open_saved, saved_in }
+import ./panels/answer { advice_in, all_together }
+import ./rules/season { Season }
+
+with test_tabs
+
+// On the night, a bat has been fed by hand, so that the feed can be taken back.
+table Screen | question: Str {
+  night      | "Show me how Eco could repay Alba"
+  release    | "Show me how to split the groups"
+}
+
+fn start_of(screen: Screen) -> Season {
+  if screen == :release { return after_nights(1, 12) }
+  var night = all_together(1, 4)
+  night.hand_feed(:isla)
+  night
+}
+
+fn open_asked(screen: Screen) -> BrowserTab {
+  tab = open_saved(start_of(screen))
+  tab.click(screen.question)
+  tab
+}
+
+fn has_advice(tab: BrowserTab) -> Bool { tab.count(css(".answer, .taken, .advised")) > 0 }
+
+const presses: List<(Screen, List<Text>)> = [
+  (:night, ["Alba", "Isla"]),
+  (:night, ["Pull the last two perches apart"]),
+  (:night, ["Hand feed Haba"]),
+  (:night, ["Take back from Isla"]),
+  (:night, ["Wait for dawn", "On to night 5"]),
+  (:night, ["Start over", "Back to night 1"]),
+  (:release, ["Move Alba to the other site"]),
+  (:release, ["Move Alba to the other site", "Move Alba to the other site"]),
+  (:release, ["Start over", "Back to night 1"]),
+]
+
+test "any move, in this tab or another, ends both the advice and Put them back" {
+  set_time_limit(300s)
+  (screen, labels) = presses[each(0..presses.size)]
+  tab = open_asked(screen)
+  if each(false, true) { tab.click("Do it") }
+  mover = if each(false, true) { open_tab("/") } else { tab }
+  expect has_advice(tab)
+  for label in labels { mover.click(test_tabs.role(:button, label)) }
+  expect not has_advice(tab)
+}
+
+test "starting over closes the advice even if it changes nothing" {
+  tab = open_tab("/")
+  tab.click("Show me how Bruma could reach tomorrow")
+  for label in ["Start over", "Back to night 1"] { tab.click(label) }
+  expect not has_advice(tab)
+}
+
+test "neither outlasts a reload" {
+  screen = each(Screen.all)
+  tab = open_asked(screen)
+  if each(false, true) { tab.click("Do it") }
+  save = saved_in(tab)
+  tab.reload()
+  expect not has_advice(tab) and saved_in(tab) == save
+}
+
+// On night 7 of season 5, each of these still has an answer once the other has been taken.
+const about_fresa = "Show me how Fresa could reach tomorrow"
+const about_isla = "Show me how Isla could repay Canela"
+
+test "a second question takes the first one's place" {
+  tab = open_saved(after_nights(5, 6))
+  for label in [about_fresa, about_isla] { tab.click(label) }
+  expect tab.texts(css(".answer h3")) == ["How Isla could repay Canela"]
+}
+
+test "Put them back outlasts a question, and undoes only the latest advice" {
+  start = after_nights(5, 6)
+  tab = open_saved(start)
+  for label in [about_fresa, "Do it"] { tab.click(label) }
+  between = saved_in(tab)
+  tab.click(about_isla)
+  tab.press("escape")
+  expect advice_in(tab).is_empty() and tab.is_visible("Put them back")
+
+  tab.click(about_isla)
+  takes_both = each(false, true)
+  if takes_both { tab.click("Do it") }
+  tab.click("Put them back")
+  expect saved_in(tab) == (if takes_both { between } else { start }) and not has_advice(tab)
+}
+
+test "it all works by keys, and a held key does no more than one press" {
+  screen = each(Screen.all)
+  tab = open_saved(start_of(screen))
+  tab.focus(screen.question)
+  hold_enter(tab)
+  expect tab.is_focused(css("[aria-live=polite] .answer h3")) and saved_in(tab) == start_of(screen)
+  tab.press("tab")
+  expect tab.is_focused("Do it")
+  hold_enter(tab)
+  expect tab.is_focused(css("[aria-live=polite] #done")) and saved_in(tab) != start_of(screen)
+  tab.press("tab")
+  hold_enter(tab)
+  expect saved_in(tab) == start_of(screen)
+}
+
+fn hold_enter(tab: BrowserTab) {
+  tab.key_down("enter")
+  for _ in 0..3 { tab.key_repeat("enter") }
+  tab.key_up("enter")
+}
+
+test "closing the advice, or undoing it, returns the focus to the button that asked" {
+  screen = each(Screen.all)
+  tab = open_asked(screen)
+  match each(0..3) {
+    0 => tab.click("Not now")
+    1 => tab.press("escape")
+    else => for label in ["Do it", "Put them back"] { tab.click(label) }
+  }
+
+  expect not has_advice(tab) and saved_in(tab) == start_of(screen)
+  expect tab.is_focused(screen.question)
+}
+
+test "Escape closes the advice from anywhere, and leaves the focus there" {
+  tab = open_asked(:night)
+  tab.press_in("Hand feed Haba", "escape")
+  expect not has_advice(tab) and tab.is_focused("Hand feed Haba")
+}
+
+// What another tab may have saved: a move on the same screen, the next night, or the report.
+fn moved_on(from: Season, how: Int) -> Season {
+  if how == 1 { return after_nights(1, 4) }
+  if how == 2 { return helpers.released(1) }
+  var moved = from
+  moved.swap(:canela, :haba)
+  moved.regroup(:alba, :well, 0)
+  moved
+}
+
+test "after another tab's move, no button changes the season or loses the focus" {
+  set_time_limit(300s)
+  (screen, button, is_heard) = (each(Screen.all), each("Do it", "Put them back"), each(false, true))
+  tab = open_asked(screen)
+  if button != "Do it" { tab.click("Do it") }
+  tab.focus(button)
+  newer = moved_on(saved_in(tab) else panic("it was saved"), each(0..3))
+  tab.store(:local, "season", json.encode(newer), is_heard: is_heard)
+  if not is_heard { tab.press("enter") }
+  expect saved_in(tab) == newer and not has_advice(tab)
+  expect tab.count(css(":is(main, main *)[tabindex='-1']:focus")) == 1
+}
+
+fn open_on(width: Int, height: Int, start: Season) -> BrowserTab {
+  tab = open_blank_tab()
+  tab.add_touch_screen()
+  tab.set_reduced_motion(true)
+  tab.resize(width, height)
+  tab.store(:local, "season", json.encode(start))
+  tab.visit("/")
+  tab
+}
+
+fn is_in_view(tab: BrowserTab, target: Str, height: Int) -> Bool {
+  box = tab.bounding_box(target)
+  box.y >= 0.0
+    and box.y + box.height <= F64(height) + 0.5
+    and not box.overlaps(tab.bounding_box(css("main .primary")))
+}
+
+test "on a phone, what a finger has asked for is in view, and nothing covers it" {
+  set_time_limit(120s)
+  screen = each(Screen.all)
+  (width, height) = each((390, 800), (320, 568), (844, 390))
+  tab = open_on(width, height, start_of(screen))
+  tab.tap(screen.question)
+  expect is_in_view(tab, css(".answer"), height) and not tab.overflows_horizontally(css("html"))
+  wait(1s)
+  tab.tap("Do it")
+  expect is_in_view(tab, css(".taken"), height)
+  wait(1s)
+  tab.tap("Put them back")
+  expect saved_in(tab) == start_of(screen) and is_in_view(tab, screen.question, height)
+}
+
+// Each of these buttons makes the page shift, which may bring another under the pointer.
+test "a double click does what one click does" {
+  set_time_limit(300s)
+  screen = each(Screen.all)
+  (width, height) = each((390, 800), (1280, 800))
+  tab = open_on(width, height, start_of(screen))
+  for label in [screen.question, "Not now", screen.question, "Do it", "Put them back"] {
+    tab.double_click(label)
+    wait(1s)
+    expect (saved_in(tab) == start_of(screen)) == (label != "Do it")
+    expect tab.count(css("main:focus-within")) == 1 and not tab.is_focused(css("main .primary"))
+  }
+}

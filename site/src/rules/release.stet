@@ -3,6 +3,7 @@ import json { Json }
 import ./bats { Bat, bat_count }
 import ./bonds { Bonds }
 import ./fairness { Supper }
+import ./one_way
 import ./sharing { Bellies, Gift, daily_need, full_belly }
 
 // The most bats that either site has room for.
@@ -172,4 +173,88 @@ pub fn best_groups(bonds: Bonds) -> Groups {
   }
 
   all_splits().max_by(groups => groups.safe_bats(bonds).size) else panic("there are 126 splits")
+}
+
+pub spec fn have_same_members(group: [Bat], other: [Bat]) -> Bool {
+  every bat: Bat { group.has(bat) == other.has(bat) }
+}
+
+spec fn bad_supper(night: BadNight, bonds: Bonds, group: [Bat]) -> Supper {
+  Supper {
+    before: bellies_after_hunt(night.unlucky),
+    after: night.bellies,
+    gifts: night.gifts,
+    bonds: bonds.after_journey(),
+    huddles: [group],
+  }
+}
+
+proof fn order_changes_no_night(bonds: Bonds, group: [Bat], same: [Bat], bat: Bat, other: Bat) {
+  require have_same_members(group, same)
+
+  claim if bad_night(bonds, group, [bat, other]) returns one
+      and bad_night(bonds, same, [bat, other]) returns two {
+    one.left_out.has(bat) == two.left_out.has(bat)
+  }
+
+  if bad_night(bonds, group, [bat, other]) returns one
+      and bad_night(bonds, same, [bat, other]) returns two {
+    one_way.suppers_end_alike(bad_supper(one, bonds, group), bad_supper(two, bonds, same))
+  }
+}
+
+pub proof fn order_makes_nobody_safer(bonds: Bonds, group: [Bat], same: [Bat], bat: Bat) {
+  require have_same_members(group, same)
+
+  claim if weak_spot(bonds, group, bat) returns one and weak_spot(bonds, same, bat) returns two {
+    (one is none) == (two is none)
+  }
+
+  if weak_spot(bonds, group, bat) returns some(other) {
+    order_changes_no_night(bonds, group, same, bat, other)
+  }
+
+  if weak_spot(bonds, same, bat) returns some(other) {
+    order_changes_no_night(bonds, group, same, bat, other)
+  }
+}
+
+proof fn at_one_site(groups: Groups, bat: Bat) {
+  claim groups.fig.count_of(bat) == Int(groups.fig.has(bat))
+  claim groups.well.count_of(bat) == Int(not groups.fig.has(bat))
+  claim groups.well.has(bat) == not groups.fig.has(bat)
+
+  prove Bat.all[bat.index()] == bat
+  prove groups.fig.count(it => it == bat) + groups.well.count(it => it == bat) == 1
+}
+
+pub proof fn only_members_matter(bonds: Bonds, one: Groups, two: Groups) {
+  require have_same_members(one.fig, two.fig)
+
+  claim one.fit() == two.fit()
+  claim if one.safe_bats(bonds) returns first and two.safe_bats(bonds) returns second {
+    first.size == second.size
+  }
+
+  prove every bat: Bat {
+    one.fig.count_of(bat) == two.fig.count_of(bat)
+      and one.well.count_of(bat) == two.well.count_of(bat)
+      and one.well.has(bat) == two.well.has(bat)
+  } by {
+    at_one_site(one, bat)
+    at_one_site(two, bat)
+  }
+
+  prove is_permutation(one.fig, two.fig) and is_permutation(one.well, two.well)
+
+  if one.safe_bats(bonds) returns first and two.safe_bats(bonds) returns second {
+    prove every bat: Bat {
+      first.count(it => it == bat) == second.count(it => it == bat)
+    } by {
+      order_makes_nobody_safer(bonds, one.fig, two.fig, bat)
+      order_makes_nobody_safer(bonds, one.well, two.well, bat)
+    }
+
+    prove is_permutation(first, second)
+  }
 }

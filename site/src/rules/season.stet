@@ -68,12 +68,17 @@ spec fn roost_after(dawns: [Dawn], count: Int) -> Roost {
   if count == 0 { Roost() } else { dawns[count - 1].roost }
 }
 
-fn begin_night(roost: Roost, unlucky: [Bat], choices: Choices) -> Night {
-  claim begins_from(result, roost, unlucky) and is_fed_as_chosen(result, choices.hand_fed)
+fn begin_night(roost: Roost, unlucky: [Bat], hand_fed: [Bat]) -> Night {
+  claim begins_from(result, roost, unlucky) and is_fed_as_chosen(result, hand_fed)
 
   var night = roost.hunt(unlucky)
-  for bat in choices.hand_fed { night.hand_feed(bat) }
+  for bat in hand_fed { night.hand_feed(bat) }
   night
+}
+
+spec fn is_played(dawn: Dawn, roost: Roost, unlucky: [Bat], choices: Choices) -> Bool {
+  identical(dawn.night, begin_night(roost, unlucky, choices.hand_fed))
+    and identical(dawn, dawn.night.until_dawn(choices.seating))
 }
 
 proof fn only_the_unlucky_are_hungry(night: Night, roost: Roost, unlucky: [Bat]) {
@@ -95,6 +100,10 @@ pub fn replay(seed: Seed, nights: [Choices]) -> List<Dawn> {
       and dawn.seating == nights[at].seating
   }
 
+  claim every at, dawn in result {
+    is_played(dawn, roost_after(result, at), hunts.unlucky_bats(seed)[at], nights[at])
+  }
+
   claim every at, dawn in result { dawn.night.has_few_hungry() } by {
     only_the_unlucky_are_hungry(dawn.night, roost_after(result, at), hunts.unlucky_bats(seed)[at])
   }
@@ -114,7 +123,11 @@ pub fn replay(seed: Seed, nights: [Choices]) -> List<Dawn> {
         and dawn.seating == nights[past].seating
     }
 
-    dawn = begin_night(roost, unlucky[at], choices).until_dawn(choices.seating)
+    invariant every past, dawn in dawns {
+      is_played(dawn, roost_after(dawns, past), unlucky[past], nights[past])
+    }
+
+    dawn = begin_night(roost, unlucky[at], choices.hand_fed).until_dawn(choices.seating)
     roost = dawn.roost
     dawns.push(dawn)
   }
@@ -156,6 +169,62 @@ pub fn Season.latest_dawn(self) -> Dawn {
   replay(@seed, nights).last() else panic("a season always has a night")
 }
 
+spec fn is_replay(dawns: [Dawn], luck: [List<Bat>], nights: [Choices]) -> Bool {
+  dawns.size == nights.size and nights.size <= luck.size and every at, dawn in dawns {
+    is_played(dawn, roost_after(dawns, at), luck[at], nights[at])
+  }
+}
+
+proof fn same_choices_same_roost(
+  one: [Dawn],
+  two: [Dawn],
+  luck: [List<Bat>],
+  past: [Choices],
+  first: Choices,
+  second: Choices,
+  count: Int,
+) {
+  require is_replay(one, luck, past + [first]) and is_replay(two, luck, past + [second])
+  require 0 <= count <= past.size
+
+  claim identical(roost_after(one, count), roost_after(two, count))
+
+  if count > 0 {
+    same_choices_same_roost(one, two, luck, past, first, second, count - 1)
+  }
+}
+
+// Whether two seasons are at the same night, and differ at most in how the bats hang.
+pub spec fn is_reseated(before: Season, after: Season) -> Bool {
+  before.stage is :night
+    and after.seed == before.seed
+    and only_plans_tonight(before, after)
+    and after.tonight.hand_fed == before.tonight.hand_fed
+}
+
+// Moving bats spends no feed, and changes nothing that has happened before the sharing.
+pub proof fn reseating_leaves_the_night_alone(before: Season, after: Season) {
+  require is_reseated(before, after)
+
+  claim if before.latest_dawn() returns now and after.latest_dawn() returns dawn {
+    identical(dawn.night, now.night)
+  }
+
+  if before.latest_dawn() returns _ and after.latest_dawn() returns _ {
+    one = replay(before.seed, before.past + [before.tonight])
+    two = replay(after.seed, after.past + [after.tonight])
+    same_choices_same_roost(
+      one,
+      two,
+      hunts.unlucky_bats(before.seed),
+      before.past,
+      before.tonight,
+      after.tonight,
+      before.past.size,
+    )
+  }
+}
+
 // Counted from 1. A dawn has the number of the night that it ends.
 pub fn Season.night_number(self) -> Int {
   if @stage is :night { @past.size + 1 } else { @past.size }
@@ -189,6 +258,13 @@ pub fn Season.set_gap(edit self, gap: Gap, is_closed: Bool) {
   claim if @stage is :night { @tonight.seating.is_closed[gap] == is_closed }
 
   if @stage is :night { @tonight.seating.set_gap(gap, is_closed) }
+}
+
+pub fn Season.reseat(edit self, seating: Seating) {
+  claim only_plans_tonight(old self, self) and @tonight.hand_fed == old @tonight.hand_fed
+  claim if @stage is :night { @tonight.seating == seating }
+
+  if @stage is :night { @tonight.seating = seating }
 }
 
 pub fn Season.hand_feed(edit self, bat: Bat) {
@@ -266,6 +342,13 @@ pub fn Season.regroup(edit self, bat: Bat, site: Site, position: Size) {
   var moved = groups
   moved.move(bat, site, position)
   @stage = :choosing(moved)
+}
+
+pub fn Season.resplit(edit self, groups: Groups) {
+  claim identical(self, Season { ..old self, stage: @stage })
+  claim @stage == if old @stage is :choosing(_) { :choosing(groups) } else { old @stage }
+
+  if @stage is :choosing(_) { @stage = :choosing(groups) }
 }
 
 pub fn Season.release(edit self) {

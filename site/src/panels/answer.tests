@@ -112,3 +112,9 @@ test "in a tab that's behind, Do it makes none of the moves, and the page catche
   expect saved_in(tab) == moved and lineup(tab) == "AGECBFHDI"
   expect advice_in(tab).is_empty() and not tab.is_visible("Put them back")
 }
+
+test "the guide mentions the advice" {
+  tab = open_tab("/")
+  tab.click("Guide")
+  expect tab.has_text(css("dialog"), "Show me how")
+}

@@ -49,6 +49,10 @@ pub view Guide(on.close) {
       "Food passes along a perch, and between perches that you've pushed together. "
       "You have six portions of feed for the season, but a bat that you feed owes nobody a favor."
     </p>
+    <p>
+      "If you're stuck, " <b>"Show me how"</b> " finds the fewest moves that would save a bat, repay a favor or make the best split. "
+      "Asking costs no star, and you can put them back if you don't like the result."
+    </p>
     <h3>"The release"</h3>
     <p>
       "In the wild, only family and friends share. A bat is safe if she'd be fed when she and any one "

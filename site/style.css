@@ -46,7 +46,7 @@ h1, h2, h3, p { margin: 0; }
 @media (max-width: 640px) {
   /* What's scrolled to has to clear the button that's fixed at the bottom. */
   html { scroll-padding-bottom: 72px; }
-  .page { padding: 10px 10px 72px; }
+  .page { padding: 6px 10px 72px; }
   .panel { padding: 14px; }
 }
 

@@ -42,6 +42,24 @@ test "the roost fits a phone, where it stays put when a bat is picked, and a fin
   expect tab.count(css("[data-gift=alba-bruma]")) == 0
 }
 
+test "at 390 by 800, all nine bats are in view above the button, on every night and at every dawn" {
+  set_time_limit(120s)
+  tab = open_blank_tab()
+
+  // A touch screen has larger buttons and text.
+  if each(false, true) { tab.add_touch_screen() }
+  tab.set_reduced_motion(true)
+  tab.resize(390, 800)
+  tab.store(:local, "season", json.encode(Season(each(1, 9))))
+  tab.visit("/")
+  for _ in 0..24 {
+    button = tab.bounding_box(css(".desk .primary"))
+    spots = tab.bounding_boxes(css(".bat .spot"))
+    expect spots.size == 9 and spots.all(spot => spot.y >= 0.0 and spot.y + spot.height < button.y)
+    tab.press_in(css(".desk .primary"), "enter")
+  }
+}
+
 test "both of the last screens fit a phone" {
   tab = open_saved(keeper.play(1, false))
   tab.resize(360, 800)

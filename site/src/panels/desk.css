@@ -7,6 +7,7 @@
 /* On a phone the heading goes above the roost. The button stays in reach, however far the roost has been scrolled. */
 @media (max-width: 640px) {
   .desk { display: contents; }
-  .desk > header { order: -1; margin: 0; padding: 0 4px; min-height: 4.6em; align-items: start; }
-  .desk button { position: fixed; z-index: 2; inset: auto 10px 10px; box-shadow: 0 0 18px 10px var(--background); }
+  .desk > header { order: -1; margin: 0 0 -6px; padding: 0 4px; min-height: 4.6em; align-items: start; }
+  .advice { font-size: 0.88rem; line-height: 1.25; }
+  .desk button { position: fixed; z-index: 2; inset: auto 10px 10px; box-shadow: 0 0 10px 6px var(--background); }
 }

@@ -20,7 +20,9 @@ h1 { font-size: 1.65rem; }
   .calendar { order: 1; flex: 1 0 100%; }
 }
 
+/* On a phone, every line that's saved here goes to the roost. */
 @media (max-width: 640px) {
-  .masthead { gap: 0 8px; }
-  h1 { flex: 1 0 100%; font-size: 1.5rem; }
+  .masthead { gap: 0 8px; margin-bottom: 4px; }
+  h1 { flex: 1 0 100%; font-size: 1.3rem; }
+  .feed, .tools { margin-top: -6px; }
 }

@@ -31,7 +31,7 @@ pub view Branch(perch: Perch) {
 view Ladders(half: F64) {
   for side in [-1, 1] {
     <g transform="translate({F64(side) * (half - 2.0)} 0)">
-      <path class="rungs" d="M 0 16 V 228"/>
+      <path class="rungs" d="M 0 16 V 226"/>
     </g>
   }
 }
@@ -58,9 +58,9 @@ pub view GapButton(gap: Gap) {
     on.keydown.space.prevent={if not event.repeat { toggle() }}
   >
     if @is_advised {
-      <circle class="mark" r={if frame.is_narrow { 33 } else { 27 }}/>
+      <circle class="mark" r={if frame.is_narrow { 35 } else { 27 }}/>
     }
-    <circle r={if frame.is_narrow { 26 } else { 20 }}/>
+    <circle r={if frame.is_narrow { 28 } else { 20 }}/>
     <path
       transform="rotate({if frame.is_narrow { 90 } else { 0 }})"
       d={

@@ -11,24 +11,26 @@ pub fn Point.distance_to(self, other: Point) -> F64 { (@x - other.x).hypot(@y - 
 
 pub data Layout { is_narrow: Bool, is_closed: [Bool; 2] }
 
+// The narrow picture is scaled to fit a phone, where its proportions have to leave all nine bats
+// above "Wait for dawn".
 pub fn Layout.width(self) -> F64 {
-  if @is_narrow { 490.0 } else { 1000.0 }
+  if @is_narrow { 530.0 } else { 1000.0 }
 }
 
 pub fn Layout.height(self) -> F64 {
-  if @is_narrow { 800.0 } else { 460.0 }
+  if @is_narrow { 780.0 } else { 460.0 }
 }
 
 // How far apart two bats hang.
 pub fn Layout.spacing(self) -> F64 {
-  if @is_narrow { 128.0 } else { 92.0 }
+  if @is_narrow { 140.0 } else { 92.0 }
 }
 
 pub fn Layout.perch_width(self) -> F64 { @spacing() * F64(perch_size) }
 
 // The middle of a perch. Each closed gap draws the perches on both sides of it inward.
 pub fn Layout.perch(self, perch: Perch) -> Point {
-  pull = if @is_narrow { 8.0 } else { 28.0 }
+  pull = if @is_narrow { 3.0 } else { 28.0 }
   var shift = 0.0
   for gap, is_closed in @is_closed {
     if is_closed {
@@ -37,7 +39,7 @@ pub fn Layout.perch(self, perch: Perch) -> Point {
   }
 
   if @is_narrow {
-    return Point { x: 226.0, y: 96.0 + 254.0 * F64(perch) + shift }
+    return Point { x: 238.0, y: 86.0 + 244.0 * F64(perch) + shift }
   }
 
   Point { x: 168.0 + 332.0 * F64(perch) + shift, y: @hanging_height(perch) }
@@ -60,6 +62,6 @@ pub fn Layout.place(self, place: Place) -> Point {
 // Where the button for a gap goes.
 pub fn Layout.gap(self, gap: Gap) -> Point {
   (before, after) = (@perch(gap), @perch(gap + 1))
-  if @is_narrow { return Point { x: 459.0, y: (before.y + after.y) / 2.0 } }
+  if @is_narrow { return Point { x: 492.0, y: (before.y + after.y) / 2.0 } }
   Point { x: (before.x + after.x) / 2.0, y: 44.0 }
 }

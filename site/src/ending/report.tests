@@ -83,6 +83,14 @@ test "the table adds up each bat's season, with the most generous first" {
   expect kept.texts(css("tbody td:nth-child(5)", text: "1")).size == 2
 }
 
+test "the table has padding at its sides" {
+  tab = release_neglected()
+  whole = tab.bounding_box(css("table"))
+  first = tab.bounding_box(css("tbody tr:first-child .who"))
+  last = tab.bounding_box(css("th:last-child button > span"))
+  expect first.x - whole.x >= 12.0 and whole.x + whole.width - (last.x + last.width) >= 12.0
+}
+
 test "leaving the report needs a yes" {
   tab = release_neglected()
   tab.click(each("Start a new season", "Try this one again"))

@@ -20,11 +20,18 @@ pub view Branch(perch: Perch) {
     on.pointerdown={carrying.begin(:perch(perch), event)}
   >
     <path class="rope" d="M {2.0 - @half} 0 V -800 M {@half - 2.0} 0 V -800"/>
-    if @is_joined_to_next and frame.is_narrow { <Ladders half={@half}/> }
+    if @is_joined_to_next {
+      if frame.is_narrow { <Ladders half={@half}/> } else { <Lashing half={@half}/> }
+    }
     <rect class="grip" x={-@half} y="-14" width={2.0 * @half} height="30"/>
     <path class="wood" d="M {-@half} 0 q {@half / 2.0} -3 {@half} 0 t {@half} 0"/>
     <path class="grain" d="M {20.0 - @half} -2 h 40 m 50 2 h 24 m 60 1 h 50"/>
   </g>
+}
+
+// Perches that are side by side are tied end to end.
+view Lashing(half: F64) {
+  <path class="lashing" d="M {half - 4.0} 2 q 17 22 34 0 M {half - 4.0} 2 q 17 8 34 0"/>
 }
 
 // Perches that are one above another can't touch, so ladders show that they're together.

@@ -28,9 +28,10 @@ pub fn Layout.spacing(self) -> F64 {
 
 pub fn Layout.perch_width(self) -> F64 { @spacing() * F64(perch_size) }
 
-// The middle of a perch. Each closed gap draws the perches on both sides of it inward.
+// The middle of a perch. Each closed gap draws the perches on both sides of it inward, though never
+// so far that they touch, since bats groom only within their own three.
 pub fn Layout.perch(self, perch: Perch) -> Point {
-  pull = if @is_narrow { 3.0 } else { 28.0 }
+  pull = if @is_narrow { 3.0 } else { 15.0 }
   var shift = 0.0
   for gap, is_closed in @is_closed {
     if is_closed {

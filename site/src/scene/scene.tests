@@ -49,7 +49,19 @@ test "the keyboard can swap bats and move perches" {
   expect lineup(tab) == "IGEHBFCDA"
   tab.press_in("Push the last two perches together", "enter")
   expect tab.is_visible("Pull the last two perches apart")
-  expect left_of(tab, in_roost(:canela)) - left_of(tab, in_roost(:fresa)) == 92.0
+  expect left_of(tab, in_roost(:canela)) - left_of(tab, in_roost(:fresa)) == 118.0
+}
+
+test "perches that are together are tied to each other, but each keeps its own ends" {
+  tab = open_roost()
+  expect tab.count(css(".lashing")) == 0
+  for pair in ["first", "last"] { tab.click("Push the {pair} two perches together") }
+  woods = tab.bounding_boxes(css(".perch .grip"))
+  for gap in 0..2 {
+    expect woods[gap + 1].x - (woods[gap].x + woods[gap].width) > 20.0
+  }
+
+  expect tab.count(css(".lashing")) == 2
 }
 
 test "a bat who's dragged onto another trades places with her" {

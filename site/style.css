@@ -28,6 +28,17 @@
   --advice: #8fd0ff;
 }
 
+/* Each bat's colors, for her drawings and her streams. */
+.alba   { --fur: #b3aab0; --pale: #f1eae6; --wing: #7c8db8; }
+.bruma  { --fur: #978c9b; --pale: #e2d8dc; --wing: #5a9cc4; }
+.canela { --fur: #c07a47; --pale: #f4d2a8; --wing: #c9583e; }
+.dulce  { --fur: #cf9560; --pale: #fae3c0; --wing: #d9913a; }
+.eco    { --fur: #93685c; --pale: #e0bfad; --wing: #96508f; }
+.fresa  { --fur: #b27c70; --pale: #f6d6c8; --wing: #d55f8b; }
+.greta  { --fur: #77707f; --pale: #d3cbd2; --wing: #3f8f88; }
+.haba   { --fur: #b39a6c; --pale: #f2e4c2; --wing: #7a9e48; }
+.isla   { --fur: #8d6b52; --pale: #dcc0a2; --wing: #7767cc; }
+
 h1, h2, h3 { font-family: var(--font-heading); font-weight: 600; letter-spacing: 0; }
 h1, h2, h3, p { margin: 0; }
 

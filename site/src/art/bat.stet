@@ -1,4 +1,4 @@
-// Drawings of the bats. Each one's colors are in bat.css.
+// Drawings of the bats. Each one's colors are in style.css.
 import ../rules/bats { Bat }
 
 pub type Mood = content | hungry | asleep

@@ -1,13 +1,14 @@
-.stream { pointer-events: none; animation: appear 0.6s both; }
-.bed, .current { fill: none; stroke: var(--portion); stroke-linecap: round; }
-.bed { stroke: #2a1230; stroke-width: 9; opacity: 0.55; }
-.current { stroke-width: 5.5; stroke-dasharray: 0 11; animation: run 0.6s linear 20; }
-.arrow, .portion { fill: var(--portion); }
-rect { fill: #2a1230; stroke: var(--portion); stroke-width: 1.5; }
+.stream, .gift-badge { pointer-events: none; animation: appear 0.6s both; --tone: color-mix(in srgb, var(--wing) 70%, white); }
+.bed, .current { fill: none; stroke: var(--tone); stroke-linecap: round; }
+.bed { stroke: #1b1228; stroke-width: 7; opacity: 0.7; }
+.current { stroke-width: 5; stroke-dasharray: 0 11; animation: run 0.6s linear 20; }
+.arrow { fill: var(--tone); stroke: #1b1228; }
+.portion { fill: var(--portion); }
+rect { fill: #1b1228; stroke: var(--tone); stroke-width: 1.8; }
+text { fill: var(--foreground); font-size: 12px; font-weight: 600; text-anchor: middle; }
 
-.foreseen .bed { opacity: 0; }
-.foreseen .current { stroke-width: 2; stroke-dasharray: 5 6; animation: none; opacity: 0.8; }
-.foreseen rect { stroke: none; }
+.foreseen .bed { stroke-width: 5; }
+.foreseen .current { stroke-width: 2.5; stroke-dasharray: 7 5; animation: none; }
 
 @keyframes run { to { stroke-dashoffset: -11; } }
 @keyframes appear { from { opacity: 0; } }

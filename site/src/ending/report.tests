@@ -49,12 +49,12 @@ test "the keeper can try any two bats' bad night" {
   expect tab.texts(css("[data-site=well] .story")) == [
     "Canela and Dulce find nothing. Greta gives Canela 2 portions. Isla gives Dulce 2 portions.",
   ]
-  expect tab.count(css("[data-gift=greta-canela] .portion")) == 2
+  expect tab.count(css("[data-badge=greta-canela] .portion")) == 2
   expect tab.count(css("[data-site=well] .full")) == 12
 
   // The stream starts under Greta, on the far left, and ends under Canela, on the far right.
   curve = tab.attribute(css("[data-gift=greta-canela] .current"), "d") else ""
-  expect curve.starts_with("M 146 230 ") and curve.ends_with(" 414 230")
+  expect curve.starts_with("M 139 230 ") and curve.ends_with(" 421 230")
 }
 
 test "a neglected roost is told who is left out" {

@@ -1,19 +1,27 @@
 // One group in its new home, on a bad night. The keeper can choose whose night it is.
 import ../art/bat { Hanging }
+import ../art/courses { Room, Span }
 import ../art/drops { Gauge }
 import ../art/sites { Home }
-import ../art/stream { Stream }
+import ../art/stream { Streams }
 import ../rules/bats { Bat }
 import ../rules/bonds { Bonds }
 import ../rules/release { BadNight, Site, bad_night, hardest_night }
 import ../scene/layout { Point }
 import ../words { names, names_then, portions }
 
+const stream_room = Room { top: 194.0, bottom: 244.0, spacing: 94.0, middle: 280.0 }
+
 pub view Wild(site: Site, group: List<Bat>, bonds: Bonds) {
   var chosen: List<Bat>? = none
 
   live hardest = hardest_night(bonds, group) else panic("a released group has at least four bats")
   live night = if @chosen is some(pair) { bad_night(bonds, group, pair) } else { @hardest }
+  live spans = @night.gifts.map(gift => Span {
+    gift,
+    from: grip(group, gift.giver),
+    to: grip(group, gift.taker),
+  })
 
   // She takes the place of whichever of the two was chosen first.
   fn choose(bat: Bat) {
@@ -26,9 +34,7 @@ pub view Wild(site: Site, group: List<Bat>, bonds: Bonds) {
       for bat in group {
         <Settler bat={bat} at={grip(group, bat)} night={@night} on.choose={choose(bat)}/>
       }
-      for gift in @night.gifts key (gift.giver, gift.taker) {
-        <Stream gift={gift} from={grip(group, gift.giver)} to={grip(group, gift.taker)}/>
-      }
+      <Streams spans={@spans} room={stream_room}/>
     </svg>
     <div class="account" aria-live="polite">
       <h3>
@@ -49,7 +55,10 @@ pub view Wild(site: Site, group: List<Bat>, bonds: Bonds) {
 
 fn grip(group: [Bat], bat: Bat) -> Point {
   at = group.find(bat) else panic("she isn't in this group")
-  Point { x: 280.0 + 94.0 * (F64(at) - F64(group.size - 1) / 2.0), y: 88.0 }
+  Point {
+    x: stream_room.middle + stream_room.spacing * (F64(at) - F64(group.size - 1) / 2.0),
+    y: 88.0,
+  }
 }
 
 fn story(night: BadNight) -> Text {

@@ -50,7 +50,9 @@ pub view Guide(on.close) {
       "You have six portions of feed for the season, but a bat that you feed owes nobody a favor."
     </p>
     <p>
-      "If you're stuck, " <b>"Show me how"</b> " finds the fewest moves that would save a bat, repay a favor or make the best split. "
+      "If you're stuck, "
+      <b>"Show me how"</b>
+      " finds the fewest moves that would save a bat, repay a favor or make the best split. "
       "Asking costs no star, and you can put them back if you don't like the result."
     </p>
     <h3>"The release"</h3>

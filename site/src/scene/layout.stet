@@ -1,5 +1,6 @@
 // Where things are in the picture of the roost. The perches are side by side on a wide screen, and
 // one above another on a narrow one.
+import ../art/courses { Room }
 import ../rules/bats { bat_count }
 import ../rules/perches { Gap, Perch, Place, perch_size }
 
@@ -58,6 +59,16 @@ fn Layout.hanging_height(self, perch: Perch) -> F64 {
 // Where a bat's feet grip.
 pub fn Layout.place(self, place: Place) -> Point {
   @perch(place / perch_size).plus(@spacing() * F64(place % perch_size - 1), 0.0)
+}
+
+// On a narrow screen, streams have only the strip above the next perch's names.
+pub fn Layout.stream_room(self) -> Room {
+  (spacing, middle) = (@spacing(), @perch(1).x)
+  if @is_narrow {
+    return Room { top: 168.0, bottom: 188.0, spacing, middle, badge_scale: 1.15 }
+  }
+
+  Room { top: 194.0, bottom: 296.0, spacing, middle }
 }
 
 // Where the button for a gap goes.

@@ -5,6 +5,7 @@
 
 /* Nothing is foreseen until the bats have landed. */
 .streams.waiting { animation: hold 1.7s; }
+.streams.faded { opacity: 0.2; }
 .heart { fill: #ffd9b0; pointer-events: none; animation: rise 3s calc(var(--turn) * -0.8s) ease-out infinite; }
 
 @keyframes hold { 0%, 80% { opacity: 0; } }

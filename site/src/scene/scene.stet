@@ -1,6 +1,7 @@
 // The picture of the roost.
+import ../art/courses { Span }
 import ../art/sky { Sky }
-import ../art/stream { Stream }
+import ../art/stream { Streams }
 import ../attention
 import ../game
 import ../rules/bats { Bat }
@@ -30,7 +31,7 @@ pub view Scene() {
       for perch in 0..perch_count { <Branch perch={perch}/> }
       <rect class="beam" width={frame.shape.width()} height="14"/>
       for bat in Bat.all { <Resident bat={bat}/> }
-      if carrying.load is none { <Streams/> }
+      if carrying.load is none { <Gifts/> }
       if game.is_night {
         for gap in 0..perch_count - 1 { <GapButton gap={gap}/> }
       } else {
@@ -40,17 +41,21 @@ pub view Scene() {
   </div>
 }
 
-view Streams() {
-  <g class="streams" class.waiting={game.is_night} key={game.night_number}>
-    for gift in game.dawn.gifts key (gift.giver, gift.taker) {
-      <Stream
-        gift={gift}
-        from={frame.home_of(gift.giver)}
-        to={frame.home_of(gift.taker)}
-        is_foreseen={game.is_night}
-        depth={if frame.is_narrow { 0.55 } else { 1.0 }}
-      />
-    }
+view Gifts() {
+  live spans = game.dawn.gifts.map(gift => Span {
+    gift,
+    from: frame.home_of(gift.giver),
+    to: frame.home_of(gift.taker),
+  })
+
+  // On a phone, the tags that say how the others stand to a bat take the streams' strip.
+  <g
+    class="streams"
+    class.faded={frame.is_narrow and attention.subject is not none}
+    class.waiting={game.is_night}
+    key={game.night_number}
+  >
+    <Streams spans={@spans} room={frame.shape.stream_room()} is_foreseen={game.is_night}/>
   </g>
 }
 

@@ -108,10 +108,10 @@ test "a stream runs from each giver to her taker, with a drop for each portion" 
   tab.click("Wait for dawn")
   expect tab.count(css(".stream")) == 2 and tab.count(css(".foreseen")) == 0
 
-  // Alba hangs at 76 and Bruma at 168, and each end leans 7 toward the other.
+  // Alba hangs at 76 and Bruma at 168.
   curve = tab.attribute(css("[data-gift=alba-bruma] .current"), "d") else ""
-  expect curve.starts_with("M 83 268 ") and curve.ends_with(" 161 268")
-  expect tab.count(css("[data-gift=alba-bruma] .portion")) == 1
+  expect curve.starts_with("M 76 268 ") and curve.ends_with(" 168 268")
+  expect tab.count(css("[data-badge=alba-bruma] .portion")) == 1
   expect tab.count(css(".heart")) == 6
 }
 

@@ -1,5 +1,5 @@
-.ask { display: flex; flex-wrap: wrap; align-items: center; gap: 2px 8px; }
-.ask button { border: 1px solid color-mix(in srgb, var(--advice) 55%, transparent); }
+.ask { display: flex; flex-wrap: wrap; align-items: center; gap: 2px 6px; }
+.ask button { padding-inline: 9px; border: 1px solid color-mix(in srgb, var(--advice) 55%, transparent); }
 .ask span { color: var(--muted-foreground); font-size: 0.85rem; }
 
 .answer, .taken {

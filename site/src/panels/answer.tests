@@ -22,8 +22,7 @@ test "asking changes nothing, Do it makes the move, and Put them back undoes it"
   tab = open_saved(after_nights(1, 3))
   for pair in ["first", "last"] { tab.click("Push the {pair} two perches together") }
   expect short_in(tab) == ["2 short", "Haba"]
-  expect tab.texts(css("[data-case=alba] .ask span"))
-    == ["Eco could repay her", "Greta could repay her"]
+  expect tab.texts(css("[data-case=alba] .ask span")) == ["Eco could", "Greta could"]
   save = tab.stored(:local, "season")
   tab.click("Show me how Eco could repay Alba")
   expect advice_in(tab) == [

@@ -76,7 +76,7 @@ view Hints(bat: Bat) {
 
   for at, hint in @reasons key at { <p class="hint">{sentence(hint)}</p> }
   if game.dawn.roost.in_care.has(bat) and not @reasons.any(hint => hint is :needs_feed(_)) {
-    <ShowMeHow question={:tonight(:reach_tomorrow(bat))} caption="to keep her from care"/>
+    <ShowMeHow question={:tonight(:reach_tomorrow(bat))} caption="to save her"/>
   }
   if not @debtors.is_empty() {
     <p class="hint chance">
@@ -84,7 +84,7 @@ view Hints(bat: Bat) {
     </p>
   }
   for debtor in @debtors {
-    <ShowMeHow question={:tonight(:repay(debtor, bat))} caption="{debtor.label} could repay her"/>
+    <ShowMeHow question={:tonight(:repay(debtor, bat))} caption="{debtor.label} could"/>
   }
 }
 

@@ -201,3 +201,12 @@ test "a double click does what one click does" {
     expect tab.count(css("main:focus-within")) == 1 and not tab.is_focused(css("main .primary"))
   }
 }
+
+test "advice can be taken and undone when nothing can be saved" {
+  tab = open_asked(:night)
+  tab.set_storage_full(true)
+  tab.click("Do it")
+  expect tab.is_visible("Push the first two perches together")
+  tab.click("Put them back")
+  expect tab.is_visible("Pull the first two perches apart")
+}

@@ -94,7 +94,7 @@ pub fn fewest_moves(now: Dawn, aim: Aim) -> List<Move>? {
           and friendships(other) == friendships(dawn)
       }
     } by {
-      order_on_a_perch_is_nothing(dawn, other)
+      only_the_arrangement_matters(dawn, other)
     }
 
     if not will_do(dawn, now, aim) { continue }
@@ -168,7 +168,7 @@ spec fn supper_of(dawn: Dawn) -> Supper {
 }
 
 // So the search need only try one seating for each arrangement.
-proof fn order_on_a_perch_is_nothing(dawn: Dawn, other: Dawn) {
+proof fn only_the_arrangement_matters(dawn: Dawn, other: Dawn) {
   require is_dawn_of(other, dawn, arrangement_of(dawn.seating))
 
   claim dawn.gifts == other.gifts and dawn.roost.bellies == other.roost.bellies

@@ -20,9 +20,7 @@ pub fn after_move(take seating: Seating, move: Move) -> Seating {
 pub fn after_moves(take seating: Seating, moves: [Move]) -> Seating {
   claim arrangement_of(result) == end_of(arrangement_of(old seating), moves)
 
-  for at, move in moves {
-    invariant arrangement_of(seating) == end_of(arrangement_of(old seating), moves[..at])
-
+  for move in moves {
     proof only_perches_matter(seating, move)
     seating = after_move(seating, move)
   }
@@ -71,7 +69,6 @@ fn all_moves() -> List<Move> {
   }
 
   swaps = bats.pairs(Bat.all).map(((bat, other)) => Move.swap(bat, other))
-  prove every bat: Bat { Bat.all[bat.index()] == bat }
   swaps + [:set_gap(0, false), :set_gap(0, true), :set_gap(1, false), :set_gap(1, true)]
 }
 
@@ -95,6 +92,8 @@ pub fn shortest_routes(start: Seating) -> List<Route> {
   (choices, first) = (all_moves(), arrangement_of(start))
   var routes: List<Route> = [Route { moves: [], end: first }]
   var reached = Set.of([code(first)]), at = 0
+
+  // The search is breadth first. Every move has been tried from each route that comes before `at`.
   while at < routes.size {
     invariant 0 <= at <= routes.size and reaches(routes, first, 0)
     invariant every it in routes { it.end == end_of(first, it.moves) }
@@ -159,7 +158,7 @@ pub spec fn end_of(start: Arrangement, moves: [Move]) -> Arrangement {
   rearranged(end_of(start, moves[..moves.size - 1]), last)
 }
 
-pub spec fn reaches(routes: [Route], end: Arrangement, most: Int) -> Bool {
+spec fn reaches(routes: [Route], end: Arrangement, most: Int) -> Bool {
   any route in routes { route.end == end and route.moves.size <= most }
 }
 
@@ -210,6 +209,7 @@ proof fn no_other_move_adds_anything(end: Arrangement, move: Move, choices: [Mov
     or any choice in choices { rearranged(end, choice) == rearranged(end, move) }
 
   if move is :swap(bat, other) {
+    // The two may be named in either order, and swapping a bat with herself does nothing.
     prove rearranged(end, :swap(bat, other)) == rearranged(end, :swap(other, bat))
     prove rearranged(end, :swap(bat, bat)) == end
     prove bat == other or choices.has(:swap(bat, other)) or choices.has(:swap(other, bat))
@@ -224,8 +224,7 @@ proof fn no_way_is_shorter(routes: [Route], start: Arrangement, moves: [Move]) {
   if moves.size > 0 { no_way_is_shorter(routes, start, moves[..moves.size - 1]) }
 }
 
-// Each move's end has a route, so the routes lead to every seating: put each place right in turn,
-// and then each gap.
+// Any seating can be reached by putting each place right in turn, and then each gap.
 proof fn no_seating_is_missed(routes: [Route], seating: Seating, goal: Seating, placed: Int) {
   require is_closed_under_moves(routes) and 0 <= placed <= bat_count
   require routes.any(route => route.end == arrangement_of(seating))

@@ -22,9 +22,6 @@ pub proof fn suppers_end_alike(one: Supper, two: Supper) {
   claim one.gifts == two.gifts and one.after == two.after
 
   first_gifts_agree(one, two, max(one.gifts.size, two.gifts.size))
-  prove one.gifts == two.gifts
-  prove every bat: Bat { one.after[bat.index()] == two.after[bat.index()] }
-  prove every at, bat in Bat.all { bat.index() == at and one.after[at] == two.after[at] }
 }
 
 proof fn first_gifts_agree(one: Supper, two: Supper, count: Int) {
@@ -39,7 +36,6 @@ proof fn first_gifts_agree(one: Supper, two: Supper, count: Int) {
   first_gifts_agree(one, two, at)
   if comes_no_later(one, two, at) { next_gift_is_matched(one, two, at) }
   if comes_no_later(two, one, at) { next_gift_is_matched(two, one, at) }
-  prove one.gifts[at] == two.gifts[at]
 }
 
 spec fn comes_no_later(one: Supper, two: Supper, at: Int) -> Bool {
@@ -91,8 +87,6 @@ proof fn totals_so_far(gifts: [Gift], at: Int, bat: Bat) {
 
   claim given(gifts, bat) >= given(gifts[..at], bat) + given([gifts[at]], bat)
   claim received(gifts, bat) >= received(gifts[..at], bat) + received([gifts[at]], bat)
-
-  prove gifts == gifts[..at] + [gifts[at]] + gifts[at + 1..]
 }
 
 proof fn totals_end_at(gifts: [Gift], end: Int, bat: Bat) {
@@ -105,6 +99,4 @@ proof fn totals_end_at(gifts: [Gift], end: Int, bat: Bat) {
   claim if every later in end..gifts.size { gifts[later].taker != bat } {
     received(gifts, bat) == received(gifts[..end], bat)
   }
-
-  prove gifts == gifts[..end] + gifts[end..]
 }

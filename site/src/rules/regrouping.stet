@@ -32,7 +32,6 @@ fn subsets(among: [Bat]) -> List<List<Bat>> {
 
   first = among.first() else return [[]]
   others = subsets(among[1..])
-  prove among == [first] + among[1..]
   others.map(subset => [first] + subset) + others
 }
 
@@ -88,10 +87,6 @@ pub fn fewest_movers(groups: Groups, bonds: Bonds) -> List<Bat> {
     choices.has(movers)
       and comes_of(other, groups, movers)
       and movers.size == Bat.all.count(bat => changes_sites(bat, groups, other))
-  }
-
-  prove every it in fitting {
-    it.safe < best.safe or (it.safe == best.safe and best.movers.size <= it.movers.size)
   }
 
   prove every other: Groups {

@@ -175,7 +175,9 @@ pub fn best_groups(bonds: Bonds) -> Groups {
   all_splits().max_by(groups => groups.safe_bats(bonds).size) else panic("there are 126 splits")
 }
 
-pub spec fn have_same_members(group: [Bat], other: [Bat]) -> Bool {
+// The rest of this file proves that the order within a group makes no difference, and never runs.
+
+spec fn have_same_members(group: [Bat], other: [Bat]) -> Bool {
   every bat: Bat { group.has(bat) == other.has(bat) }
 }
 
@@ -203,7 +205,7 @@ proof fn order_changes_no_night(bonds: Bonds, group: [Bat], same: [Bat], bat: Ba
   }
 }
 
-pub proof fn order_makes_nobody_safer(bonds: Bonds, group: [Bat], same: [Bat], bat: Bat) {
+proof fn order_makes_nobody_safer(bonds: Bonds, group: [Bat], same: [Bat], bat: Bat) {
   require have_same_members(group, same)
 
   claim if weak_spot(bonds, group, bat) returns one and weak_spot(bonds, same, bat) returns two {
@@ -225,7 +227,6 @@ proof fn at_one_site(groups: Groups, bat: Bat) {
   claim groups.well.has(bat) == not groups.fig.has(bat)
 
   prove Bat.all[bat.index()] == bat
-  prove groups.fig.count(it => it == bat) + groups.well.count(it => it == bat) == 1
 }
 
 pub proof fn only_members_matter(bonds: Bonds, one: Groups, two: Groups) {

@@ -100,6 +100,7 @@ pub fn replay(seed: Seed, nights: [Choices]) -> List<Dawn> {
       and dawn.seating == nights[at].seating
   }
 
+  // Nothing else has a say in it.
   claim every at, dawn in result {
     is_played(dawn, roost_after(result, at), hunts.unlucky_bats(seed)[at], nights[at])
   }
@@ -117,14 +118,12 @@ pub fn replay(seed: Seed, nights: [Choices]) -> List<Dawn> {
   for at, choices in nights {
     invariant dawns.size == at and identical(roost, roost_after(dawns, at))
     invariant roost.feed + dawns.sum(dawn => dawn.night.hand_fed.size) == feed_supply
+
+    // Each dawn so far followed from the one before it.
     invariant every past, dawn in dawns {
       begins_from(dawn.night, roost_after(dawns, past), unlucky[past])
         and is_fed_as_chosen(dawn.night, nights[past].hand_fed)
         and dawn.seating == nights[past].seating
-    }
-
-    invariant every past, dawn in dawns {
-      is_played(dawn, roost_after(dawns, past), unlucky[past], nights[past])
     }
 
     dawn = begin_night(roost, unlucky[at], choices.hand_fed).until_dawn(choices.seating)

@@ -17,6 +17,8 @@ Each night a few bats come home hungry, and the page shows who would feed them a
 - **Show me how** works out the moves that a hint leaves you to find. See "Advice", below.
 - **Wait for dawn** to see who gave what to whom. The moons at the top open earlier dawns.
 
+Each gift is a stream in its giver's color. Its badge hangs under the giver, and names the taker.
+
 When a night begins, or the page opens on one, the page is at its top and the night's heading has the focus. Space and Enter change nothing there, and "Wait for dawn" is one Tab away. At dawn, the button that goes on has the focus.
 
 After the last night you split the roost between two release sites. The season is saved in the browser after every move, and every tab shares it. In a tab that has fallen behind, as a frozen one may, the first move is dropped and the page catches up. Starting over or starting a new season asks first, and the yes is dropped if another tab has played on meanwhile.
@@ -60,6 +62,7 @@ These hold for every input, by the claims in site/src/rules. A claim covers the 
 - It moves whole portions, and never changes the total. The list of gifts accounts exactly for each bat's gain or loss.
 - Food goes only from a bat with some to spare to a hungry one. Nobody gives away what she needs to reach tomorrow, or is given more than she needs.
 - A giver feeds a taker at most once a night, within the bond's limit. No food crosses an open gap, or passes to or from a bat in care. In the wild, only family and friends at the same site share.
+- The same bellies, bonds and reach always give the same gifts, so the order along a perch or within a release group makes no difference.
 - The most trusting giver goes first, and ties go by the alphabet. In her turn a bat gives all that she's willing and able to, so nobody loses a favor to one whose turn is later.
 
 **Bonds:**
@@ -96,6 +99,15 @@ These hold for every input, by the claims in site/src/rules. A claim covers the 
 - A bat who "feeds another first" is within her reach, came home with food to spare, and gives her less than their bond allows. The line names just the others whom that bat feeds, and there's at least one. That no line is missing, and the order of the hints and names, are only tested.
 - A gift is tagged as making new friends, and two bats as newly willing to share, just when that's so.
 
+**Advice:**
+
+- At night, the dawn that's foreseen after the advised moves meets the aim, and leaves no bat shorter. No feed is spent.
+- No fewer moves would do, and no others that are as few would make more friendships. There's no advice just when no seating would do.
+- The friendships that are found to be gained or lost are just those that one dawn has and the other hasn't.
+- At the release, the advised split fits. No split that fits keeps more safe, at either site and in any order, and none that keeps as many takes fewer bats to move.
+- Carrying advice out makes just the moves that it lists, and feeds nobody, ends no night and releases nobody. Undoing it restores the season exactly. Neither does anything to any other season.
+- Only tested: which of several equally good answers is given, the order of the lines and their words, where "Show me how" appears, and that a move closes the advice and ends "Put them back".
+
 **The save:** the two functions that erase a season, to start it over or to begin the next, are called only after a yes. No claim stops game.stet from gaining a third. The page saves through just one function. That this leaves an unseen season alone, and that a yes is for the season it was asked about, are only tested. These claims about the page rest on Stet's experimental model of it.
 
 A save is checked as it's read. One that has lost or copied a bat, or is at an impossible stage, gives a fresh season. That the keeper is then told is only tested.
@@ -107,6 +119,9 @@ A save is checked as it's read. One that has lost or copied a bat, or is at an i
 - Which hunts fail. Three seasons' luck is pinned, since saves depend on it.
 - Sharing agrees, gift by gift, with a slow model that hands over one portion at a time.
 - On generated bonds, the best split is compared with all 252 that fit, and the hardest night with every pair's, including its tie on gifts. In generated seasons, and in roosts that are thick with friends, the hint about repaying is compared with a search of all 6,720 seatings. So are the other hints on the page, through six seasons of random moves.
+- Advice at night is compared with all 6,720 seatings through twelve seasons of random moves, and its ties with every list of up to two moves. Advice at the release is compared with all 252 splits, ties included.
+- That advice works by keys and touch, keeps the focus and comes into view. It's in a live region, but no real screen reader was tried. Its speed was measured by hand: the longest search took about 0.1 s, or 0.4 s with the processor slowed fourfold.
+- That all nine bats are in view at 390 by 800, and that in a storm each badge is under its giver. On a phone, a stream may pass behind a giver's second badge.
 - The stars, the count of friendships and the season's table.
 - A computer keeper wins all three stars in the first season, and one who never moves a bat falls short in each of the first five. A one-time search found a three-star plan for each of the 9,999 seasons, and each plan was replayed through these rules. That search knew the whole season's luck, and isn't among the tests.
 - That no stray key ends a night. Twelve ways for a night to begin are each tried in three sizes of window.
@@ -117,14 +132,15 @@ A save is checked as it's read. One that has lost or copied a bat, or is at an i
 
 | In site/src | |
 |-|-|
-| rules/ | The game, with no vars or views. Start at sharing.stet, whose claims are in fairness.stet |
+| rules/ | The game, with no vars or views. Start at sharing.stet, whose claims are in fairness.stet. For advice, start at plans.stet |
 | game.stet, starting_over.stet | The saved season, and the questions before it's erased |
 | attention.stet | Which bat is picked or pointed at, and the focus as a night begins |
+| asking.stet | The advice that's showing or was just taken, and where it sends the focus |
 | scene/ | The roost's picture, and dragging in it |
-| panels/ | The calendar, tonight's cases, the ledger, the web of trust, the guide and the notice of a lost season |
+| panels/ | The calendar, tonight's cases, the advice, the ledger, the web of trust, the guide and the notice of a lost season |
 | ending/ | The choice of groups, and the report |
 | art/ | The drawings |
 
 Only the keeper's choices are saved, and the roost is worked out by replaying them. So a change to the rules also changes any season that's under way.
 
-It uses Stet's look, dialog, tooltips, icons, extra/data_table, and extra/sortable for the release groups. The roost uses only sortable's `dragging`, since bats trade places inside an SVG and aren't rows of a list. It leaves out extra/undo, because each move can be reversed directly until dawn, and a dawn is meant to be final. The notice is the look's `alert` and not a toast, which floats over the page, and on a phone would cover "Wait for dawn" or the bats.
+It uses Stet's look, dialog, tooltips, icons, extra/data_table, and extra/sortable for the release groups. The roost uses only sortable's `dragging`, since bats trade places inside an SVG and aren't rows of a list. It leaves out extra/undo, because each move can be reversed directly until dawn, and a dawn is meant to be final. "Put them back" is a single step, which also has to check that the season is still the one that it was for. Advice is a panel under the roost, and not a dialog or a toast, which would cover the bats that it marks. The notice is the look's `alert` and not a toast, which floats over the page, and on a phone would cover "Wait for dawn" or the bats.

@@ -89,6 +89,10 @@ test "the table has padding at its sides" {
   first = tab.bounding_box(css("tbody tr:first-child .who"))
   last = tab.bounding_box(css("th:last-child button > span"))
   expect first.x - whole.x >= 12.0 and whole.x + whole.width - (last.x + last.width) >= 12.0
+
+  tab.resize(390, 800)
+  (panel, window) = (tab.bounding_box(css(".records")), tab.bounding_box(css(".data-table")))
+  expect panel.x + panel.width - (window.x + window.width) >= 12.0
 }
 
 test "leaving the report needs a yes" {

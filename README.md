@@ -53,6 +53,17 @@ The brief leaves the numbers open, so these are this page's choices.
 - "Put them back" undoes just what "Do it" did, until the next move. Asking again isn't a move, and nor is closing that answer. Neither advice nor "Put them back" outlasts a reload.
 - The focus goes to the advice's heading when you ask, and to the line that says it's done after "Do it". No key does anything there, and the buttons are one Tab away. "Not now" and "Put them back" return it to the "Show me how" that was pressed.
 
+## Links
+
+The season's number is at the top of the page, at every stage. It gives the same luck, whether you came to it by a link or by playing on.
+
+- The page's address with "?season=42" on its end opens night 1 of season 42, with the usual seating and six portions of feed, and saves that at once. If you're playing season 42 already, you carry on where you were, even at its report.
+- **A link asks first if it would erase your moves,** since a season is erased only after a yes. That's when another season is saved that has a dawn, a changed seating or any hand feeding. Without a yes you carry on with that one, and the yes is dropped if another tab has played on meanwhile. A season that's just as it began has nothing to lose, and gives way with no question.
+- If the save can't be read, a link still opens its season and saves it. The notice of the loss shows until it's dismissed or a move is made, and the old text is kept as "season.unread".
+- A number is written in digits alone, and is from 1 to 9999, so "042" is 42. With anything else, or nothing, the page opens as it would with no link, under the notice "That link has no season. They go from 1 to 9999." That stays until it's dismissed or a move is made, in this tab or another.
+- The address loses its "season" as the page opens, so neither a reload nor Back follows the link again. Any other part of the address, such as an "&from=chat" that was added on the way, is ignored and left there. Of two seasons in one address, the first counts.
+- The report gives the link to its own season in full, as text to select and copy. It's the page's address and the season's number, and nothing else.
+
 ## What's proved
 
 These hold for every input, by the claims in site/src/rules. A claim covers the calls that return: that the page never panics is only tested.

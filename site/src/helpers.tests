@@ -27,6 +27,9 @@ pub fn lineup(tab: BrowserTab) -> Text {
     .join("")
 }
 
+// The words at the top of the page that say which season this is.
+pub fn season_shown(tab: BrowserTab) -> Text { tab.texts(css(".masthead .season")).join(", ") }
+
 // Ends this night, and goes on to the next.
 pub fn pass_night(tab: BrowserTab) {
   tab.click("Wait for dawn")

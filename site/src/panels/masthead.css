@@ -1,5 +1,7 @@
 .masthead { display: flex; flex-wrap: wrap; align-items: center; justify-content: space-between; gap: 4px 18px; margin-bottom: 10px; }
+hgroup { display: grid; gap: 0 12px; }
 h1 { font-size: 1.65rem; }
+.season { margin: 0; color: var(--friend); font-size: 0.9rem; font-weight: 600; line-height: 1.15; }
 .tools { display: flex; gap: 2px; }
 .feed { display: flex; align-items: center; gap: 8px; font-size: 0.9rem; }
 
@@ -23,6 +25,7 @@ h1 { font-size: 1.65rem; }
 /* On a phone, every line that's saved here goes to the roost. */
 @media (max-width: 640px) {
   .masthead { gap: 0 8px; margin-bottom: 4px; }
-  h1 { flex: 1 0 100%; font-size: 1.3rem; }
+  hgroup { display: flex; flex: 1 0 100%; flex-wrap: wrap; align-items: baseline; justify-content: space-between; }
+  h1 { font-size: 1.3rem; }
   .feed, .tools { margin-top: -6px; }
 }

@@ -1,4 +1,4 @@
-// The top of the page: the season's calendar, the emergency feed, and the way to the guide.
+// The top of the page: the season's number and calendar, the feed, and the way to the guide.
 import icons { Icon }
 import widgets/dialog
 import ../art/drops { Drops }
@@ -14,7 +14,10 @@ pub view Masthead() {
   var is_guide_open = false
 
   <header class="masthead">
-    <h1>"Nine Bats Share Supper"</h1>
+    <hgroup>
+      <h1>"Nine Bats Share Supper"</h1>
+      <p class="season">"Season {game.current.seed}"</p>
+    </hgroup>
     <Calendar/>
     <p class="feed" data-tip="Emergency feed. It has to last the whole season.">
       <span>"Feed: {game.dawn.roost.feed} left"</span>

@@ -1,7 +1,32 @@
+import json
 import test_tabs { css, open_tab }
-import ../helpers { lineup, pass_night, reach_third_dawn }
+import ../helpers {
+  after_nights, lineup, open_saved, pass_night, reach_third_dawn, released, season_shown,
+}
 
 with test_tabs
+
+test "the season's number is at the top at every stage" {
+  tab = open_saved(after_nights(42, 11))
+  for step in ["Wait for dawn", "Choose release groups", "Release them"] {
+    expect season_shown(tab) == "Season 42"
+    tab.click(step)
+  }
+
+  expect season_shown(tab) == "Season 42"
+  tab.click("Start a new season")
+  tab.click("On to the next season")
+  expect season_shown(tab) == "Season 43"
+}
+
+test "the number changes just when the season on the screen does" {
+  tab = open_tab("/")
+  expect season_shown(tab) == "Season 1"
+  tab.store(:local, "season", json.encode(released(7)))
+  expect season_shown(tab) == "Season 7"
+  tab.store(:local, "season", json.encode(after_nights(8, 5)), is_heard: false)
+  expect season_shown(tab) == "Season 7" and tab.is_visible("Start a new season")
+}
 
 test "the feed goes down as it's used, and stays down" {
   tab = open_tab("/")

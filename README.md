@@ -59,7 +59,7 @@ The season's number is at the top of the page, at every stage. It gives the same
 
 - The page's address with "?season=42" on its end opens night 1 of season 42, with the usual seating and six portions of feed, and saves that at once. If you're playing season 42 already, you carry on where you were, even at its report.
 - **A link asks first if it would erase your moves,** since a season is erased only after a yes. That's when another season is saved that has a dawn, a changed seating or any hand feeding. Without a yes you carry on with that one, and the yes is dropped if another tab has played on meanwhile. A season that's just as it began has nothing to lose, and gives way with no question.
-- If the save can't be read, a link still opens its season and saves it. The notice of the loss shows until it's dismissed or a move is made, and the old text is kept as "season.unread".
+- If the save can't be read, a link still opens its season and saves it. The notice of the loss shows until it's dismissed or a move is made, and the old text is kept as "season.unread". Season 1 is already standing in, so a link to that one just carries on, and the first move replaces the save.
 - A number is written in digits alone, and is from 1 to 9999, so "042" is 42. With anything else, or nothing, the page opens as it would with no link, under the notice "That link has no season. They go from 1 to 9999." That stays until it's dismissed or a move is made, in this tab or another.
 - The address loses its "season" as the page opens, so neither a reload nor Back follows the link again. Any other part of the address, such as an "&from=chat" that was added on the way, is ignored and left there. Of two seasons in one address, the first counts.
 - The report gives the link to its own season in full, as text to select and copy. It's the page's address and the season's number, and nothing else.

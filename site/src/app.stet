@@ -1,5 +1,6 @@
 import widgets/dialog
 import widgets/tooltips
+import ./arriving
 import ./asking
 import ./ending/choosing { Choosing }
 import ./ending/report { Report }

@@ -2,10 +2,11 @@
 import json
 import storage
 import ./rules/bats { Bat }
+import ./rules/links
 import ./rules/perches { Gap, Perch, perch_count }
 import ./rules/plans { Plan }
 import ./rules/release { Site }
-import ./rules/season { Season }
+import ./rules/season { Season, Seed }
 
 // The moves that this page has made or heard of, even those that left the season as it was.
 pub var move_count = 0
@@ -23,9 +24,13 @@ pub live current = @saved.value
 
 var has_accepted_loss = false
 
+// The count of moves when a link's season was saved over one that couldn't be read.
+var lost_to_link_at: Int? = none
+
 // Whether a fresh season is standing in for a save that can't be read. The first move ends that,
 // even if it can't be saved.
-pub live has_lost_season = @saved.is_unreadable and @saved.found is none and not @has_accepted_loss
+pub live has_lost_season = not @has_accepted_loss
+  and ((@saved.is_unreadable and @saved.found is none) or @lost_to_link_at == @move_count)
 
 pub fn accept_loss() { @has_accepted_loss = true }
 
@@ -84,6 +89,13 @@ pub fn release_groups() { play(it => it.release()) }
 pub fn carry_out(plan: Plan) -> Bool { play(it => plan.carry_out(edit it)) }
 
 pub fn undo(plan: Plan) -> Bool { play(it => plan.undo(edit it)) }
+
+// This saves, but it isn't the keeper's move, so it doesn't end the notice of a lost season.
+pub fn follow_link(seed: Seed) {
+  was_lost = @has_lost_season
+  play(it => links.follow(edit it, seed))
+  if was_lost { @lost_to_link_at = @move_count }
+}
 
 // Begins the same season again.
 pub fn retry() { play(it => it = Season(it.seed)) }

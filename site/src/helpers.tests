@@ -49,10 +49,10 @@ pub fn reach_third_dawn(tab: BrowserTab) {
   tab.click("Wait for dawn")
 }
 
-pub fn open_saved(season: Season) -> BrowserTab {
+pub fn open_saved(season: Season, address: Str = "/") -> BrowserTab {
   tab = open_blank_tab()
   tab.store(:local, "season", json.encode(season))
-  tab.visit("/")
+  tab.visit(address)
   tab
 }
 

@@ -10,10 +10,10 @@ const notice = "Your saved season couldn't be read, so this is a fresh one."
 
 fn has_notice(tab: BrowserTab) -> Bool { tab.texts(role(:alert)).has(notice) }
 
-fn open_text(text: Str) -> BrowserTab {
+fn open_text(text: Str, address: Str = "/") -> BrowserTab {
   tab = open_blank_tab()
   tab.store(:local, "season", text)
-  tab.visit("/")
+  tab.visit(address)
   tab
 }
 
@@ -70,6 +70,23 @@ test "any move ends it, even one that can't be saved" {
   expect has_notice(tab)
   for target in presses { tab.click(target) }
   expect not has_notice(tab)
+}
+
+test "a link saves its season over one that can't be read, and still says so" {
+  tab = open_text("damaged", address: "/?season=42")
+  expect has_notice(tab) and saved_in(tab) == Season(42)
+  expect tab.stored(:local, "season.unread") == "damaged"
+  tab.click(each("Dismiss", "Hand feed Bruma"))
+  expect not has_notice(tab)
+}
+
+test "a link to season 1 carries on with the one that's standing in, until the first move" {
+  tab = open_text("damaged", address: "/?season=1")
+  expect has_notice(tab) and tab.is_visible("Season 1") and tab.address() == "/"
+  expect tab.stored(:local, "season") == "damaged"
+  tab.click("Hand feed Bruma")
+  expect not has_notice(tab) and saved_in(tab)?.seed == 1
+  expect tab.stored(:local, "season.unread") == "damaged"
 }
 
 test "it outlasts time and looking around, until it's dismissed" {

@@ -1,0 +1,18 @@
+// The link that the page was opened by.
+import router
+import web
+import ./game
+import ./rules/links
+
+task follow_link {
+  text = router.query("season") else return
+  router.replace(address_without_season())
+  seed = links.read_seed(text) else return
+  game.follow_link(seed)
+}
+
+// A browser leaves backslashes in a query, and a second slash before a path, but an Href can't.
+fn address_without_season() -> Href {
+  address = Href.on_this_site(router.url.replace("\\", "%5C")) else return "/"
+  web.with_query_param(address, "season", none)
+}

@@ -1,0 +1,134 @@
+import json
+import test_tabs { BrowserTab, css, open_blank_tab, open_tab, role }
+import ./helpers { after_nights, lineup, open_saved, pass_night, released, saved_in, season_shown }
+import ./panels/answer { all_together }
+import ./rules/season { Season, Seed }
+
+with test_tabs
+
+fn is_at_start_of(tab: BrowserTab, seed: Seed) -> Bool {
+  season_shown(tab) == "Season {seed}"
+    and tab.is_visible("Night 1: A dark night")
+    and tab.is_visible("Feed: 6 left")
+    and saved_in(tab) == Season(seed)
+}
+
+fn has_no_question_or_notice(tab: BrowserTab) -> Bool {
+  tab.count(css("dialog, .notice")) == 0 and tab.texts(role(:alert)).all(text => text.is_empty())
+}
+
+fn needs(tab: BrowserTab) -> List<Text> { tab.texts(css(".case h3")) }
+
+test "with no link and nothing saved, it's the first night of season 1" {
+  tab = open_tab("/")
+  expect season_shown(tab) == "Season 1" and tab.is_visible("Night 1: A dark night")
+  expect has_no_question_or_notice(tab) and saved_in(tab) is none
+  for _ in 0..2 { pass_night(tab) }
+  expect needs(tab) == ["Fresa needs 2", "Greta needs 1"]
+}
+
+test "a link opens its season, saves it at once and leaves the address" {
+  tab = open_tab("/?season=42")
+  expect is_at_start_of(tab, 42) and tab.address() == "/" and has_no_question_or_notice(tab)
+  expect lineup(tab) == "AGEHBFCDI"
+  tab.reload()
+  expect is_at_start_of(tab, 42)
+  for _ in 0..2 { pass_night(tab) }
+  expect needs(tab) == ["Alba needs 2", "Bruma needs 1"]
+}
+
+test "a link to season 1 is saved too" { expect is_at_start_of(open_tab("/?season=1"), 1) }
+
+test "042 is season 42, and starting over stays in it" {
+  tab = open_tab("/?season=042")
+  expect is_at_start_of(tab, 42)
+  pass_night(tab)
+  tab.click("Start over")
+  tab.click("Back to night 1")
+  expect is_at_start_of(tab, 42)
+}
+
+test "a link to the season that's under way carries on with it" {
+  played = each(all_together(10, 5), Season(10), after_nights(10, 12), released(10))
+  tab = open_saved(played)
+  (screen, save) = (tab.screen(), tab.stored(:local, "season"))
+  tab.visit("/?season=10")
+  expect tab.screen() == screen and tab.stored(:local, "season") == save
+  expect has_no_question_or_notice(tab) and tab.address() == "/"
+}
+
+test "carrying on writes nothing, so it needs no room and closes no advice in another tab" {
+  first = open_saved(all_together(10, 5))
+  first.click("Show me how Greta could repay Eco")
+  second = open_blank_tab()
+  second.set_storage_full(true)
+  second.visit("/?season=10")
+  expect second.count(css(".gap.closed")) == 2 and has_no_question_or_notice(second)
+  expect first.is_visible("Do it")
+}
+
+test "a season that's just as it began gives way to a link, in every tab" {
+  first = open_tab("/?season=42")
+  second = open_tab("/?season=7")
+  for tab in [first, second] {
+    expect is_at_start_of(tab, 7) and has_no_question_or_notice(tab)
+  }
+}
+
+test "a link opens its season when nothing can be saved" {
+  tab = open_blank_tab()
+  tab.set_storage_full(true)
+  tab.visit("/?season=42")
+  for _ in 0..2 { pass_night(tab) }
+  expect season_shown(tab) == "Season 42" and needs(tab) == ["Alba needs 2", "Bruma needs 1"]
+}
+
+test "a link has the same luck as playing on" {
+  set_time_limit(120s)
+  (linked, played_on) = (open_tab("/?season=42", browser: "other"), open_saved(released(41)))
+  played_on.click("Start a new season")
+  played_on.click("On to the next season")
+  for _ in 0..12 {
+    expect needs(linked) == needs(played_on) and not needs(linked).is_empty()
+    for tab in [linked, played_on] { pass_night(tab) }
+  }
+
+  expect saved_in(linked) == saved_in(played_on)
+}
+
+test "the address loses its season, and nothing else" {
+  (address, rest) = each(
+    ("/?season=42&from=chat#top", "/?from=chat#top"),
+    ("/?from=a%20chat&season=42", "/?from=a%20chat"),
+    ("/?season=42&season=7", "/"),
+    ("/?season=42&from=a\\b", "/?from=a%5Cb"),
+  )
+  tab = open_tab(address)
+  expect is_at_start_of(tab, 42) and tab.address() == rest
+}
+
+test "Back doesn't follow the link again" {
+  tab = open_tab("/?from=before")
+  tab.visit("/?season=42")
+  tab.back()
+  expect tab.address() == "/?from=before"
+  tab.store(:local, "season", json.encode(Season(7)))
+  tab.forward()
+  expect is_at_start_of(tab, 7) and tab.address() == "/"
+}
+
+test "at 390 by 800, the longest number and all nine bats are in view" {
+  tab = open_blank_tab()
+  if each(false, true) { tab.add_touch_screen() }
+  tab.set_reduced_motion(true)
+  tab.resize(390, 800)
+  tab.visit("/?season=9999")
+  expect is_at_start_of(tab, 9999) and tab.is_focused(css(".desk h2"))
+  number = tab.bounding_box(css(".season"))
+  expect number.y >= 0.0 and number.x >= 0.0 and number.x + number.width <= 390.0
+  button = tab.bounding_box("Wait for dawn")
+  spots = tab.bounding_boxes(css(".bat .spot"))
+  expect spots.size == 9
+  expect spots.all(spot => spot.y > number.y + number.height and spot.y + spot.height < button.y)
+  expect not tab.overflows_horizontally(css("html"))
+}

@@ -15,6 +15,7 @@ import ./scene/scene { Scene }
 // A season is erased only after a yes, and nothing goes around the check that's made before a save.
 claim before game.retry() { dialog.confirm returned true }
 claim before game.begin_next_season() { dialog.confirm returned true }
+claim before game.leave_for(_) { dialog.confirm returned true }
 claim never uses Storage.set except [game.play]
 
 view Page() {

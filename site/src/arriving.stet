@@ -3,12 +3,14 @@ import router
 import web
 import ./game
 import ./rules/links
+import ./starting_over
 
 task follow_link {
   text = router.query("season") else return
   router.replace(address_without_season())
   seed = links.read_seed(text) else return
   game.follow_link(seed)
+  if game.current.seed != seed { await starting_over.ask_to_leave_for(seed) }
 }
 
 // A browser leaves backslashes in a query, and a second slash before a path, but an Href can't.

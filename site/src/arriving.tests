@@ -75,6 +75,69 @@ test "a season that's just as it began gives way to a link, in every tab" {
   }
 }
 
+// Seasons that have something to lose, from a single move to a whole report.
+fn each_played() -> Season {
+  var played = Season(10)
+  match each(0..7) {
+    0 => played.swap(:alba, :isla)
+    1 => played.set_gap(1, true)
+    2 => played.hand_feed(:bruma)
+    3 => played.wait_for_dawn()
+    4 => played = after_nights(10, 4)
+    5 => played = after_nights(10, 12)
+    else => played = released(10)
+  }
+
+  played
+}
+
+test "a link erases the keeper's moves only after a yes" {
+  set_time_limit(120s)
+  played = each_played()
+  tab = open_saved(played, address: "/?season=42")
+  expect tab.is_visible("Leave season 10 behind?") and season_shown(tab) == "Season 10"
+  expect saved_in(tab) == played and tab.address() == "/"
+  tab.click("On to season 42")
+  expect is_at_start_of(tab, 42) and has_no_question_or_notice(tab)
+  expect tab.is_focused(css(".desk h2"))
+}
+
+test "after a no, the page is as it would be with no link" {
+  set_time_limit(120s)
+  played = each_played()
+  tab = open_saved(played)
+  (screen, focused) = (tab.screen(), tab.texts(css(":focus")))
+  tab.visit("/?season=42")
+  tab.click("Stay in season 10")
+  expect saved_in(tab) == played and tab.screen() == screen
+  expect focused.size == 1 and tab.texts(css(":focus")) == focused
+}
+
+test "neither a stray key nor a reload is a yes" {
+  tab = open_saved(after_nights(10, 4), address: "/?season=42")
+  if each("enter", "space", "escape", none) is some(key) { tab.press(key) } else { tab.reload() }
+  expect saved_in(tab) == after_nights(10, 4) and has_no_question_or_notice(tab)
+}
+
+test "the yes is dropped if another tab has played on meanwhile" {
+  tab = open_saved(after_nights(10, 4), address: "/?season=42")
+  tab.store(:local, "season", json.encode(after_nights(10, 5)), is_heard: each(true, false))
+  tab.click("On to season 42")
+  expect saved_in(tab) == after_nights(10, 5) and tab.is_visible("Night 6: Full moon")
+  expect season_shown(tab) == "Season 10"
+}
+
+test "of two links that are asking at once, only the first yes counts" {
+  first = open_saved(after_nights(10, 4), address: "/?season=42")
+  second = open_tab("/?season=7")
+  first.click("On to season 42")
+  first.click("Hand feed Bruma")
+  second.click("On to season 7")
+  for tab in [first, second] {
+    expect season_shown(tab) == "Season 42" and tab.is_visible("Feed: 5 left")
+  }
+}
+
 test "a link opens its season when nothing can be saved" {
   tab = open_blank_tab()
   tab.set_storage_full(true)

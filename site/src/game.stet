@@ -102,3 +102,6 @@ pub fn retry() { play(it => it = Season(it.seed)) }
 
 // Each season has its own run of luck.
 pub fn begin_next_season() { play(it => it = Season(it.seed % season.last_seed + 1)) }
+
+// Begins a link's season, whatever has been played of this one.
+pub fn leave_for(seed: Seed) { play(it => it = Season(seed)) }

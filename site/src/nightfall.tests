@@ -19,10 +19,14 @@ type Way =
   | another_tab_went_on
   | another_tab_changed_seasons
   | caught_up
+  | opened_by_a_link
+  | left_for_a_link
+  | stayed_despite_a_link
 
 fn save_before(way: Way) -> Season? {
   match way {
     :first_visit | :started_over_on_the_first_night | :another_tab_changed_seasons => none
+    :opened_by_a_link => none
     :tried_again | :next_season => released(1)
     else => after_nights(1, 4)
   }
@@ -59,6 +63,11 @@ fn bring_on_night(tab: BrowserTab, way: Way) {
     :caught_up => {
       tab.store(:local, "season", json.encode(after_nights(1, 5)), is_heard: false)
       tab.double_click("Wait for dawn")
+    }
+    :opened_by_a_link => tab.visit("/?season=42")
+    :left_for_a_link | :stayed_despite_a_link => {
+      tab.visit("/?season=42")
+      tab.click(if way == :left_for_a_link { "On to season 42" } else { "Stay in season 1" })
     }
   }
 }

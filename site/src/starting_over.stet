@@ -1,8 +1,9 @@
-// The two ways to leave a season behind. Each erases its dawns, so each asks first. Another tab
+// The three ways to leave a season behind. Each erases its dawns, so each asks first. Another tab
 // may play on while the question is up, and the yes is only for the season that it was asked about.
 import widgets/dialog
 import ./attention
 import ./game
+import ./rules/season { Seed }
 
 pub fn ask_to_retry() {
   asked_about = game.current
@@ -26,4 +27,16 @@ pub fn ask_for_next_season() {
     accept: "On to the next season",
   )
   if is_sure and game.current == asked_about { game.begin_next_season() }
+}
+
+pub fn ask_to_leave_for(seed: Seed) {
+  asked_about = game.current
+  is_sure = await dialog.confirm(
+    "Leave season {asked_about.seed} behind?",
+    detail: "This link is to season {seed}. Your moves, dawns and stars in season {asked_about.seed} won't be kept.",
+    accept: "On to season {seed}",
+    decline: "Stay in season {asked_about.seed}",
+    is_destructive: true,
+  )
+  if is_sure and game.current == asked_about { game.leave_for(seed) }
 }

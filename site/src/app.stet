@@ -7,7 +7,7 @@ import ./ending/report { Report }
 import ./game
 import ./panels/desk { Desk }
 import ./panels/masthead { Masthead }
-import ./panels/notice { LostSeason }
+import ./panels/notice { Notices }
 import ./panels/trust { Trust }
 import ./scene/carrying
 import ./scene/scene { Scene }
@@ -26,7 +26,7 @@ view Page() {
       asking.close()
     }
   >
-    if game.has_lost_season { <LostSeason/> }
+    <Notices/>
     <Masthead/>
     match game.current.stage {
       :night | :dawn => <Sanctuary/>

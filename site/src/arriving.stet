@@ -1,14 +1,27 @@
 // The link that the page was opened by.
 import router
 import web
+import ./attention
 import ./game
 import ./rules/links
 import ./starting_over
 
+// The count of moves when the link turned out to have no season.
+var refused_at: Int? = none
+
+pub live has_bad_link = @refused_at == game.move_count
+
+pub fn forget_bad_link() { @refused_at = none }
+
 task follow_link {
   text = router.query("season") else return
   router.replace(address_without_season())
-  seed = links.read_seed(text) else return
+  seed = links.read_seed(text) else {
+    @refused_at = game.move_count
+    attention.scroll_to_top()
+    return
+  }
+
   game.follow_link(seed)
   if game.current.seed != seed { await starting_over.ask_to_leave_for(seed) }
 }

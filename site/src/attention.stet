@@ -18,12 +18,15 @@ task look_afresh {
 }
 
 // The heading takes the focus, since no key does anything there.
-pub action turn_to_tonight() {
+pub fn turn_to_tonight() {
+  Window.focus("heading")
+  scroll_to_top()
+}
+
+// The focus can scroll the top out of a short window, and so can a reload, by the next frame.
+pub action scroll_to_top() {
   overlap if running
 
-  Window.focus("heading")
-
-  // That can scroll the roost out of a short window, and so can a reload, by the next frame.
   _ = await Window.next_frame()
   Window.scroll("html", 0, 0)
 }

@@ -5,6 +5,7 @@ import ../art/bat { Portrait }
 import ../art/web { Web }
 import ../game
 import ../panels/answer { Answers, ShowMeHow }
+import ../panels/notice
 import ../rules/bats { Bat, bat_count }
 import ../rules/release { Groups, Site, site_room, weak_spot }
 import ../words { names, names_then }
@@ -23,7 +24,7 @@ pub view Choosing(groups: Groups) {
   <main class="choosing" tabindex="-1">
     <header class="panel">
       <div class="summary">
-        <h2 tabindex="-1" autofocus>"Who goes with whom?"</h2>
+        <h2 id="heading" tabindex="-1" aria-describedby={notice.showing} autofocus>"Who goes with whom?"</h2>
         <p class="muted">
           "Drag the bats between the two sites. Each needs family or friends who'd feed her, even if one more of her group went hungry too."
         </p>

@@ -1,6 +1,7 @@
 // The end of the season: how the keeper did, and how each group fares in the wild.
 import icons { Icon }
 import ../game
+import ../panels/notice
 import ../rules/bats { Bat, bat_count }
 import ../rules/release { Groups, Site }
 import ../rules/roost { feed_supply }
@@ -15,7 +16,7 @@ pub view Report(groups: Groups) {
 
   <main class="report">
     <header class="panel">
-      <h2 tabindex="-1" autofocus>
+      <h2 id="heading" tabindex="-1" aria-describedby={notice.showing} autofocus>
         if @at_risk.is_empty() {
           "One bad night leaves nobody out"
         } else {

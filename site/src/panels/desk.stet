@@ -5,6 +5,7 @@ import ../game
 import ../rules/hunts { forecast, season_length }
 import ../words { names, names_then }
 import ./ledger { Ledger }
+import ./notice
 import ./tonight { Tonight }
 
 // The first nights each teach one thing.
@@ -37,14 +38,7 @@ pub view Desk() {
   <section class="panel desk">
     <header>
       <div aria-live="polite">
-        // A screen reader may miss an alert that's there as the page opens, but not the focus.
-        <h2
-          id="heading"
-          tabindex="-1"
-          aria-describedby={if game.has_lost_season { "lost-season" } else { none }}
-        >
-          {@heading}
-        </h2>
+        <h2 id="heading" tabindex="-1" aria-describedby={notice.showing}>{@heading}</h2>
         if game.is_night { <Advice/> }
       </div>
 
@@ -54,6 +48,7 @@ pub view Desk() {
         class="primary"
         key={(game.current.seed, game.night_number, game.is_night)}
         autofocus={not game.is_night}
+        aria-describedby={if game.is_night { none } else { notice.showing }}
         on.mousedown={event.prevent_default()}
         on.click={go_on()}
       >

@@ -1,17 +1,39 @@
-// What the keeper is told when a fresh season has taken the place of a saved one.
+// What the keeper is told when the page couldn't open the saved season, or a link's.
+import ../arriving
 import ../attention
 import ../game
+import ../rules/season { last_seed }
 
-pub view LostSeason() {
+// The ids of the notices that are showing. A screen reader may miss an alert that's there as the
+// page opens, so these also describe whatever has the focus then.
+pub live showing: HtmlName? = match (game.has_lost_season, arriving.has_bad_link) {
+  (true, true) => "lost-season bad-link"
+  (true, false) => "lost-season"
+  (false, true) => "bad-link"
+  (false, false) => none
+}
+
+pub view Notices() {
+  if game.has_lost_season {
+    <Notice id="lost-season" on.dismiss={game.accept_loss()}>
+      "Your saved season couldn't be read, so this is a fresh one."
+    </Notice>
+  }
+  if arriving.has_bad_link {
+    <Notice id="bad-link" on.dismiss={arriving.forget_bad_link()}>
+      "That link has no season. They go from 1 to {last_seed}."
+    </Notice>
+  }
+}
+
+view Notice(id: HtmlName, children: view(), on.dismiss) {
   fn dismiss() {
-    game.accept_loss()
+    on.dismiss()
     attention.turn_to_tonight()
   }
 
   <div class="notice alert warning">
-    <p id="lost-season" role="alert">
-      "Your saved season couldn't be read, so this is a fresh one."
-    </p>
-    <button class="small" on.click={dismiss()}>"Dismiss"</button>
+    <p id={id} role="alert">children()</p>
+    <button class="small" aria-describedby={id} on.click={dismiss()}>"Dismiss"</button>
   </div>
 }

@@ -5,6 +5,10 @@ h2 { grid-column: 1 / -1; font-size: 2rem; line-height: 1.15; color: var(--frien
 .again { display: flex; flex-wrap: wrap; gap: 8px; }
 .again button { min-height: 44px; padding-inline: 18px; }
 
+.share { grid-column: 1 / -1; display: flex; flex-wrap: wrap; align-items: baseline; gap: 4px 10px; margin-top: 10px; font-size: 0.9rem; }
+.share span { color: var(--muted-foreground); }
+.share code { padding: 4px 10px; border-radius: 8px; background: var(--muted); overflow-wrap: anywhere; user-select: all; }
+
 .honors { display: flex; flex-wrap: wrap; gap: 8px; list-style: none; margin: 0; padding: 0; }
 .honors li {
   display: flex; align-items: center; gap: 10px; margin: 0; padding: 8px 16px 8px 12px; border-radius: 14px;

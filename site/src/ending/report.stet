@@ -1,8 +1,11 @@
 // The end of the season: how the keeper did, and how each group fares in the wild.
+import browser
 import icons { Icon }
+import router
 import ../game
 import ../panels/notice
 import ../rules/bats { Bat, bat_count }
+import ../rules/links
 import ../rules/release { Groups, Site }
 import ../rules/roost { feed_supply }
 import ../starting_over
@@ -38,12 +41,22 @@ pub view Report(groups: Groups) {
         </button>
         <button on.click={await starting_over.ask_to_retry()}>"Try this one again"</button>
       </div>
+      <Link/>
     </header>
     for site in Site.all {
       <Wild key={copy groups.at(site)} site={site} group={groups.at(site)} bonds={game.bonds}/>
     }
     <Records dawns={game.past_dawns}/>
   </main>
+}
+
+view Link() {
+  var origin = window.origin
+
+  <p class="share">
+    <span>"To give another keeper the same luck, send this link:"</span>
+    <code>{links.to_season("{@origin}{router.url}", game.current.seed)}</code>
+  </p>
 }
 
 view Honors(safe: Int) {

@@ -1,7 +1,8 @@
-import test_tabs { BrowserTab, css }
-import ../helpers { open_saved, released, saved_in }
+import json
+import test_tabs { BrowserTab, css, open_tab }
+import ../helpers { open_saved, pass_night, released, saved_in, season_shown }
 import ../rules/keeper
-import ../rules/season
+import ../rules/season { Season }
 
 with test_tabs
 
@@ -120,4 +121,42 @@ test "the last season is followed by the first" {
   tab.click("Start a new season")
   tab.click("On to the next season")
   expect saved_in(tab)?.seed == 1
+}
+
+// Where a test's page is served. A tab is opened by what follows it.
+const origin = "https://page.test"
+
+fn link_in(tab: BrowserTab) -> Text { tab.texts(css(".share code")).join(" ") }
+
+test "the report's link opens its season in another browser, with none of the moves" {
+  set_time_limit(120s)
+  tab = open_tab("/?season=9999")
+  for _ in 0..12 { pass_night(tab) }
+  tab.click("Release them")
+  expect season_shown(tab) == "Season 9999" and link_in(tab) == "{origin}/?season=9999"
+
+  other = open_tab(link_in(tab).replace(origin, ""), browser: "other")
+  expect season_shown(other) == "Season 9999" and other.is_visible("Night 1: A dark night")
+  expect saved_in(other) == Season(9999)
+
+  tab.click("Start a new season")
+  tab.click("On to the next season")
+  expect season_shown(tab) == "Season 1"
+  tab.reload()
+  expect season_shown(tab) == "Season 1"
+}
+
+test "the link is to the report that's on the screen, whatever the page was opened by" {
+  tab = open_saved(released(10), address: "/?from=chat&season=42#top")
+  tab.click("Stay in season 10")
+  expect link_in(tab) == "{origin}/?season=10"
+  tab.store(:local, "season", json.encode(released(7)))
+  expect link_in(tab) == "{origin}/?season=7" and season_shown(tab) == "Season 7"
+}
+
+test "the whole link fits a phone" {
+  tab = open_saved(released(9999))
+  tab.resize(320, 800)
+  box = tab.bounding_box(css(".share code"))
+  expect box.x + box.width <= 320.0 and not tab.overflows_horizontally(css(".share code"))
 }

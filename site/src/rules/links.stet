@@ -1,5 +1,14 @@
-// The season that a link names, and what following it does to the one that's being played.
+// The link to a season, and what following it does to the one that's being played.
 import ./season { Season, Seed, last_seed }
+
+// The page's address loses any query or fragment, so that the link holds nothing but the number.
+pub fn to_season(address: Str, seed: Seed) -> Text {
+  claim result.cut('?').1 == some("season={seed}") and not result.cut('?').0.has('#')
+
+  (before_fragment, _) = address.cut('#')
+  (page, _) = before_fragment.cut('?')
+  "{page}?season={seed}"
+}
 
 pub fn read_seed(text: Str) -> Seed? {
   claim if result is some(seed) {

@@ -11,3 +11,10 @@ test "a number is in digits alone, from 1 to 9999" {
     expect read_seed(text) is none
   }
 }
+
+test "a link is the page's address and the number" {
+  for rest in ["", "?from=chat", "#top", "?season=7#top", "#top?season=7"] {
+    expect to_season("https://bats.example/roost/{rest}", 42)
+      == "https://bats.example/roost/?season=42"
+  }
+}

@@ -24,7 +24,9 @@ pub view Choosing(groups: Groups) {
   <main class="choosing" tabindex="-1">
     <header class="panel">
       <div class="summary">
-        <h2 id="heading" tabindex="-1" aria-describedby={notice.showing} autofocus>"Who goes with whom?"</h2>
+        <h2 id="heading" tabindex="-1" aria-describedby={notice.showing} autofocus>
+          "Who goes with whom?"
+        </h2>
         <p class="muted">
           "Drag the bats between the two sites. Each needs family or friends who'd feed her, even if one more of her group went hungry too."
         </p>

@@ -101,7 +101,7 @@ pub fn follow_link(seed: Seed) {
 pub fn retry() { play(it => it = Season(it.seed)) }
 
 // Each season has its own run of luck.
-pub fn begin_next_season() { play(it => it = Season(it.seed % season.last_seed + 1)) }
+pub fn begin_next_season() { play(it => it = it.next()) }
 
 // Begins a link's season, whatever has been played of this one.
 pub fn leave_for(seed: Seed) { play(it => it = Season(seed)) }

@@ -34,3 +34,18 @@ pub fn follow(edit played: Season, seed: Seed) {
 
   if played == Season(played.seed) { played = Season(seed) }
 }
+
+// The number that's written in a link is read back as it was.
+pub proof fn a_number_reads_back(seed: Seed) { claim read_seed("{seed}") == some(seed) }
+
+spec fn after_following(played: Season, seed: Seed) -> Season {
+  var after = played
+  follow(edit after, seed)
+  after
+}
+
+// Both keepers start from the very same season, whose luck comes of its number alone (see
+// `replay`).
+pub proof fn a_link_is_as_good_as_playing_on(finished: Season, untouched: Seed) {
+  claim after_following(Season(untouched), finished.next().seed) == finished.next()
+}

@@ -40,6 +40,13 @@ pub fn Season.new(seed: Seed) -> Season {
   Season { seed, tonight: Choices { seating: Seating() } }
 }
 
+// Where playing on leads. The last season is followed by the first.
+pub fn Season.next(self) -> Season {
+  claim result == Season(if @seed == last_seed { 1 } else { @seed + 1 })
+
+  Season(@seed % last_seed + 1)
+}
+
 // The night takes over the roost's bonds, feed and patients. Only the hunt and the keeper's hand
 // have changed any belly.
 spec fn begins_from(night: Night, roost: Roost, unlucky: [Bat]) -> Bool {

@@ -61,6 +61,14 @@ pub view Guide(on.close) {
       "group mate both come home two portions short. There's a star for keeping all nine safe, another if "
       "nobody ever needs care, and a third for doing that with half the feed left."
     </p>
+    <h3>"Links"</h3>
+    <p>
+      "A season's number always brings the same luck. To compare stars with another keeper, send the link "
+      "in your report. Or put "
+      <b>"?season=42"</b>
+      " on the end of this page's address, with any number from 1 to 9999. "
+      "A link asks first if it would erase your moves."
+    </p>
     <footer><button class="primary" on.click={on.close()}>"Back to the bats"</button></footer>
   </dialog.Dialog>
 }

@@ -67,7 +67,7 @@ test "starting over needs a yes" {
 test "the guide opens and closes" {
   tab = open_tab("/")
   tab.click("Guide")
-  expect tab.is_visible("Bellies")
+  expect tab.is_visible("Bellies") and tab.is_visible("Links") and tab.is_visible("?season=42")
   tab.click("Back to the bats")
   expect not tab.is_visible("Bellies")
 }

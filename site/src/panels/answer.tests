@@ -22,7 +22,8 @@ test "asking changes nothing, Do it makes the move, and Put them back undoes it"
   tab = open_saved(after_nights(1, 3))
   for pair in ["first", "last"] { tab.click("Push the {pair} two perches together") }
   expect short_in(tab) == ["2 short", "Haba"]
-  expect tab.texts(css("[data-case=alba] .ask span")) == ["Eco could", "Greta could"]
+  expect tab.texts(css("[data-case=alba] .ask span"))
+    == ["Eco could repay her", "Greta could repay her"]
   save = tab.stored(:local, "season")
   tab.click("Show me how Eco could repay Alba")
   expect advice_in(tab) == [
@@ -116,4 +117,14 @@ test "the guide mentions the advice" {
   tab = open_tab("/")
   tab.click("Guide")
   expect tab.has_text(css("dialog"), "Show me how")
+}
+
+test "a debtor's words are whole and on one line, even among a storm's four cases" {
+  tab = open_saved(after_nights(22, 10))
+  (width, height) = each((1280, 800), (390, 800))
+  tab.resize(width, height)
+  expect tab.count(css(".case")) == 4
+  expect tab.texts(css(".ask span")) == ["Isla could repay her", "Bruma could repay her"]
+  expect tab.bounding_boxes(css(".ask span")).all(words => words.height < 25.0)
+  expect not tab.overflows_horizontally(css("[data-case=fresa]"))
 }

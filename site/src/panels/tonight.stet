@@ -84,7 +84,7 @@ view Hints(bat: Bat) {
     </p>
   }
   for debtor in @debtors {
-    <ShowMeHow question={:tonight(:repay(debtor, bat))} caption="{debtor.label} could"/>
+    <ShowMeHow question={:tonight(:repay(debtor, bat))} caption="{debtor.label} could repay her"/>
   }
 }
 

@@ -21,7 +21,7 @@ Each gift is a stream in its giver's color. Its badge hangs under the giver, and
 
 When a night begins, or the page opens on one, the page is at its top and the night's heading has the focus. Space and Enter change nothing there, and "Wait for dawn" is one Tab away. At dawn, the button that goes on has the focus.
 
-After the last night you split the roost between two release sites. The season is saved in the browser after every move, and every tab shares it. In a tab that has fallen behind, as a frozen one may, the first move is dropped and the page catches up. Starting over or starting a new season asks first, and the yes is dropped if another tab has played on meanwhile.
+After the last night you split the roost between two release sites. The season is saved in the browser after every move, and every tab shares it. In a tab that has fallen behind, as a frozen one may, the first move is dropped and the page catches up. Starting over or starting a new season asks first, as does a link that would erase your moves, and the yes is dropped if another tab has played on meanwhile.
 
 If the save can't be read, the page opens on the first season, with a notice at its top that says so. That stays until it's dismissed or a move is made. The first move replaces the save, and the old text is kept in the browser as "season.unread". Until then, a reload brings the notice back. A page that's already showing a season holds on to it, and shows no notice.
 
@@ -119,7 +119,15 @@ These hold for every input, by the claims in site/src/rules. A claim covers the 
 - Carrying advice out makes just the moves that it lists, and feeds nobody, ends no night and releases nobody. Undoing it restores the season exactly. Neither does anything to any other season.
 - Only tested: which of several equally good answers is given, the order of the lines and their words, where "Show me how" appears, and that a move closes the advice and ends "Put them back".
 
-**The save:** the two functions that erase a season, to start it over or to begin the next, are called only after a yes. No claim stops game.stet from gaining a third. The page saves through just one function. That this leaves an unseen season alone, and that a yes is for the season it was asked about, are only tested. These claims about the page rest on Stet's experimental model of it.
+**Links:**
+
+- A link's text is read as a season just when it's digits alone, with a value from 1 to 9999, and then it's that season.
+- A link begins the very season that playing on from the one before would, and a replay's luck comes of the number alone. Season 9999 is followed by season 1.
+- Without a yes, a link replaces a season just when that's as it began, so it loses no dawn, seating or hand feeding. After a yes, that it begins the right season is only tested.
+- The link that's made for a season has its number and nothing else after the "?", and that number reads back as it was.
+- Only tested: finding the number in the address and taking it out, saving at once, the notice, and that the number at the top and the one in the report's link are those of the season on the screen.
+
+**The save:** the three functions that erase the keeper's moves, to start a season over, to begin the next or to leave it for a link's, are called only after a yes. No claim stops game.stet from gaining a fourth. The page saves through just one function. That this leaves an unseen season alone, and that a yes is for the season it was asked about, are only tested. These claims about the page rest on Stet's experimental model of it.
 
 A save is checked as it's read. One that has lost or copied a bat, or is at an impossible stage, gives a fresh season. That the keeper is then told is only tested.
 
@@ -135,8 +143,9 @@ A save is checked as it's read. One that has lost or copied a bat, or is at an i
 - That all nine bats are in view at 390 by 800, and that in a storm each badge is under its giver. On a phone, a stream may pass behind a giver's second badge.
 - The stars, the count of friendships and the season's table.
 - A computer keeper wins all three stars in the first season, and one who never moves a bat falls short in each of the first five. A one-time search found a three-star plan for each of the 9,999 seasons, and each plan was replayed through these rules. That search knew the whole season's luck, and isn't among the tests.
-- That no stray key ends a night. Twelve ways for a night to begin are each tried in three sizes of window.
+- That no stray key ends a night. Fifteen ways for a night to begin are each tried in three sizes of window.
 - The notice of a lost season, on saves that are damaged at random. Damage that leaves a possible save, such as another season's number, can't be noticed. The notice is marked as an alert, but no real screen reader was tried.
+- The notice of a bad link and a link's question, at every stage. That a click selects the whole of the report's link was checked only by eye.
 - That each control makes the right move, and everything that's drawn or written on the page, including which dawn and bonds it's drawn from. The page tests read back the cases, ledger, web, streams, verdicts and table, and try dragging, touch, the keys and held keys, interrupted gestures, two tabs, a tab that has fallen behind, a damaged save and a phone's width. The animations and the look were checked only by eye.
 
 ## The code
@@ -145,13 +154,14 @@ A save is checked as it's read. One that has lost or copied a bat, or is at an i
 |-|-|
 | rules/ | The game, with no vars or views. Start at sharing.stet, whose claims are in fairness.stet. For advice, start at plans.stet |
 | game.stet, starting_over.stet | The saved season, and the questions before it's erased |
+| arriving.stet | The link that the page was opened by. Its rules are in rules/links.stet |
 | attention.stet | Which bat is picked or pointed at, and the focus as a night begins |
 | asking.stet | The advice that's showing or was just taken, and where it sends the focus |
 | scene/ | The roost's picture, and dragging in it |
-| panels/ | The calendar, tonight's cases, the advice, the ledger, the web of trust, the guide and the notice of a lost season |
+| panels/ | The calendar, tonight's cases, the advice, the ledger, the web of trust, the guide and the notices |
 | ending/ | The choice of groups, and the report |
 | art/ | The drawings |
 
 Only the keeper's choices are saved, and the roost is worked out by replaying them. So a change to the rules also changes any season that's under way.
 
-It uses Stet's look, dialog, tooltips, icons, extra/data_table, and extra/sortable for the release groups. The roost uses only sortable's `dragging`, since bats trade places inside an SVG and aren't rows of a list. It leaves out extra/undo, because each move can be reversed directly until dawn, and a dawn is meant to be final. "Put them back" is a single step, which also has to check that the season is still the one that it was for. Advice is a panel under the roost, and not a dialog or a toast, which would cover the bats that it marks. The notice is the look's `alert` and not a toast, which floats over the page, and on a phone would cover "Wait for dawn" or the bats.
+It uses Stet's look, dialog, tooltips, icons, extra/data_table, and extra/sortable for the release groups. The roost uses only sortable's `dragging`, since bats trade places inside an SVG and aren't rows of a list. It leaves out extra/undo, because each move can be reversed directly until dawn, and a dawn is meant to be final. "Put them back" is a single step, which also has to check that the season is still the one that it was for. Advice is a panel under the roost, and not a dialog or a toast, which would cover the bats that it marks. A notice is the look's `alert` and not a toast, which floats over the page, and on a phone would cover "Wait for dawn" or the bats.

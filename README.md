@@ -37,7 +37,7 @@ The brief leaves the numbers open, so these are this page's choices.
   - "Canela feeds Dulce first" is said of each bat within her reach who came home with food to spare, but gives her less than their bond allows. It names all the others whom that bat feeds. The lines and the names go by the alphabet.
   - "No seating is enough: she needs at least 1 more from you" shows just when every seating leaves her short, and gives the least that any leaves her short by. A seating includes its gaps, and counts even if it leaves another bat hungry. So two bats may each lack this hint, though no one seating feeds both.
 - After those, a hint says that a bat "could repay it tonight" if that would make a new friendship, and some seating lets her, with the hand feeding as it stands. If it names several, each could, though perhaps not all at once.
-- Two to four hunts fail each night, by the weather. The first two nights are the same in every season, and the rest follow from the season's number, whatever the keeper does.
+- Two to four hunts fail each night, by the weather. The first two nights are the same in every season, and the rest follow from the season's number. A bat in care doesn't hunt, so any bad luck of hers passes her by, and fewer fail that night.
 - Each release site has room for five, and only family and friendship survive the journey. A bat is safe if she's fed whenever she and any one group mate both come home two portions short. A sanctuary night can be worse: a bat who shared or was fed the night before can be three short, and up to four hunts fail at once.
 - There's a star if all nine are safe, one if nobody ever needed care, and one for managing that with half the feed left.
 
@@ -66,13 +66,17 @@ The season's number is at the top of the page, at every stage. It gives the same
 
 ## What's proved
 
-These hold for every input, by the claims in site/src/rules. A claim covers the calls that return: that the page never panics is only tested.
+These hold for every input, by the claims in site/src/rules and app.stet. Three things are only tested throughout:
+
+- That each control makes the right move, and that the page gives the rules the right dawn and bonds, and shows their answers as they are.
+- That the page never panics.
+- The numbers themselves: five portions, three a day, six of feed, three to a perch, room for five, twelve nights and 9,999 seasons. The claims take these from the code, along with who is family and the bats' alphabetical order.
 
 **Sharing,** at every dawn, foreseen or past, and on every bad night in the wild:
 
 - It moves whole portions, and never changes the total. The list of gifts accounts exactly for each bat's gain or loss.
 - Food goes only from a bat with some to spare to a hungry one. Nobody gives away what she needs to reach tomorrow, or is given more than she needs.
-- A giver feeds a taker at most once a night, within the bond's limit. No food crosses an open gap, or passes to or from a bat in care. In the wild, only family and friends at the same site share.
+- A giver feeds a taker at most once a night, and no more than their bond allows. No food crosses an open gap, or passes to or from a bat in care. In the wild, only family and friends at the same site share.
 - The same bellies, bonds and reach always give the same gifts, so the order along a perch or within a release group makes no difference.
 - The most trusting giver goes first, and ties go by the alphabet. In her turn a bat gives all that she's willing and able to, so nobody loses a favor to one whose turn is later.
 
@@ -91,49 +95,52 @@ These hold for every input, by the claims in site/src/rules. A claim covers the 
 
 **The season:**
 
-- In a replay, each night starts from the last dawn's bellies, bonds, feed and patients, with that night's luck, seating and hand feeding. The latest dawn is the last of the season's own replay.
-- Each dawn is the one that the night foresaw. Short of starting over, no move changes the choices of a night that's over, or does anything at the wrong stage.
+- Each night starts with the bellies, bonds, feed and bats in care that the last dawn left. Only that night's luck, seating and hand feeding decide how it ends.
+- The luck comes of the season's number alone, but a bat in care doesn't hunt, so she can't miss.
+- Each dawn is the one that the night foresaw. Short of starting over or leaving the season, no move changes a night that's over, or does anything at the wrong stage.
 - Every bat has just one place, a swap moves just the two who were named, and a gap opens or closes only as it's told. Every bat goes to exactly one site, moving one leaves the others where they were, and no site is overfull at the release.
 
 **The release:**
 
-- A bat is counted as safe just when no pairing with a group mate leaves her unfed. If the page names such a mate, that night does leave her unfed.
-- No two bats' bad night leaves more out than the hardest night does.
-- The best split keeps as many safe as any of the 126 that are tried. That those stand for every split, at either site and in any order, is only tested.
+- A bat is counted as safe just when she'd be fed on a bad night, whichever group mate has it with her. If she "goes unfed if Alba misses too", that night does leave her unfed.
+- No bad night leaves more of a group unfed than the report's "hardest night" does.
+- "No split does better" is proved of the 126 splits that are tried, each with five at the fig. That those stand for all the others is only tested.
 
 **Hints and news:**
 
-- A bat who "could repay it tonight" owes the favor, isn't repaying it as things stand, and would in some seating. That the hint misses nobody is only tested: it tries one seating for each set of bats that could be within reach of the two.
+- A bat who "could repay it tonight" owes the favor, isn't repaying it as things stand, and would in some seating.
 - Those who "would share, but can't reach her" are just the willing bats with food to spare beyond an open gap. That doesn't promise that moving one will be enough.
 - A bat who'd go into care has at least one of the three hints, and no other bat has any.
-- "No seating is enough" shows just when every seating leaves her short. No seating leaves her short by less than it says, and some seating by just that much. That relies on no more than four bats being hungry, which is proved of every night of every season.
-- A bat who "feeds another first" is within her reach, came home with food to spare, and gives her less than their bond allows. The line names just the others whom that bat feeds, and there's at least one. That no line is missing, and the order of the hints and names, are only tested.
+- "No seating is enough" shows just when every seating leaves her short. No seating leaves her short by less than it says, and some seating by just that much.
+- A bat who "feeds another first" is within her reach, came home with food to spare, and gives her less than their bond allows. The line names just the others whom that bat feeds, and there's at least one.
 - A gift is tagged as making new friends, and two bats as newly willing to share, just when that's so.
+- Only tested: that "could repay", "can't reach her" and "feeds another first" show whenever they apply, and the order of the hints and names.
 
 **Advice:**
 
 - At night, the dawn that's foreseen after the advised moves meets the aim, and leaves no bat shorter. No feed is spent.
-- No fewer moves would do, and no others that are as few would make more friendships. There's no advice just when no seating would do.
-- The friendships that are found to be gained or lost are just those that one dawn has and the other hasn't.
+- No fewer moves would do, and no others that are as few would make more friendships, though counting those is only tested. There's no advice just when no seating would do.
+- The friendships that it names are just those that the dawn would gain or lose by it.
 - At the release, the advised split fits. No split that fits keeps more safe, at either site and in any order, and none that keeps as many takes fewer bats to move.
-- Carrying advice out makes just the moves that it lists, and feeds nobody, ends no night and releases nobody. Undoing it restores the season exactly. Neither does anything to any other season.
+- Carrying advice out makes just the moves that it lists, and feeds nobody, ends no night and releases nobody. Undoing it restores the season exactly. Neither does anything if the season has changed meanwhile.
 - Only tested: which of several equally good answers is given, the order of the lines and their words, where "Show me how" appears, and that a move closes the advice and ends "Put them back".
 
 **Links:**
 
 - A link's text is read as a season just when it's digits alone, with a value from 1 to 9999, and then it's that season.
-- A link begins the very season that playing on from the one before would, and a replay's luck comes of the number alone. Season 9999 is followed by season 1.
-- Without a yes, a link replaces a season just when that's as it began, so it loses no dawn, seating or hand feeding. After a yes, that it begins the right season is only tested.
-- The link that's made for a season has its number and nothing else after the "?", and that number reads back as it was.
-- Only tested: finding the number in the address and taking it out, saving at once, the notice, and that the number at the top and the one in the report's link are those of the season on the screen.
+- A link begins the very season that playing on from the one before would. Season 9999 is followed by season 1.
+- Without a yes, a link replaces a season only if that's just as it began, so no dawn, seating or hand feeding is lost. A save that can't be read counts as a fresh season, and is replaced with no question.
+- After its "?", the report's link has a season's number and nothing else, and that number reads back as it was.
+- Only tested: finding the number in the address and taking it out, saving at once, the notice, and that a yes begins the link's season. So is that the report's link leads to this page, and that its number and the one at the top are those of the season on the screen.
 
-**The save:** the three functions that erase the keeper's moves, to start a season over, to begin the next or to leave it for a link's, are called only after a yes. No claim stops game.stet from gaining a fourth. The page saves through just one function. That this leaves an unseen season alone, and that a yes is for the season it was asked about, are only tested. These claims about the page rest on Stet's experimental model of it.
+**The save,** by Stet's experimental model of the page:
 
-A save is checked as it's read. One that has lost or copied a bat, or is at an impossible stage, gives a fresh season. That the keeper is then told is only tested.
+- Starting over, starting a new season and leaving your moves for a link each happen only after a yes. No claim rules out some other way to erase a season.
+- Only tested: that a reload brings back the same season, that a yes is for the season it was asked about, and that a tab which has fallen behind can't overwrite newer moves.
+- A save is checked each time it's read. One that has lost or copied a bat, or is at an impossible stage, gives a fresh season. That the keeper is then told is only tested. Other damage can change past nights with no notice.
 
 ## What's only tested
 
-- What the claims take from the code: the numbers (five portions, three a day, six of feed, three to a perch and room for five), who is family, and that the bats are listed by the alphabet.
 - That the list of splits has each choice of five bats just once.
 - Which hunts fail. Three seasons' luck is pinned, since saves depend on it.
 - Sharing agrees, gift by gift, with a slow model that hands over one portion at a time.

@@ -1,7 +1,9 @@
 // A save can fail, and the keeper plays on. None of her moves may go missing without a warning.
 import json
-import test_tabs { BrowserTab, css, open_tab }
+import test_tabs { BrowserTab, css, open_tab, wait }
 import ./helpers { after_nights, lineup, open_saved, pass_night, saved_in, swap }
+import ./rules/season { Season }
+import ./words { gap_move }
 
 with test_tabs
 
@@ -56,4 +58,94 @@ test "with no other tab, the next move saves the unsaved dawn, and a later failu
   tab.set_storage_full(true)
   tab.click("Wait for dawn")
   expect is_warning(tab)
+}
+
+type Meanwhile = nothing | other_tab_moves(is_heard: Bool) | save_erased | save_damaged | reloaded
+type Move = go_on | first_gap
+data Turn { meanwhile: Meanwhile, is_full: Bool, move: Move }
+
+// What the keeper should have, by the rules in README.md.
+data Expected {
+  shown: Season,
+  is_unsaved: Bool = false,
+  is_warned: Bool = false,
+  unheard: Season? = none,
+}
+
+fn bring_about(tab: BrowserTab, meanwhile: Meanwhile, edit expected: Expected) {
+  match meanwhile {
+    :nothing => {}
+    :other_tab_moves(is_heard) => {
+      var newer = saved_in(tab) else Season(1)
+      newer.leave_dawn()
+      newer.set_gap(1, not newer.tonight.seating.is_closed[1])
+      tab.store(:local, "season", json.encode(newer), is_heard: is_heard)
+      if is_heard { expected = Expected { shown: newer } } else { expected.unheard = newer }
+    }
+    :save_erased => {
+      tab.store(:local, "season", none)
+      if not expected.is_unsaved { expected = Expected { shown: Season(1) } }
+    }
+    :save_damaged => tab.store(:local, "season", "damaged")
+    :reloaded => {
+      tab.reload()
+      expected = Expected { shown: saved_in(tab) else Season(1) }
+    }
+  }
+}
+
+// Returns the season that the move should lead to. At dawn the gaps can't be moved.
+fn make(tab: BrowserTab, move: Move, shown: Season) -> Season {
+  var moved = shown
+  if shown.stage is :dawn {
+    tab.click(css(".desk .primary"))
+    moved.leave_dawn()
+  } else if move == :go_on {
+    tab.click("Wait for dawn")
+    moved.wait_for_dawn()
+  } else {
+    is_closed = not shown.tonight.seating.is_closed[0]
+    tab.click(gap_move(0, is_closed))
+    moved.set_gap(0, is_closed)
+  }
+
+  moved
+}
+
+fn is_showing(tab: BrowserTab, shown: Season) -> Bool {
+  is_night = shown.stage is :night
+  tab.is_visible("Season {shown.seed}")
+    and tab.has_text(
+      css(".desk h2"),
+      "{if is_night { "Night" } else { "Dawn" }} {shown.night_number()}:",
+    )
+    and (not is_night
+      or [0, 1].all(gap => tab.is_visible(gap_move(gap, not shown.tonight.seating.is_closed[gap]))))
+}
+
+test "each move that the page takes is saved, or the keeper has been warned since its last good save" (
+  turns: [Turn; 4],
+) {
+  set_time_limit(240s)
+  var expected = Expected { shown: Season(7) }
+  tab = open_saved(expected.shown)
+  for turn in turns {
+    tab.set_storage_full(turn.is_full)
+    bring_about(tab, turn.meanwhile, edit expected)
+    wait(1s)
+    expect is_showing(tab, expected.shown)
+
+    moved = make(tab, turn.move, expected.shown)
+    if expected.unheard is some(newer) {
+      expected = Expected { shown: if newer == expected.shown { moved } else { copy newer } }
+    } else {
+      expected.shown = moved
+    }
+
+    expected.is_unsaved = saved_in(tab) != expected.shown
+    expected.is_warned = expected.is_unsaved and (expected.is_warned or is_warning(tab))
+    expect is_showing(tab, expected.shown)
+    expect not expected.is_unsaved or (turn.is_full and expected.is_warned)
+    if is_warning(tab) { dismiss_warning(tab) }
+  }
 }

@@ -23,6 +23,8 @@ When a night begins, or the page opens on one, the page is at its top and the ni
 
 After the last night you split the roost between two release sites. The season is saved in the browser after every move, and every tab shares it. In a tab that has fallen behind, as a frozen one may, the first move is dropped and the page catches up. Starting over or starting a new season asks first, as does a link that would erase your moves, and the yes is dropped if another tab has played on meanwhile.
 
+Each move that the page takes is saved, or you've been warned since its last good save. When a save fails, the tab keeps its moves, and saves them with the next move that has room, even if the save was erased or damaged meanwhile. But what another tab has saved stands, even over those moves. They go, as they would at a reload, and the tab catches up at once. If it was frozen, it may catch up only at its next move, and it can't tell if the other tab's moves left the save just as it was.
+
 If the save can't be read, the page opens on the first season, with a notice at its top that says so. That stays until it's dismissed or a move is made. The first move replaces the save, and the old text is kept in the browser as "season.unread". Until then, a reload brings the notice back. A page that's already showing a season holds on to it, and shows no notice.
 
 ## The rules

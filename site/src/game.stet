@@ -11,8 +11,10 @@ import ./rules/season { Season, Seed }
 // The moves that this page has made or heard of, even those that left the season as it was.
 pub var move_count = 0
 
+const save_key = "season"
+
 live saved =
-  storage.slot("season", Season(1), from_text: read_save, on.outside_change: @move_count += 1)
+  storage.slot(save_key, Season(1), from_text: read_save, on.outside_change: @move_count += 1)
 
 // Every save lists its past nights. If damage has taken that list's name, the save would otherwise
 // pass for one on its first night.
@@ -49,16 +51,37 @@ pub live bonds = if @is_night { @dawn.night.bonds } else { @dawn.roost.bonds }
 // The bats whom the best choice of groups would keep safe, if they were released now.
 pub live could_be_safe = release.best_groups(@bonds).safe_bats(@bonds)
 
-// A tab that was frozen hasn't heard what another has saved since. So a move is made only if the
-// saved season is the one on the screen, and otherwise the page just catches up.
+// The slot stops following other tabs while its own save has failed, so then the page does that, by
+// comparing the saved text with what was there at its last try.
+var text_at_last_save: Text? = none
+
+live other_tabs = storage.watch(
+  save_key,
+  on.outside_change: if saved_since_failure() is not none {
+    play(_ => {})
+  },
+)
+
+fn saved_since_failure() -> Season? {
+  text = try Storage.get(:local, save_key)
+  if @saved.has_failed and text != @text_at_last_save { read_save(text) } else { none }
+}
+
+// What another tab has saved stands, even over moves that this one couldn't save, and a tab that
+// was frozen hasn't heard of it. So a move is made only if the newest season is the one on the
+// screen, and otherwise the page just catches up.
 fn play(move: pure fn(edit Season)) -> ignorable Bool {
   shown = @current
   @move_count += 1
-  @saved.change(it => {
-    if it != shown { return false }
-    move(edit it)
-    true
-  })
+  @saved.read_again()
+  var newest = saved_since_failure() else copy @current
+  is_up_to_date = newest == shown
+  if is_up_to_date { move(edit newest) }
+
+  // After a failure, `change` would go on failing for good if the saved text had changed.
+  @saved.set(newest)
+  @text_at_last_save = Storage.get(:local, save_key)
+  is_up_to_date
 }
 
 pub fn swap(bat: Bat, other: Bat) { play(it => it.swap(bat, other)) }

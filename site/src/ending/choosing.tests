@@ -5,7 +5,7 @@ import ../rules/keeper
 
 with test_tabs
 
-fn members(tab: BrowserTab, site: Str) -> List<Text> {
+pub fn members(tab: BrowserTab, site: Str) -> List<Text> {
   tab.texts(css("[data-site={site}] .member b"))
 }
 

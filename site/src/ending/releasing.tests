@@ -1,0 +1,99 @@
+// A release is final. So it comes only after a yes, in just the groups that the question named.
+import json
+import test_tabs { BrowserTab, css, open_blank_tab, open_tab, wait }
+import ../helpers { after_nights, open_saved, released, saved_in }
+import ./choosing { members }
+
+with test_tabs
+
+const title = "Release these groups?"
+
+fn question_in(tab: BrowserTab) -> Text { tab.texts(css("dialog p")).join(" ") }
+
+fn is_choosing(tab: BrowserTab) -> Bool {
+  tab.count(css("dialog")) == 0 and tab.is_visible("Who goes with whom?")
+}
+
+// A lifted bat's row stays in her own list, wherever it's drawn.
+fn is_drawn_at(tab: BrowserTab, bat: Str, site: Str) -> Bool {
+  tab.bounding_box(css("[data-member={bat}] b"))
+    .overlaps(tab.bounding_box(css("[data-site={site}]")))
+}
+
+test "the question names both groups and repeats the verdict, and a yes gives the report" {
+  tab = open_saved(after_nights(1, 12))
+  tab.click("Release them")
+  expect tab.is_visible(title) and tab.is_focused("Not yet")
+  expect question_in(tab)
+    == "The hollow fig: Alba, Bruma, Eco, Greta and Haba. The old well: Canela, Dulce, Fresa and Isla. 2 of 9 would be safe. Another split would keep 5 safe."
+  expect saved_in(tab) == after_nights(1, 12)
+  tab.click("Let them go")
+  expect tab.is_focused(css("h2", text: "2 of 9 can weather a bad night"))
+  expect saved_in(tab) == released(1)
+}
+
+test "nothing but a yes releases them" {
+  tab = open_saved(after_nights(1, 12))
+  (screen, save) = (tab.screen(), tab.stored(:local, "season"))
+  tab.click("Release them")
+  match each("enter", "space", "escape", "Not yet", "reload") {
+    "Not yet" => tab.click("Not yet")
+    "reload" => tab.reload()
+    key => tab.press(key)
+  }
+
+  expect is_choosing(tab) and tab.screen() == screen and tab.stored(:local, "season") == save
+}
+
+test "a second press, quick or slow, gets no further than the question" {
+  set_time_limit(120s)
+  (width, height) = each((844, 390), (667, 375), (320, 568), (390, 800), (761, 400), (1280, 800))
+  tab = open_blank_tab()
+  if each(false, true) { tab.add_touch_screen() }
+  tab.resize(width, height)
+  tab.store(:local, "season", json.encode(after_nights(1, 12)))
+  tab.visit("/")
+  tab.double_click("Release them")
+  wait(1s)
+  expect tab.is_focused("Not yet") and saved_in(tab) == after_nights(1, 12)
+
+  // However the page is scrolled, the yes isn't under the finger that asked.
+  (yes, asked) = (tab.bounding_box("Let them go"), tab.bounding_box(css("main .primary")))
+  expect yes.x >= asked.x + asked.width or asked.x >= yes.x + yes.width
+}
+
+test "a bat who's still lifted goes back, and is named where she was" {
+  tab = open_saved(after_nights(1, 12))
+  tab.press_in("Move Alba", "space")
+  tab.press("right")
+  wait(1s)
+  expect is_drawn_at(tab, "alba", "well")
+  tab.click("Release them")
+  wait(1s)
+  expect question_in(tab).starts_with("The hollow fig: Alba, Bruma, Eco, Greta and Haba.")
+  expect is_drawn_at(tab, "alba", "fig")
+  tab.click("Not yet")
+  expect is_drawn_at(tab, "alba", "fig")
+  expect saved_in(tab) == after_nights(1, 12) and tab.count(css("main:focus-within")) == 1
+
+  // She joins the end of the well's group, but is named first.
+  tab.click("Move Alba to the other site")
+  tab.click("Release them")
+  expect question_in(tab)
+    == "The hollow fig: Bruma, Eco, Greta and Haba. The old well: Alba, Canela, Dulce, Fresa and Isla. 0 of 9 would be safe. Another split would keep 5 safe."
+}
+
+test "the yes is dropped if another tab has played on meanwhile" {
+  tab = open_saved(after_nights(1, 12))
+  tab.click("Release them")
+  var moved = after_nights(1, 12)
+  moved.regroup(:alba, :well, 9)
+  if each(false, true) {
+    tab.store(:local, "season", json.encode(moved), is_heard: false)
+  } else {
+    open_tab("/").click("Move Alba to the other site")
+  }
+
+  tab.click("Let them go")
+  expect is_choosing(tab) and members(tab, "well").has("Alba") and saved_in(tab) == moved
+}

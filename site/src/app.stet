@@ -11,12 +11,16 @@ import ./panels/notice { Notices }
 import ./panels/trust { Trust }
 import ./scene/carrying
 import ./scene/scene { Scene }
+import ./rules/season
 
 // A season is erased only after a yes, and nothing goes around the check that's made before a save.
 claim before game.retry() { dialog.confirm returned true }
 claim before game.begin_next_season() { dialog.confirm returned true }
 claim before game.leave_for(_) { dialog.confirm returned true }
 claim never uses Storage.set except [game.play]
+
+// Bats are released only after a yes.
+claim before season.Season.release(_) { dialog.confirm returned true }
 
 view Page() {
   <div

@@ -2,6 +2,9 @@
 import json
 import test_tabs { BrowserTab, css, open_blank_tab, open_tab, wait }
 import ../helpers { after_nights, open_saved, released, saved_in }
+import ../rules/bats { Bat }
+import ../rules/release { Site }
+import ../words { names }
 import ./choosing { members }
 
 with test_tabs
@@ -96,4 +99,65 @@ test "the yes is dropped if another tab has played on meanwhile" {
 
   tab.click("Let them go")
   expect is_choosing(tab) and members(tab, "well").has("Alba") and saved_in(tab) == moved
+}
+
+// How a bat may be off her place as "Release them" is pressed.
+type Grip = put_down | by_keys | by_handle | by_mouse
+
+fn hold_and_ask(tab: BrowserTab, grip: Grip, bat: Bat) {
+  match grip {
+    :put_down => tab.click("Move {bat.label} to the other site")
+    :by_keys => {
+      tab.press_in("Move {bat.label}", "space")
+      tab.press("right")
+    }
+    :by_handle => tab.tap("Move {bat.label}")
+    :by_mouse => {
+      tab.hover(css("[data-member={bat.name}] b"))
+      tab.pointer_down()
+      for x in [60.0, 80.0] { tab.point_at(css("[data-site=well] ul"), x, 30.0) }
+    }
+  }
+
+  wait(1s)
+  if grip == :by_mouse { tab.press_in("Release them", "enter") } else { tab.click("Release them") }
+  wait(1s)
+}
+
+test "however a bat is held, the screen, the question and the release have the same groups" {
+  set_time_limit(240s)
+  (grip, bat) = (each(Grip.all), each(Bat.alba, Bat.haba))
+  var chosen = after_nights(1, 12)
+  tab = open_saved(chosen)
+  hold_and_ask(tab, grip, bat)
+  if grip == :put_down { chosen.regroup(bat, :well, 9) }
+  :choosing(groups) = chosen.stage else panic("it's the choice of groups")
+  for site in Site.all {
+    expect groups.at(site).all(member => is_drawn_at(tab, member.name, site.name))
+    named = names(groups.at(site).sorted_by(member => member.label))
+    expect question_in(tab).contains("{site.label}: {named}.")
+  }
+
+  if grip == :by_mouse { tab.pointer_up() }
+  expect saved_in(tab) == chosen
+  tab.click("Let them go")
+  expect saved_in(tab)?.stage == some(:released(groups))
+}
+
+test "whatever another tab does while the question is up, its yes changes nothing" {
+  set_time_limit(120s)
+  labels: List<Text> = each(
+    ["Move Fresa to the other site"],
+    ["Move Isla to the other site", "Move Isla to the other site"],
+    ["Show me how to split the groups", "Do it", "Put them back"],
+    ["Move Alba to the other site", "Release them", "Let them go"],
+    ["Start over", "Back to night 1"],
+  )
+  tab = open_saved(after_nights(1, 12))
+  tab.click("Release them")
+  other = open_tab("/")
+  for label in labels { other.click(label) }
+  save = saved_in(other)
+  tab.click("Let them go")
+  expect saved_in(tab) == save and tab.texts(css("#heading")) == other.texts(css("#heading"))
 }

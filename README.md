@@ -21,7 +21,9 @@ Each gift is a stream in its giver's color. Its badge hangs under the giver, and
 
 When a night begins, or the page opens on one, the page is at its top and the night's heading has the focus. Space and Enter change nothing there, and "Wait for dawn" is one Tab away. At dawn, the button that goes on has the focus.
 
-After the last night you split the roost between two release sites. The season is saved in the browser after every move, and every tab shares it. In a tab that has fallen behind, as a frozen one may, the first move is dropped and the page catches up. Starting over or starting a new season asks first, as does a link that would erase your moves, and the yes is dropped if another tab has played on meanwhile.
+After the last night you split the roost between two release sites. **Bats are released only after a yes, in just the groups that the question named.** "Release them" asks that question, which names each site's bats by the alphabet and repeats the verdict. A bat who's still lifted goes back as it opens. "Not yet" has the focus, and it or Escape changes nothing. The yes is dropped if another tab has played on meanwhile, even if that tab put the bats back.
+
+The season is saved in the browser after every move, and every tab shares it. In a tab that has fallen behind, as a frozen one may, the first move is dropped and the page catches up. Starting over or starting a new season asks first, as does a link that would erase your moves, and the yes is dropped if another tab has played on meanwhile.
 
 Each move that the page takes is saved, or you've been warned since its last good save. When a save fails, the tab keeps its moves, and saves them with the next move that has room, even if the save was erased or damaged meanwhile. But what another tab has saved stands, even over those moves. They go, as they would at a reload, and the tab catches up at once. If it was frozen, it may catch up only at its next move, and it can't tell if the other tab's moves left the save just as it was.
 

@@ -50,6 +50,8 @@ h1, h2, h3, p { margin: 0; }
 .panel { background: var(--card); border: 1px solid var(--border); border-radius: 18px; padding: 14px 18px; }
 :where(.panel) h2 { font-size: 1.3rem; }
 
+dialog.confirm p { white-space: pre-line; }
+
 @media (max-width: 1050px) {
   .sanctuary { grid-template-columns: minmax(0, 1fr); }
 }

@@ -19,8 +19,11 @@ claim before game.begin_next_season() { dialog.confirm returned true }
 claim before game.leave_for(_) { dialog.confirm returned true }
 claim never uses Storage.set except [game.play]
 
-// Bats are released only after a yes.
-claim before season.Season.release(_) { dialog.confirm returned true }
+// Bats are released only after a yes, in just the groups that the question named.
+claim before season.Season.release(chosen) {
+  dialog.confirm returned true
+    and any choosing.confirm_release(groups) returned true { chosen.stage == :choosing(groups) }
+}
 
 view Page() {
   <div

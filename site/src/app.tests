@@ -1,6 +1,6 @@
 import json
 import test_tabs { css, open_blank_tab, open_tab, wait }
-import ./helpers { in_roost, lineup, open_saved, pass_night }
+import ./helpers { in_roost, let_them_go, lineup, open_saved, pass_night }
 import ./rules/keeper
 import ./rules/season { Season }
 
@@ -64,7 +64,7 @@ test "both of the last screens fit a phone" {
   tab = open_saved(keeper.play(1, false))
   tab.resize(360, 800)
   expect not tab.overflows_horizontally(css("html"))
-  tab.click("Release them")
+  let_them_go(tab)
   expect not tab.overflows_horizontally(css("html"))
 }
 

@@ -24,7 +24,10 @@ test "a bat who was under the pointer at the last dawn doesn't hide the next sea
   tab.hover(in_roost(:eco))
   expect tab.texts(css(".detail h3")) == ["Eco"]
   tab.press_in("Choose release groups", "enter")
-  for label in ["Release them", "Start a new season", "On to the next season"] { tab.click(label) }
+  for label in ["Release them", "Let them go", "Start a new season", "On to the next season"] {
+    tab.click(label)
+  }
+
   expect tab.texts(css(".detail h3")) == ["0 of 9 ready for a bad night"]
 }
 

@@ -1,7 +1,7 @@
 // A save can fail, and the keeper plays on. None of her moves may go missing without a warning.
 import json
 import test_tabs { BrowserTab, css, open_tab, wait }
-import ./helpers { after_nights, lineup, open_saved, pass_night, saved_in, swap }
+import ./helpers { after_nights, let_them_go, lineup, open_saved, pass_night, saved_in, swap }
 import ./rules/season { Season }
 import ./words { gap_move }
 
@@ -43,7 +43,7 @@ test "another tab's move stands over an unsaved dawn, and what's played afterwar
   expect tab.is_visible("Night 5: Moonlight") and lineup(tab) == "IGEHBFCDA"
   expect saved_in(tab) == swapped
   for _ in 4..12 { pass_night(tab) }
-  tab.click("Release them")
+  let_them_go(tab)
   report = tab.screen()
   tab.reload()
   expect tab.screen() == report and tab.is_visible("Start a new season")

@@ -5,7 +5,7 @@ import ./rules/bats { Bat }
 import ./rules/links
 import ./rules/perches { Gap, Perch, perch_count }
 import ./rules/plans { Plan }
-import ./rules/release { Site }
+import ./rules/release { Groups, Site }
 import ./rules/season { Season, Seed }
 
 // The moves that this page has made or heard of, even those that left the season as it was.
@@ -106,7 +106,9 @@ pub fn leave_dawn() { play(it => it.leave_dawn()) }
 
 pub fn regroup(bat: Bat, site: Site, position: Size) { play(it => it.regroup(bat, site, position)) }
 
-pub fn release_groups() { play(it => it.release()) }
+pub fn release_groups(groups: Groups) {
+  play(it => if it.stage == :choosing(groups) { it.release() })
+}
 
 // These two return false if the tab had fallen behind.
 pub fn carry_out(plan: Plan) -> Bool { play(it => plan.carry_out(edit it)) }

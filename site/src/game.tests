@@ -63,7 +63,7 @@ fn make(tab: BrowserTab, gesture: Gesture) {
     :wait_for_dawn => tab.click("Wait for dawn")
     :leave_dawn => tab.click("On to night 3")
     :regroup => tab.click("Move Alba to the other site")
-    :release => tab.click("Release them")
+    :release => helpers.let_them_go(tab)
     :start_over => {
       tab.click("Start over")
       tab.click("Back to night 1")

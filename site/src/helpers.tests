@@ -36,6 +36,11 @@ pub fn pass_night(tab: BrowserTab) {
   tab.click(css(".desk .primary"))
 }
 
+pub fn let_them_go(tab: BrowserTab) {
+  tab.click("Release them")
+  tab.click("Let them go")
+}
+
 // Reaches the third dawn, which brings the first friendship:
 // 1. Alba feeds Bruma, and Canela feeds Dulce.
 // 2. Alba feeds Eco, and Fresa feeds Haba.

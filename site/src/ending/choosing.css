@@ -28,6 +28,13 @@ figcaption { color: var(--muted-foreground); font-size: 0.85rem; text-align: cen
 
 @media (max-width: 760px) {
   .choosing { grid-template-columns: minmax(0, 1fr); }
+
+  /* This sends "Release them" to the left, so that a second tap can't land on the question's yes. */
+  .summary { flex-basis: 100%; }
   .site { min-height: 140px; }
   .member { gap: 6px; --portrait-size: 36px; }
+}
+
+@media (max-width: 360px) {
+  .primary { padding-inline: 14px; }
 }

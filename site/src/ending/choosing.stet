@@ -1,6 +1,7 @@
 // The screen on which the keeper sorts the bats into two release groups.
 import icons { Icon }
 import extra/sortable
+import widgets/dialog
 import ../art/bat { Portrait }
 import ../art/web { Web }
 import ../game
@@ -10,14 +11,9 @@ import ../rules/bats { Bat, bat_count }
 import ../rules/release { Groups, Site, site_room, weak_spot }
 import ../words { names, names_then }
 
+var times_asked = 0
+
 pub view Choosing(groups: Groups) {
-  live lists = Site.all.map(site => copy groups.at(site))
-  live board = sortable.board(
-    @lists,
-    bat => bat.index(),
-    bat => bat.label,
-    on.move: game.regroup(Bat.all[value.id], Site.all[value.to.list], value.to.index),
-  )
   live safe = groups.safe_bats(game.bonds)
 
   // This takes the focus if a button that had it is removed, or moves from under a double click.
@@ -49,27 +45,14 @@ pub view Choosing(groups: Groups) {
         class="primary"
         disabled={not groups.fit()}
         on.mousedown={event.prevent_default()}
-        on.click={game.release_groups()}
+        on.click={ask_to_release()}
       >
         "Release them"
       </button>
     </header>
-    for at, site in Site.all key site {
-      group = groups.at(site)
-      <section class="panel site" data-site={site.name}>
-        <header>
-          <h3>{site.label}</h3>
-          <p class="room" class.overfull={group.size > site_room}>
-            "{group.size.with_noun("bat", "bats")}, with room for {site_room}"
-          </p>
-        </header>
-        <div class="members">
-          <sortable.Column board={@board} index={at} label={site.label}>
-            view row(bat) { <Member bat={bat} groups={groups}/> }
-          </sortable.Column>
-        </div>
-      </section>
-    }
+
+    // The key makes it another board for each question, so a bat who's still lifted goes back.
+    <Sites key={@times_asked} groups={groups}/>
     <figure class="panel ring">
       // The ring runs down the well's side, and back up the fig's.
       <Web
@@ -85,6 +68,30 @@ pub view Choosing(groups: Groups) {
   </main>
 }
 
+// Another tab may play on while the question is up, and the yes is only for the groups that it
+// named.
+action ask_to_release() {
+  skip if running
+
+  :choosing(groups) = game.current.stage else return
+  asked_at = game.move_count
+  @times_asked += 1
+  is_sure = await confirm_release(groups)
+  if is_sure and game.move_count == asked_at { game.release_groups(groups) }
+}
+
+fn confirm_release(groups: Groups) -> Bool {
+  lines =
+    Site.all.map(site => "{site.label}: {names(groups.at(site).sorted_by(bat => bat.index()))}.")
+  await dialog.confirm(
+    "Release these groups?",
+    detail: "{lines.join("\n")}\n{verdict(groups, groups.safe_bats(game.bonds).size)}",
+    accept: "Let them go",
+    decline: "Not yet",
+    is_destructive: true,
+  )
+}
+
 fn verdict(groups: Groups, safe: Int) -> Text {
   if not groups.fit() { return "One site is overfull. Move a bat out of it." }
   best = game.could_be_safe.size
@@ -93,6 +100,33 @@ fn verdict(groups: Groups, safe: Int) -> Text {
     "{count} Another split would keep {best} safe."
   } else {
     "{count} No split does better."
+  }
+}
+
+view Sites(groups: Groups) {
+  live lists = Site.all.map(site => copy groups.at(site))
+  live board = sortable.board(
+    @lists,
+    bat => bat.index(),
+    bat => bat.label,
+    on.move: game.regroup(Bat.all[value.id], Site.all[value.to.list], value.to.index),
+  )
+
+  for at, site in Site.all key site {
+    group = groups.at(site)
+    <section class="panel site" data-site={site.name}>
+      <header>
+        <h3>{site.label}</h3>
+        <p class="room" class.overfull={group.size > site_room}>
+          "{group.size.with_noun("bat", "bats")}, with room for {site_room}"
+        </p>
+      </header>
+      <div class="members">
+        <sortable.Column board={@board} index={at} label={site.label}>
+          view row(bat) { <Member bat={bat} groups={groups}/> }
+        </sortable.Column>
+      </div>
+    </section>
   }
 }
 

@@ -1,6 +1,6 @@
 import json
 import test_tabs { BrowserTab, css, open_tab }
-import ../helpers { open_saved, pass_night, released, saved_in, season_shown }
+import ../helpers { let_them_go, open_saved, pass_night, released, saved_in, season_shown }
 import ../rules/keeper
 import ../rules/season { Season }
 
@@ -10,7 +10,7 @@ with test_tabs
 fn release_well() -> BrowserTab {
   tab = open_saved(keeper.play(1, true))
   for bat in ["Dulce", "Canela", "Alba", "Haba"] { tab.click("Move {bat} to the other site") }
-  tab.click("Release them")
+  let_them_go(tab)
   tab
 }
 
@@ -31,13 +31,13 @@ test "a well kept roost wins every star, and that outlasts a reload" {
 
 test "exactly half the feed is enough for its star" {
   tab = open_saved(keeper.play(2, true))
-  tab.click("Release them")
+  let_them_go(tab)
   expect tab.texts(css(".honors .won p")).last() == "3 of 6 portions left"
 }
 
 test "less than half the feed loses its star, though nobody needed care" {
   tab = open_saved(keeper.play(8, true))
-  tab.click("Release them")
+  let_them_go(tab)
   expect tab.texts(css(".honors .won p")).last() == "0 stays in care"
   expect tab.texts(css(".honors p")).last() == "2 of 6 portions left"
 }
@@ -117,7 +117,7 @@ test "a new season has new luck, and trying again has the same" {
 
 test "the last season is followed by the first" {
   tab = open_saved(keeper.play(season.last_seed, false))
-  tab.click("Release them")
+  let_them_go(tab)
   tab.click("Start a new season")
   tab.click("On to the next season")
   expect saved_in(tab)?.seed == 1
@@ -132,7 +132,7 @@ test "the report's link opens its season in another browser, with none of the mo
   set_time_limit(120s)
   tab = open_tab("/?season=9999")
   for _ in 0..12 { pass_night(tab) }
-  tab.click("Release them")
+  let_them_go(tab)
   expect season_shown(tab) == "Season 9999" and link_in(tab) == "{origin}/?season=9999"
 
   other = open_tab(link_in(tab).replace(origin, ""), browser: "other")

@@ -8,7 +8,7 @@ with test_tabs
 
 test "the season's number is at the top at every stage" {
   tab = open_saved(after_nights(42, 11))
-  for step in ["Wait for dawn", "Choose release groups", "Release them"] {
+  for step in ["Wait for dawn", "Choose release groups", "Release them", "Let them go"] {
     expect season_shown(tab) == "Season 42"
     tab.click(step)
   }

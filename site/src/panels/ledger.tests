@@ -2,6 +2,7 @@
 import json
 import test_tabs { BrowserTab, css, open_blank_tab, wait }
 import ../helpers { after_nights }
+import ../rules/keeper
 import ../rules/season { Season }
 
 with test_tabs
@@ -46,4 +47,45 @@ test "at 320 wide, the whole of dawn 6's longest row can be read" {
     tab,
     css("dialog .entry", text: "Isla was left hungry, and was taken into care"),
   )
+}
+
+// Every dialog that the last two screens can open, by the buttons that open and close it.
+fn dialogs() -> List<(Text, Text)> {
+  var all: List<(Text, Text)> = [
+    ("Guide", "Back to the bats"), ("Start over", "Cancel"), ("Release them", "Not yet"),
+  ]
+  for night in 1..=12 { all.push(("Read dawn {night}", "Close")) }
+  all
+}
+
+// The neglected season has the longest dawns, and the well kept one has the longest tags.
+test "every dialog opens at its heading, never scrolls sideways and can be closed" {
+  set_time_limit(300s)
+  (width, height) = each((844, 390), (667, 375), (320, 568))
+  played = each(after_nights(1, 12), keeper.play(1, true))
+  tab = open_on(width, height, played, has_touch: each(false, true))
+  for (opener, closer) in dialogs() {
+    tab.click(opener)
+    frame = tab.bounding_box(css("dialog"))
+    expect frame.x >= 0.0 and frame.x + frame.width <= F64(width)
+    expect frame.y >= 0.0 and frame.y + frame.height <= F64(height)
+    expect is_in_view(tab, css("dialog h2"))
+    expect not tab.overflows_horizontally(css("html, dialog, dialog :is(ul, li)"))
+    tab.click(closer)
+    expect tab.count(css("dialog")) == 0
+  }
+}
+
+test "at 320 wide, no dawn spills out sideways from under the roost either" {
+  set_time_limit(120s)
+  tab = open_on(320, 568, Season(1), has_touch: true)
+  var played = Season(1)
+  for choices in keeper.play(1, true).past {
+    played.reseat(choices.seating)
+    for bat in choices.hand_fed { played.hand_feed(bat) }
+    played.wait_for_dawn()
+    tab.store(:local, "season", json.encode(played))
+    expect not tab.overflows_horizontally(css("html, .ledger, .ledger li"))
+    played.leave_dawn()
+  }
 }

@@ -15,7 +15,7 @@ Each night a few bats come home hungry, and the page shows who would feed them a
 - **Push perches together** with the round buttons, or by dragging a perch, so that food can pass between them.
 - **Hand feed** a bat from the season's six portions. You can take them back until dawn.
 - **Show me how** works out the moves that a hint leaves you to find. See "Advice", below.
-- **Wait for dawn** to see who gave what to whom. The moons at the top open earlier dawns.
+- **Wait for dawn** to see who gave what to whom. The moons at the top open earlier dawns. Each opens at its heading, and never scrolls sideways in a window that's 320 or wider.
 
 Each gift is a stream in its giver's color. Its badge hangs under the giver, and names the taker.
 

@@ -16,7 +16,7 @@ h1 { font-size: 1.65rem; }
 .calendar [aria-disabled="false"]:hover { background: var(--muted); }
 .calendar [aria-current="true"] { background: var(--accent); color: var(--friend); box-shadow: inset 0 0 0 1px #ffcb7470; }
 
-.journal h2 { margin-bottom: 12px; }
+.journal h2 { margin-bottom: 12px; outline: none; }
 
 @media (max-width: 1050px) {
   .calendar { order: 1; flex: 1 0 100%; }

@@ -72,7 +72,8 @@ view Calendar() {
   </nav>
   if @reading is some(night) and game.past_dawns.get(night) is some(dawn) {
     <dialog.Dialog class="journal" aria-label="Dawn {night + 1}" on.close={@reading = none}>
-      <h2>"Dawn {night + 1}"</h2>
+      // The focus would otherwise start at "Close", and scroll a long dawn to its end.
+      <h2 tabindex="-1" autofocus>"Dawn {night + 1}"</h2>
       <Ledger dawn={dawn}/>
       <footer><button on.click={@reading = none}>"Close"</button></footer>
     </dialog.Dialog>

@@ -58,6 +58,10 @@ class Tab:
             assert time.monotonic() < deadline, f"{selector} never came"
             time.sleep(0.02)
 
+    def press(self, selector, then):
+        self.call("selector => document.querySelector(selector).dispatchEvent(new MouseEvent('click', {bubbles: true}))", selector)
+        self.wait_for(then)
+
     def open_afresh(self, theme):
         media = {"forced-colors": "active", "prefers-color-scheme": theme, "prefers-reduced-motion": "reduce"}
         self.send("Emulation.setEmulatedMedia", features=[dict(name=name, value=media[name]) for name in media])
@@ -118,11 +122,35 @@ def faint(tab, selector, least):
 
 
 def faults(tab):
-    yield from faint(tab, ".web text", FOR_TEXT)
-    yield from faint(tab, ".calendar .moon", FOR_SHAPES)
+    """Plays season 1 with no moves, and looks at each kind of screen on the way."""
+
+    def look(stage, *shapes, within="main"):
+        for selector, least in [(f"{within} svg text", FOR_TEXT)] + [(shape, FOR_SHAPES) for shape in shapes]:
+            yield from (f"{stage}: {fault}" for fault in faint(tab, selector, least))
+
+    moons, threads = ".calendar :is(.moon, .cloud, .bolt)", ":is(.thread, .legend) path"
+    yield from look("night 1", moons, threads, ".feed .drop")
     thin, full = (sum(c >= FOR_SHAPES for c in tab.contrasts(".calendar .moon", night)) for night in [0, 5])
     if full <= 3 * thin:
         yield "the full moon can't be told from a thin one"
+
+    tab.press(".tools button", then="dialog")
+    yield from look("the guide", "dialog .drop", within="dialog")
+    tab.press("dialog footer button", then="body:not(:has(dialog))")
+
+    for night in range(1, 13):
+        if night == 11:
+            tab.press(".bat", then=".thread.faded")
+            yield from look("a storm, with Alba picked", moons, threads)
+        tab.press(".desk .primary", then=".ledger")
+        if night == 6:
+            yield from look("dawn 6", threads)
+        tab.press(".desk .primary", then="main:not(:has(.ledger))")
+
+    yield from look("the choice of groups", threads)
+    tab.press(".choosing .primary", then="dialog")
+    tab.press("dialog .danger", then=".report")
+    yield from look("the report", moons)
 
 
 serve_site()

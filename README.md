@@ -19,6 +19,8 @@ Each night a few bats come home hungry, and the page shows who would feed them a
 
 Each gift is a stream in its giver's color. Its badge hangs under the giver, and names the taker.
 
+In a high-contrast theme, light or dark, every name, moon and thread stands out from what's behind it. The web of trust and the calendar take the theme's colors, and a family's thread is dashed.
+
 When a night begins, or the page opens on one, the page is at its top and the night's heading has the focus. Space and Enter change nothing there, and "Wait for dawn" is one Tab away. At dawn, the button that goes on has the focus.
 
 After the last night you split the roost between two release sites. **Bats are released only after a yes, in just the groups that the question named.** "Release them" asks that question, which names each site's bats by the alphabet and repeats the verdict. A bat who's still lifted goes back as it opens. "Not yet" has the focus, and it or Escape changes nothing. The yes is dropped if another tab has played on meanwhile, even if that tab put the bats back.

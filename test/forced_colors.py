@@ -4,7 +4,7 @@
 Stet's page tests can't force colors, so this drives Chromium over the built site. It measures a
 shape by taking its picture, hiding it, and comparing the two.
 """
-import contextlib, functools, http.server, json, os, shutil, subprocess, sys, tempfile, threading, time
+import concurrent.futures, contextlib, functools, http.server, json, os, shutil, subprocess, sys, tempfile, threading, time
 
 # WCAG's least contrasts.
 FOR_TEXT, FOR_SHAPES = 4.5, 3.0
@@ -62,11 +62,9 @@ class Tab:
         self.call("selector => document.querySelector(selector).dispatchEvent(new MouseEvent('click', {bubbles: true}))", selector)
         self.wait_for(then)
 
-    def open_afresh(self, theme):
+    def open_site(self, theme):
         media = {"forced-colors": "active", "prefers-color-scheme": theme, "prefers-reduced-motion": "reduce"}
         self.send("Emulation.setEmulatedMedia", features=[dict(name=name, value=media[name]) for name in media])
-        self.send("Page.navigate", url="about:blank")
-        self.send("Storage.clearDataForOrigin", origin=os.environ["URL"].rstrip("/"), storageTypes="local_storage")
         self.send("Page.navigate", url=os.environ["URL"])
         self.wait_for(".desk")
 
@@ -147,16 +145,18 @@ def faults(tab):
             yield from look("dawn 6", threads)
         tab.press(".desk .primary", then="main:not(:has(.ledger))")
 
-    yield from look("the choice of groups", threads)
+    yield from look("the choice of groups", threads, ".members li > button")
     tab.press(".choosing .primary", then="dialog")
     tab.press("dialog .danger", then=".report")
     yield from look("the report", moons)
 
 
+def faults_in(theme):
+    with open_tab() as tab:
+        tab.open_site(theme)
+        return [f"{theme}: {fault}" for fault in faults(tab)]
+
+
 serve_site()
-found = []
-with open_tab() as tab:
-    for theme in ["light", "dark"]:
-        tab.open_afresh(theme)
-        found += [f"{theme}: {fault}" for fault in faults(tab)]
-sys.exit("\n".join(found) or 0)
+with concurrent.futures.ThreadPoolExecutor() as pool:
+    sys.exit("\n".join(sum(pool.map(faults_in, ["light", "dark"]), [])) or 0)

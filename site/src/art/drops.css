@@ -3,3 +3,8 @@
 .drop.needed { fill: #14101f80; stroke: #fff1d6; }
 .divider { stroke: #ffffff70; stroke-width: 1; }
 .drops { flex: none; vertical-align: -3px; }
+
+@media (forced-colors: active) {
+  .drops { --portion: CanvasText; }
+  .drops .drop { stroke: CanvasText; }
+}

@@ -20,3 +20,11 @@
 .legend li { display: flex; align-items: center; gap: 4px; margin: 0; }
 
 @keyframes appear { from { opacity: 0; } }
+
+/* A high-contrast theme chooses the background, so the threads differ by pattern and not by color. */
+@media (forced-colors: active) {
+  .web, .legend { --foreground: CanvasText; --groomed: CanvasText; --favor: CanvasText; --friend: CanvasText; }
+  .groomed .line { stroke-width: 2; }
+  .kin .line { stroke: CanvasText; stroke-linecap: butt; stroke-dasharray: 7 2; }
+  .thread.faded { opacity: 0.55; }
+}

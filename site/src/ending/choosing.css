@@ -38,3 +38,7 @@ figcaption { color: var(--muted-foreground); font-size: 0.85rem; text-align: cen
 @media (max-width: 360px) {
   .primary { padding-inline: 14px; }
 }
+
+@media (forced-colors: active) {
+  .members :global(li > button) { color: ButtonText; opacity: 1; }
+}

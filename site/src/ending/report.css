@@ -25,3 +25,7 @@ h2 { grid-column: 1 / -1; font-size: 2rem; line-height: 1.15; color: var(--frien
   .honors li, .again button { flex: 1 1 220px; }
   .again { margin-top: 10px; }
 }
+
+@media (forced-colors: active) {
+  .won { --friend: CanvasText; }
+}

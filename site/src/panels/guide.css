@@ -9,3 +9,8 @@ text { fill: var(--muted-foreground); font-size: 8.5px; }
 .favor { color: var(--favor); }
 .friend { color: var(--friend); }
 .kin { color: var(--kin); }
+
+@media (forced-colors: active) {
+  svg { --muted-foreground: CanvasText; --portion: CanvasText; }
+  svg :global(.divider) { stroke: CanvasText; }
+}

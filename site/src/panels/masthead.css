@@ -29,3 +29,14 @@ h1 { font-size: 1.65rem; }
   h1 { font-size: 1.3rem; }
   .feed, .tools { margin-top: -6px; }
 }
+
+/* The moons have no sky behind them here, so they take a high-contrast theme's own colors. */
+@media (forced-colors: active) {
+  .calendar [aria-disabled="true"]:not([aria-current="true"]) svg { opacity: 1; }
+  .calendar button[aria-current="true"] {
+    forced-color-adjust: none; background: ButtonFace; color: ButtonText; box-shadow: inset 0 0 0 2px Highlight;
+  }
+  .calendar :global(:is(.moon, .bolt)) { fill: ButtonText; }
+  .calendar :global(.moon-shadow) { fill: none; stroke: ButtonText; stroke-width: 0.8; }
+  .calendar :global(.cloud) { fill: ButtonFace; stroke: ButtonText; stroke-width: 1.4; }
+}

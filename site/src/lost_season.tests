@@ -72,6 +72,22 @@ test "any move ends it, even one that can't be saved" {
   expect not has_notice(tab)
 }
 
+test "starting over replaces a save that can't be read, but only after a yes" {
+  text = Text(sound().first_bytes(60))
+  tab = open_text(text)
+  for target in ["Start over", "Cancel"] { tab.click(target) }
+  expect has_notice(tab)
+  tab.reload()
+  expect has_notice(tab) and tab.stored(:local, "season") == text
+
+  for target in ["Start over", "Back to night 1"] { tab.click(target) }
+  tab.reload()
+  expect not has_notice(tab)
+    and tab.is_visible("Season 1")
+    and tab.is_visible("Night 1: A dark night")
+  expect tab.stored(:local, "season.unread") == text
+}
+
 test "a link saves its season over one that can't be read, and still says so" {
   tab = open_text("damaged", address: "/?season=42")
   expect has_notice(tab) and saved_in(tab) == Season(42)

@@ -9,7 +9,7 @@ with test_tabs
 
 const warning = "Your changes couldn't be saved on this device."
 
-fn is_warning(tab: BrowserTab) -> Bool { tab.screen().contains(warning) }
+pub fn is_warning(tab: BrowserTab) -> Bool { tab.screen().contains(warning) }
 
 fn dismiss_warning(tab: BrowserTab) { tab.click(css("#notices button", text: "Dismiss")) }
 
@@ -61,7 +61,7 @@ test "with no other tab, the next move saves the unsaved dawn, and a later failu
 }
 
 type Meanwhile = nothing | other_tab_moves(is_heard: Bool) | save_erased | save_damaged | reloaded
-type Move = go_on | first_gap
+type Move = go_on | first_gap | start_over
 data Turn { meanwhile: Meanwhile, is_full: Bool, move: Move }
 
 // What the keeper should have, by the rules in README.md.
@@ -97,7 +97,10 @@ fn bring_about(tab: BrowserTab, meanwhile: Meanwhile, edit expected: Expected) {
 // Returns the season that the move should lead to. At dawn the gaps can't be moved.
 fn make(tab: BrowserTab, move: Move, shown: Season) -> Season {
   var moved = shown
-  if shown.stage is :dawn {
+  if move == :start_over {
+    for label in ["Start over", "Back to night 1"] { tab.click(label) }
+    moved = Season(shown.seed)
+  } else if shown.stage is :dawn {
     tab.click(css(".desk .primary"))
     moved.leave_dawn()
   } else if move == :go_on {

@@ -1,6 +1,7 @@
 // A fresh season never takes the place of a saved one unless the keeper is told.
 import json
 import test_tabs { BrowserTab, css, open_blank_tab, open_tab, role }
+import ./full_storage { is_warning }
 import ./helpers { after_nights, in_roost, open_saved, released, saved_in }
 import ./rules/season { Season }
 
@@ -57,7 +58,8 @@ test "the notice goes at the first move, and the old text is kept" {
   expect not has_notice(tab) and tab.is_visible("Feed: 5 left")
 }
 
-test "any move ends it, even one that can't be saved" {
+test "any move ends it, and replaces the save as soon as there's room" {
+  set_time_limit(120s)
   presses: List<Text> = each(
     [in_roost(:alba), in_roost(:isla)],
     ["Push the first two perches together"],
@@ -66,10 +68,18 @@ test "any move ends it, even one that can't be saved" {
     ["Start over", "Back to night 1"],
   )
   tab = open_text("damaged")
-  tab.set_storage_full(each(false, true))
+  is_full = each(false, true)
+  tab.set_storage_full(is_full)
   expect has_notice(tab)
   for target in presses { tab.click(target) }
-  expect not has_notice(tab)
+  expect not has_notice(tab) and is_warning(tab) == is_full
+  if is_full {
+    expect tab.stored(:local, "season") == "damaged"
+    tab.set_storage_full(false)
+    for target in ["Start over", "Back to night 1"] { tab.click(target) }
+  }
+
+  expect saved_in(tab)?.seed == 1 and tab.stored(:local, "season.unread") == "damaged"
 }
 
 test "starting over replaces a save that can't be read, but only after a yes" {

@@ -29,7 +29,7 @@ The season is saved in the browser after every move, and every tab shares it. In
 
 Each move that the page takes is saved, or you've been warned since its last good save. When a save fails, the tab keeps its moves, and saves them with the next move that has room, even if the save was erased or damaged meanwhile. But what another tab has saved stands, even over those moves. They go, as they would at a reload, and the tab catches up at once. If it was frozen, it may catch up only at its next move, and it can't tell if the other tab's moves left the save just as it was.
 
-If the save can't be read, the page opens on the first season, with a notice at its top that says so. That stays until it's dismissed or a move is made. The first move replaces the save, and the old text is kept in the browser as "season.unread". Until then, a reload brings the notice back. A page that's already showing a season holds on to it, and shows no notice.
+If the save can't be read, the page opens on the first season, with a notice at its top that says so. That stays until it's dismissed or a move is made. The first move replaces the save, even a move that changes nothing, such as starting over, and the old text is kept in the browser as "season.unread". Both need room. Until then, a reload brings the notice back. A page that's already showing a season holds on to it, and shows no notice.
 
 ## The rules
 

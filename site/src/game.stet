@@ -77,11 +77,17 @@ fn play(move: pure fn(edit Season)) -> ignorable Bool {
   var newest = saved_since_failure() else copy @current
   is_up_to_date = newest == shown
   if is_up_to_date { move(edit newest) }
+  save(newest)
+  is_up_to_date
+}
 
-  // After a failure, `change` would go on failing for good if the saved text had changed.
+// This goes by `set`, since after a failure `change` goes on failing if the saved text has changed.
+fn save(newest: Season) {
+  // The slot skips a save that changes nothing, even over text that can't be read. There's no
+  // season there to lose, so a different one goes first.
+  if @saved.is_unreadable and newest == @current { @saved.set(newest.next()) }
   @saved.set(newest)
   @text_at_last_save = Storage.get(:local, save_key)
-  is_up_to_date
 }
 
 pub fn swap(bat: Bat, other: Bat) { play(it => it.swap(bat, other)) }
@@ -115,9 +121,11 @@ pub fn carry_out(plan: Plan) -> Bool { play(it => plan.carry_out(edit it)) }
 
 pub fn undo(plan: Plan) -> Bool { play(it => plan.undo(edit it)) }
 
-// This saves, but it isn't the keeper's move, so it doesn't end the notice of a lost season.
+// This saves, but it isn't the keeper's move. So it doesn't end the notice of a lost season, and a
+// link to the one that's standing in leaves that save alone.
 pub fn follow_link(seed: Seed) {
   was_lost = @has_lost_season
+  if was_lost and seed == @current.seed { return }
   play(it => links.follow(edit it, seed))
   if was_lost { @lost_to_link_at = @move_count }
 }

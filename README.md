@@ -5,7 +5,10 @@ A game in a web page. You keep nine vampire bats for twelve nights, and build en
     stet run --watch    # serves it at http://127.0.0.1:8080 (needs Node 22.15 or later)
     stet prove          # proves the claims
     stet test           # runs the tests, some of them in Chromium
+    stet test --scripts # also measures the high-contrast themes (needs Python 3.10 or later)
     stet release        # writes the site to site/dist
+
+The site has to be served at the top of its address, and not from a folder such as "/bats/".
 
 ## How to play
 
@@ -23,11 +26,11 @@ In a high-contrast theme, light or dark, every name, moon and thread stands out 
 
 When a night begins, or the page opens on one, the page is at its top and the night's heading has the focus. Space and Enter change nothing there, and "Wait for dawn" is one Tab away. At dawn, the button that goes on has the focus.
 
-After the last night you split the roost between two release sites. **Bats are released only after a yes, in just the groups that the question named.** "Release them" asks that question, which names each site's bats by the alphabet and repeats the verdict. A bat who's still lifted goes back as it opens. "Not yet" has the focus, and it or Escape changes nothing. The yes is dropped if another tab has played on meanwhile, even if that tab put the bats back.
+After the last night you split the roost between two release sites. **Bats are released only after a yes, in just the groups that the question named.** "Release them" asks that question, which names each site's bats by the alphabet and repeats the verdict. A bat who's still lifted goes back as it opens. "Not yet" has the focus, and it or Escape changes nothing. The yes is dropped if another tab has played on meanwhile.
 
 The season is saved in the browser after every move, and every tab shares it. In a tab that has fallen behind, as a frozen one may, the first move is dropped and the page catches up. Starting over or starting a new season asks first, as does a link that would erase your moves, and the yes is dropped if another tab has played on meanwhile.
 
-Each move that the page takes is saved, or you've been warned since its last good save. When a save fails, the tab keeps its moves, and saves them with the next move that has room, even if the save was erased or damaged meanwhile. But what another tab has saved stands, even over those moves. They go, as they would at a reload, and the tab catches up at once. If it was frozen, it may catch up only at its next move, and it can't tell if the other tab's moves left the save just as it was.
+Each move that the page takes is saved, or you've been warned since its last good save. So a save that fails after a good one warns you again. When a save fails, the tab keeps its moves, and saves them with the next move that has room, even if the save was erased or damaged meanwhile. But what another tab has saved stands, even over those moves. They go, as they would at a reload, and the tab catches up at once. If it was frozen, it may catch up only at its next move, which is dropped. Moves that leave the save just as this tab last saw it go unnoticed.
 
 If the save can't be read, the page opens on the first season, with a notice at its top that says so. That stays until it's dismissed or a move is made. The first move replaces the save, even a move that changes nothing, such as starting over, and the old text is kept in the browser as "season.unread". Both need room. Until then, a reload brings the notice back. A page that's already showing a season holds on to it, and shows no notice.
 
@@ -64,6 +67,7 @@ The brief leaves the numbers open, so these are this page's choices.
 The season's number is at the top of the page, at every stage. It gives the same luck, whether you came to it by a link or by playing on.
 
 - The page's address with "?season=42" on its end opens night 1 of season 42, with the usual seating and six portions of feed, and saves that at once. If you're playing season 42 already, you carry on where you were, even at its report.
+- That's for an address with no "?" or "#". On the end of one that has either, "?season=42" is ignored.
 - **A link asks first if it would erase your moves,** since a season is erased only after a yes. That's when another season is saved that has a dawn, a changed seating or any hand feeding. Without a yes you carry on with that one, and the yes is dropped if another tab has played on meanwhile. A season that's just as it began has nothing to lose, and gives way with no question.
 - If the save can't be read, a link still opens its season and saves it. The notice of the loss shows until it's dismissed or a move is made, and the old text is kept as "season.unread". Season 1 is already standing in, so a link to that one just carries on, and the first move replaces the save.
 - A number is written in digits alone, and is from 1 to 9999, so "042" is 42. With anything else, or nothing, the page opens as it would with no link, under the notice "That link has no season. They go from 1 to 9999." That stays until it's dismissed or a move is made, in this tab or another.
@@ -142,7 +146,8 @@ These hold for every input, by the claims in site/src/rules and app.stet. Three 
 **The save,** by Stet's experimental model of the page:
 
 - Starting over, starting a new season and leaving your moves for a link each happen only after a yes. No claim rules out some other way to erase a season.
-- Only tested: that a reload brings back the same season, that a yes is for the season it was asked about, and that a tab which has fallen behind can't overwrite newer moves.
+- The move that releases the bats is made only after a yes, and only with the groups that were asked about. Only tested: that the question's words name those groups, that a yes does release them, and that a lifted bat goes back.
+- Only tested: that a reload brings back the same season, that a yes is dropped if another tab has played on, that a tab which has fallen behind can't overwrite newer moves, and that each move is saved or warned of.
 - A save is checked each time it's read. One that has lost or copied a bat, or is at an impossible stage, gives a fresh season. That the keeper is then told is only tested. Other damage can change past nights with no notice.
 
 ## What's only tested
@@ -157,6 +162,9 @@ These hold for every input, by the claims in site/src/rules and app.stet. Three 
 - The stars, the count of friendships and the season's table.
 - A computer keeper wins all three stars in the first season, and one who never moves a bat falls short in each of the first five. A one-time search found a three-star plan for each of the 9,999 seasons, and each plan was replayed through these rules. That search knew the whole season's luck, and isn't among the tests.
 - That no stray key ends a night. Fifteen ways for a night to begin are each tried in three sizes of window.
+- That each move is saved or warned of, on drawn runs of full storage, other tabs' moves, reloads, and saves that are erased or damaged. A real full storage and a real frozen tab were tried by hand.
+- That each earlier dawn, the guide and the questions before a release or starting over open at their headings and don't scroll sideways, in three small windows. That "Let them go" never opens under "Release them", in six sizes.
+- The contrast of the drawn names, the calendar's moons and the threads, in Chromium's light and dark forced colors, by test/forced_colors.py. No system's own high-contrast theme was tried.
 - The notice of a lost season, on saves that are damaged at random. Damage that leaves a possible save, such as another season's number, can't be noticed. The notice is marked as an alert, but no real screen reader was tried.
 - The notice of a bad link and a link's question, at every stage. That a click selects the whole of the report's link was checked only by eye.
 - That each control makes the right move, and everything that's drawn or written on the page, including which dawn and bonds it's drawn from. The page tests read back the cases, ledger, web, streams, verdicts and table, and try dragging, touch, the keys and held keys, interrupted gestures, two tabs, a tab that has fallen behind, a damaged save and a phone's width. The animations and the look were checked only by eye.
@@ -172,7 +180,7 @@ These hold for every input, by the claims in site/src/rules and app.stet. Three 
 | asking.stet | The advice that's showing or was just taken, and where it sends the focus |
 | scene/ | The roost's picture, and dragging in it |
 | panels/ | The calendar, tonight's cases, the advice, the ledger, the web of trust, the guide and the notices |
-| ending/ | The choice of groups, and the report |
+| ending/ | The choice of groups, the question before the release, and the report |
 | art/ | The drawings |
 
 Only the keeper's choices are saved, and the roost is worked out by replaying them. So a change to the rules also changes any season that's under way.

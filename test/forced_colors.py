@@ -62,10 +62,10 @@ class Tab:
         self.call("selector => document.querySelector(selector).dispatchEvent(new MouseEvent('click', {bubbles: true}))", selector)
         self.wait_for(then)
 
-    def open_site(self, theme):
+    def visit(self, url, theme):
         media = {"forced-colors": "active", "prefers-color-scheme": theme, "prefers-reduced-motion": "reduce"}
         self.send("Emulation.setEmulatedMedia", features=[dict(name=name, value=media[name]) for name in media])
-        self.send("Page.navigate", url=os.environ["URL"])
+        self.send("Page.navigate", url=url)
         self.wait_for(".desk")
 
     def contrasts(self, selector, index):
@@ -104,8 +104,9 @@ class QuietHandler(http.server.SimpleHTTPRequestHandler):
 
 def serve_site():
     handler = functools.partial(QuietHandler, directory=os.environ["SITE"])
-    server = http.server.ThreadingHTTPServer(("127.0.0.1", int(os.environ["PORT"])), handler)
+    server = http.server.ThreadingHTTPServer(("127.0.0.1", 0), handler)
     threading.Thread(target=server.serve_forever, daemon=True).start()
+    return f"http://127.0.0.1:{server.server_port}/"
 
 
 def faint(tab, selector, least):
@@ -151,12 +152,12 @@ def faults(tab):
     yield from look("the report", moons)
 
 
-def faults_in(theme):
+def faults_in(url, theme):
     with open_tab() as tab:
-        tab.open_site(theme)
+        tab.visit(url, theme)
         return [f"{theme}: {fault}" for fault in faults(tab)]
 
 
-serve_site()
+url = serve_site()
 with concurrent.futures.ThreadPoolExecutor() as pool:
-    sys.exit("\n".join(sum(pool.map(faults_in, ["light", "dark"]), [])) or 0)
+    sys.exit("\n".join(sum(pool.map(functools.partial(faults_in, url), ["light", "dark"]), [])) or 0)

@@ -55,6 +55,7 @@ pub live could_be_safe = release.best_groups(@bonds).safe_bats(@bonds)
 // comparing the saved text with what was there at its last try.
 var text_at_last_save: Text? = none
 
+// A move that does nothing is enough to catch up.
 live other_tabs = storage.watch(
   save_key,
   on.outside_change: if saved_since_failure() is not none {

@@ -153,3 +153,23 @@ test "there's no notice on a first visit, or while the keeper's own season is on
   tab.store(:local, "season", "damaged")
   expect tab.screen() == before
 }
+
+test "after a link, it outlasts the opening of another tab, but not a move there" {
+  first = open_text("damaged", address: "/?season=42")
+  expect has_notice(first)
+  second = open_tab("/")
+  expect has_notice(first) and not has_notice(second)
+  second.click("Hand feed Bruma")
+  expect not has_notice(first) and first.is_visible("Feed: 5 left")
+  expect first.stored(:local, "season.unread") == "damaged"
+}
+
+test "starting over ends it and a bad link's notice at once, and for good" {
+  tab = open_text("damaged", address: "/?season=bat")
+  expect has_notice(tab) and tab.count(css(".notice")) == 2
+  for target in ["Start over", "Back to night 1"] { tab.click(target) }
+  expect tab.count(css(".notice")) == 0
+  tab.reload()
+  expect tab.count(css(".notice")) == 0 and tab.is_visible("Night 1: A dark night")
+  expect tab.stored(:local, "season.unread") == "damaged"
+}

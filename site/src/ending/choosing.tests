@@ -79,3 +79,22 @@ test "advice mends an overfull site, and putting them back restores its order" {
   expect members(tab, "fig") == ["Alba", "Bruma", "Eco", "Greta", "Haba", "Fresa"]
   expect saved_in(tab) == overfull
 }
+
+test "advice fills an empty site" {
+  tab = open_saved(after_nights(1, 12))
+  for bat in ["Canela", "Dulce", "Fresa", "Isla"] { tab.click("Move {bat} to the other site") }
+  expect tab.texts(css(".room")) == ["9 bats, with room for 5", "0 bats, with room for 5"]
+  expect tab.texts(css(".verdict")) == ["One site is overfull. Move a bat out of it."]
+  expect tab.is_disabled("Release them")
+  tab.click(ask)
+  expect advice_in(tab) == [
+    "Move Canela to the old well.",
+    "Move Dulce to the old well.",
+    "Move Greta to the old well.",
+    "Move Isla to the old well.",
+    "5 of 9 would be safe.",
+  ]
+  tab.click("Do it")
+  expect tab.is_visible("Done: the bats have changed groups.")
+  expect tab.texts(css(".verdict")) == ["5 of 9 would be safe. No split does better."]
+}

@@ -86,6 +86,17 @@ test "a bat who's still lifted goes back, and is named where she was" {
     == "The hollow fig: Bruma, Eco, Greta and Haba. The old well: Alba, Canela, Dulce, Fresa and Isla. 0 of 9 would be safe. Another split would keep 5 safe."
 }
 
+test "a bat who's put down by the keys keeps her new place, but is named by the alphabet" {
+  tab = open_saved(after_nights(1, 12))
+  tab.press_in("Move Alba", "space")
+  for key in ["down", "space"] { tab.press(key) }
+  tab.reload()
+  expect members(tab, "fig") == ["Bruma", "Alba", "Eco", "Greta", "Haba"]
+  expect tab.is_visible("2 of 9 would be safe. Another split would keep 5 safe.")
+  tab.click("Release them")
+  expect question_in(tab).starts_with("The hollow fig: Alba, Bruma, Eco, Greta and Haba.")
+}
+
 test "the yes is dropped if another tab has played on meanwhile" {
   tab = open_saved(after_nights(1, 12))
   tab.click("Release them")

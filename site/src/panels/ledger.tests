@@ -7,6 +7,17 @@ import ../rules/season { Season }
 
 with test_tabs
 
+test "a dawn says who has come back from care" {
+  var played = after_nights(1, 1)
+  played.wait_for_dawn()
+  tab = helpers.open_saved(played)
+  expect tab.texts(css(".entry")) == ["Alba gave Eco 1 portion", "Fresa gave Haba 1 portion"]
+  expect tab.texts(css(".footnotes p")) == [
+    "Bruma has recovered, and will hunt again.",
+    "The roost held 39 portions before sharing, and 39 after.",
+  ]
+}
+
 fn open_on(width: Int, height: Int, played: Season, has_touch: Bool = false) -> BrowserTab {
   tab = open_blank_tab()
   if has_touch { tab.add_touch_screen() }

@@ -42,6 +42,16 @@ test "a second press or Escape puts a picked bat down" {
   expect lineup(tab) == "AGEHBFCDI"
 }
 
+test "a press on the empty sky puts a picked bat down, and saves nothing" {
+  tab = open_roost()
+  tab.click(in_roost(:eco))
+  expect tab.count(css(picked)) == 1
+  tab.point_at(css("#roost"), 300.0, 440.0)
+  tab.pointer_down()
+  tab.pointer_up()
+  expect tab.count(css(picked)) == 0 and tab.stored(:local, "season") is none
+}
+
 test "the keyboard can swap bats and move perches" {
   tab = open_roost()
   tab.press_in(in_roost(:alba), "enter")

@@ -26,9 +26,9 @@ In a high-contrast theme, light or dark, every name, moon and thread stands out 
 
 When a night begins, or the page opens on one, the page is at its top and the night's heading has the focus. Space and Enter change nothing there, and "Wait for dawn" is one Tab away. At dawn, the button that goes on has the focus.
 
-After the last night you split the roost between two release sites. **Bats are released only after a yes, in just the groups that the question named.** "Release them" asks that question, which names each site's bats by the alphabet and repeats the verdict. A bat who's still lifted goes back as it opens. "Not yet" has the focus, and it or Escape changes nothing. The yes is dropped if another tab has played on meanwhile.
+After the last night you split the roost between two release sites. **Bats are released only after a yes, in just the groups that the question named.** "Release them" asks that question, which names each site's bats by the alphabet and repeats the verdict. A bat who's still lifted goes back as it opens. "Not yet" has the focus, and it or Escape changes nothing. The yes is dropped if another tab has made any move meanwhile, even if its moves cancel out.
 
-The season is saved in the browser after every move, and every tab shares it. In a tab that has fallen behind, as a frozen one may, the first move is dropped and the page catches up. Starting over or starting a new season asks first, as does a link that would erase your moves, and the yes is dropped if another tab has played on meanwhile.
+The season is saved in the browser after every move, and every tab shares it. In a tab that has fallen behind, as a frozen one may, the first move is dropped and the page catches up. Starting over or starting a new season asks first, as does a link that would erase your moves. That yes is dropped if another tab has left the season different, and stands if its moves cancel out.
 
 Each move that the page takes is saved, or you've been warned since its last good save. So a save that fails after a good one warns you again. When a save fails, the tab keeps its moves, and saves them with the next move that has room, even if the save was erased or damaged meanwhile. But what another tab has saved stands, even over those moves. They go, as they would at a reload, and the tab catches up at once. If it was frozen, it may catch up only at its next move, which is dropped. Moves that leave the save just as this tab last saw it go unnoticed.
 
@@ -68,7 +68,7 @@ The season's number is at the top of the page, at every stage. It gives the same
 
 - The page's address with "?season=42" on its end opens night 1 of season 42, with the usual seating and six portions of feed, and saves that at once. If you're playing season 42 already, you carry on where you were, even at its report.
 - That's for an address with no "?" or "#". On the end of one that has either, "?season=42" is ignored.
-- **A link asks first if it would erase your moves,** since a season is erased only after a yes. That's when another season is saved that has a dawn, a changed seating or any hand feeding. Without a yes you carry on with that one, and the yes is dropped if another tab has played on meanwhile. A season that's just as it began has nothing to lose, and gives way with no question.
+- **A link asks first if it would erase your moves,** since a season is erased only after a yes. That's when another season is saved that has a dawn, a changed seating or any hand feeding. Without a yes you carry on with that one. A season that's just as it began has nothing to lose, and gives way with no question.
 - If the save can't be read, a link still opens its season and saves it. The notice of the loss shows until it's dismissed or a move is made, and the old text is kept as "season.unread". Season 1 is already standing in, so a link to that one just carries on, and the first move replaces the save.
 - A number is written in digits alone, and is from 1 to 9999, so "042" is 42. With anything else, or nothing, the page opens as it would with no link, under the notice "That link has no season. They go from 1 to 9999." That stays until it's dismissed or a move is made, in this tab or another.
 - The address loses its "season" as the page opens, so neither a reload nor Back follows the link again. Any other part of the address, such as an "&from=chat" that was added on the way, is ignored and left there. Of two seasons in one address, the first counts.

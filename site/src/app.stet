@@ -17,7 +17,7 @@ import ./rules/season
 claim before game.retry() { dialog.confirm returned true }
 claim before game.begin_next_season() { dialog.confirm returned true }
 claim before game.leave_for(_) { dialog.confirm returned true }
-claim never uses Storage.set except [game.play]
+claim never uses Storage.set except [game.change]
 
 // Bats are released only after a yes, in just the groups that the question named.
 claim before season.Season.release(chosen) {

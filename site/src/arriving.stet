@@ -2,22 +2,22 @@
 import router
 import web
 import ./attention
+import ./fleeting { until_next_move }
 import ./game
 import ./rules/links
 import ./starting_over
 
-// The count of moves when the link turned out to have no season.
-var refused_at: Int? = none
+var is_refused = until_next_move(false)
 
-pub live has_bad_link = @refused_at == game.move_count
+pub live has_bad_link = @is_refused.value() else false
 
-pub fn forget_bad_link() { @refused_at = none }
+pub fn forget_bad_link() { @is_refused.end() }
 
 task follow_link {
   text = router.query("season") else return
   router.replace(address_without_season())
   seed = links.read_seed(text) else {
-    @refused_at = game.move_count
+    @is_refused = until_next_move(true)
     attention.scroll_to_top()
     return
   }

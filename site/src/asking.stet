@@ -1,5 +1,6 @@
 // The advice that's showing, and the advice that was just taken. Neither is saved, and each lasts
 // only until the next move.
+import ./fleeting { until_next_move }
 import ./game
 import ./rules/advice { Aim }
 import ./rules/moves { Move }
@@ -17,13 +18,13 @@ pub fn Question.id(self) -> HtmlName {
 }
 
 // It has no plan if there's no way.
-pub data Answer { question: Question, plan: Plan?, move_count: Int }
+pub data Answer { question: Question, plan: Plan? }
 
-var asked: Answer? = none
-var followed: Answer? = none
+var asked = until_next_move<Answer>(none)
+var followed = until_next_move<Answer>(none)
 
-pub live showing = if_current(@asked, game.move_count)
-pub live taken = if_current(@followed, game.move_count)
+pub live showing = @asked.value()
+pub live taken = @followed.value()
 
 // The moves to mark in the roost.
 pub live advised_moves: List<Move> = if @showing?.plan?.steps is some(:reseat(moves)) {
@@ -32,21 +33,17 @@ pub live advised_moves: List<Move> = if @showing?.plan?.steps is some(:reseat(mo
   []
 }
 
-fn if_current(answer: Answer?, move_count: Int) -> Answer? {
-  if answer?.move_count == move_count { answer } else { none }
-}
-
 pub fn ask(question: Question) {
   plan = match question {
     :tonight(aim) => plans.for_tonight(game.current, aim)
     :best_split => plans.for_release(game.current)
   }
 
-  @asked = Answer { question, plan, move_count: game.move_count }
+  @asked = until_next_move(Answer { question, plan })
   turn_to("answer-heading")
 }
 
-pub fn close() { @asked = none }
+pub fn close() { @asked.end() }
 
 pub fn decline() {
   answer = @showing else return
@@ -58,7 +55,7 @@ pub fn do_it() {
   answer = @showing else return
   plan = answer.plan else return
   if not game.carry_out(plan) { return }
-  @followed = Answer { ..answer, move_count: game.move_count }
+  @followed = until_next_move(answer)
   turn_to("done")
 }
 

@@ -1,6 +1,7 @@
 // The season that's being played, which is saved in the browser after every move.
 import json
 import storage
+import ./fleeting
 import ./rules/bats { Bat }
 import ./rules/links
 import ./rules/perches { Gap, Perch, perch_count }
@@ -8,13 +9,10 @@ import ./rules/plans { Plan }
 import ./rules/release { Groups, Site }
 import ./rules/season { Season, Seed }
 
-// The moves that this page has made or heard of, even those that left the season as it was.
-pub var move_count = 0
-
 const save_key = "season"
 
 live saved =
-  storage.slot(save_key, Season(1), from_text: read_save, on.outside_change: @move_count += 1)
+  storage.slot(save_key, Season(1), from_text: read_save, on.outside_change: fleeting.note_move())
 
 // Every save lists its past nights. If damage has taken that list's name, the save would otherwise
 // pass for one on its first night.
@@ -24,17 +22,9 @@ fn read_save(text: Str) -> Season? {
 
 pub live current = @saved.value
 
-var has_accepted_loss = false
-
-// The count of moves when a link's season was saved over one that couldn't be read.
-var lost_to_link_at: Int? = none
-
 // Whether a fresh season is standing in for a save that can't be read. The first move ends that,
 // even if it can't be saved.
-pub live has_lost_season = not @has_accepted_loss
-  and ((@saved.is_unreadable and @saved.found is none) or @lost_to_link_at == @move_count)
-
-pub fn accept_loss() { @has_accepted_loss = true }
+pub live is_standing_in = @saved.is_unreadable and @saved.found is none
 
 // The dawn that has just come, or during a night, the one that's coming.
 pub live dawn = @current.latest_dawn()
@@ -71,9 +61,8 @@ fn saved_since_failure() -> Season? {
 // What another tab has saved stands, even over moves that this one couldn't save, and a tab that
 // was frozen hasn't heard of it. So a move is made only if the newest season is the one on the
 // screen, and otherwise the page just catches up.
-fn play(move: pure fn(edit Season)) -> ignorable Bool {
+fn change(move: pure fn(edit Season)) -> ignorable Bool {
   shown = @current
-  @move_count += 1
   @saved.read_again()
   var newest = saved_since_failure() else copy @current
   is_up_to_date = newest == shown
@@ -89,6 +78,11 @@ fn save(newest: Season) {
   if @saved.is_unreadable and newest == @current { @saved.set(newest.next()) }
   @saved.set(newest)
   @text_at_last_save = Storage.get(:local, save_key)
+}
+
+fn play(move: pure fn(edit Season)) -> ignorable Bool {
+  fleeting.note_move()
+  change(move)
 }
 
 pub fn swap(bat: Bat, other: Bat) { play(it => it.swap(bat, other)) }
@@ -122,13 +116,11 @@ pub fn carry_out(plan: Plan) -> Bool { play(it => plan.carry_out(edit it)) }
 
 pub fn undo(plan: Plan) -> Bool { play(it => plan.undo(edit it)) }
 
-// This saves, but it isn't the keeper's move. So it doesn't end the notice of a lost season, and a
-// link to the one that's standing in leaves that save alone.
+// This saves, but it isn't the keeper's move. So a link to the season that's standing in leaves the
+// unreadable save alone.
 pub fn follow_link(seed: Seed) {
-  was_lost = @has_lost_season
-  if was_lost and seed == @current.seed { return }
-  play(it => links.follow(edit it, seed))
-  if was_lost { @lost_to_link_at = @move_count }
+  if @is_standing_in and seed == @current.seed { return }
+  change(it => links.follow(edit it, seed))
 }
 
 // Begins the same season again.

@@ -4,6 +4,7 @@ import extra/sortable
 import widgets/dialog
 import ../art/bat { Portrait }
 import ../art/web { Web }
+import ../fleeting { until_next_move }
 import ../game
 import ../panels/answer { Answers, ShowMeHow }
 import ../panels/notice
@@ -74,10 +75,10 @@ action ask_to_release() {
   skip if running
 
   :choosing(groups) = game.current.stage else return
-  asked_at = game.move_count
+  offered = until_next_move(groups)
   @times_asked += 1
   is_sure = await confirm_release(groups)
-  if is_sure and game.move_count == asked_at { game.release_groups(groups) }
+  if is_sure and offered.value() is not none { game.release_groups(groups) }
 }
 
 fn confirm_release(groups: Groups) -> Bool {

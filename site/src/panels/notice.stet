@@ -1,12 +1,12 @@
 // What the keeper is told when the page couldn't open the saved season, or a link's.
 import ../arriving
 import ../attention
-import ../game
+import ../lost_season
 import ../rules/season { last_seed }
 
 // The ids of the notices that are showing. A screen reader may miss an alert that's there as the
 // page opens, so these also describe whatever has the focus then.
-pub live showing: HtmlName? = match (game.has_lost_season, arriving.has_bad_link) {
+pub live showing: HtmlName? = match (lost_season.needs_notice, arriving.has_bad_link) {
   (true, true) => "lost-season bad-link"
   (true, false) => "lost-season"
   (false, true) => "bad-link"
@@ -14,8 +14,8 @@ pub live showing: HtmlName? = match (game.has_lost_season, arriving.has_bad_link
 }
 
 pub view Notices() {
-  if game.has_lost_season {
-    <Notice id="lost-season" on.dismiss={game.accept_loss()}>
+  if lost_season.needs_notice {
+    <Notice id="lost-season" on.dismiss={lost_season.dismiss()}>
       "Your saved season couldn't be read, so this is a fresh one."
     </Notice>
   }

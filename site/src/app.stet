@@ -9,15 +9,20 @@ import ./panels/desk { Desk }
 import ./panels/masthead { Masthead }
 import ./panels/notice { Notices }
 import ./panels/trust { Trust }
+import ./playing
+import ./saving
 import ./scene/carrying
 import ./scene/scene { Scene }
 import ./rules/season
 
-// A season is erased only after a yes, and nothing goes around the check that's made before a save.
-claim before game.retry() { dialog.confirm returned true }
-claim before game.begin_next_season() { dialog.confirm returned true }
-claim before game.leave_for(_) { dialog.confirm returned true }
-claim never uses Storage.set except [game.change]
+// A season is erased only after a yes.
+claim before playing.retry() { dialog.confirm returned true }
+claim before playing.begin_next_season() { dialog.confirm returned true }
+claim before playing.leave_for(_) { dialog.confirm returned true }
+
+// Nothing goes around the check that's made before a save, and only these three ask for one.
+claim never uses Storage.set except [saving.change]
+claim never uses saving.change except [playing.play, playing.follow_link, saving.catch_up]
 
 // Bats are released only after a yes, in just the groups that the question named.
 claim before season.Season.release(chosen) {

@@ -4,6 +4,7 @@ import web
 import ./attention
 import ./fleeting { until_next_move }
 import ./game
+import ./playing
 import ./rules/links
 import ./starting_over
 
@@ -22,7 +23,7 @@ task follow_link {
     return
   }
 
-  game.follow_link(seed)
+  playing.follow_link(seed)
   if game.current.seed != seed { await starting_over.ask_to_leave_for(seed) }
 }
 

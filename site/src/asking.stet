@@ -2,6 +2,7 @@
 // only until the next move.
 import ./fleeting { until_next_move }
 import ./game
+import ./playing
 import ./rules/advice { Aim }
 import ./rules/moves { Move }
 import ./rules/plans { Plan }
@@ -54,7 +55,7 @@ pub fn decline() {
 pub fn do_it() {
   answer = @showing else return
   plan = answer.plan else return
-  if not game.carry_out(plan) { return }
+  if not playing.carry_out(plan) { return }
   @followed = until_next_move(answer)
   turn_to("done")
 }
@@ -62,7 +63,7 @@ pub fn do_it() {
 pub fn put_them_back() {
   answer = @taken else return
   plan = answer.plan else return
-  if game.undo(plan) { Window.focus(answer.question.id()) }
+  if playing.undo(plan) { Window.focus(answer.question.id()) }
 }
 
 // The focus goes to words and not to a button, so that a held key does nothing more. They're shown

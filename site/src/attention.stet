@@ -1,5 +1,6 @@
 // Which bat the keeper has picked, or is pointing at, and where the focus goes as a night begins.
 import ./game
+import ./playing
 import ./rules/bats { Bat }
 
 pub var picked: Bat? = none
@@ -39,6 +40,6 @@ pub fn pick(bat: Bat?) { @picked = bat }
 pub fn press(bat: Bat) {
   first = @picked else return pick(bat)
   if first != bat and not game.is_night { return pick(bat) }
-  if first != bat { game.swap(first, bat) }
+  if first != bat { playing.swap(first, bat) }
   @picked = none
 }

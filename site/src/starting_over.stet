@@ -3,6 +3,7 @@
 import widgets/dialog
 import ./attention
 import ./game
+import ./playing
 import ./rules/season { Seed }
 
 pub fn ask_to_retry() {
@@ -15,7 +16,7 @@ pub fn ask_to_retry() {
   )
   if not is_sure or game.current != asked_about { return }
   attention.pick(none)
-  game.retry()
+  playing.retry()
   attention.turn_to_tonight()
 }
 
@@ -26,7 +27,7 @@ pub fn ask_for_next_season() {
     detail: "Its dawns and stars won't be kept. The next season has its own run of luck.",
     accept: "On to the next season",
   )
-  if is_sure and game.current == asked_about { game.begin_next_season() }
+  if is_sure and game.current == asked_about { playing.begin_next_season() }
 }
 
 pub fn ask_to_leave_for(seed: Seed) {
@@ -38,5 +39,5 @@ pub fn ask_to_leave_for(seed: Seed) {
     decline: "Stay in season {asked_about.seed}",
     is_destructive: true,
   )
-  if is_sure and game.current == asked_about { game.leave_for(seed) }
+  if is_sure and game.current == asked_about { playing.leave_for(seed) }
 }

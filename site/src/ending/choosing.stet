@@ -8,6 +8,7 @@ import ../fleeting { until_next_move }
 import ../game
 import ../panels/answer { Answers, ShowMeHow }
 import ../panels/notice
+import ../playing
 import ../rules/bats { Bat, bat_count }
 import ../rules/release { Groups, Site, site_room, weak_spot }
 import ../words { names, names_then }
@@ -78,7 +79,7 @@ action ask_to_release() {
   offered = until_next_move(groups)
   @times_asked += 1
   is_sure = await confirm_release(groups)
-  if is_sure and offered.value() is not none { game.release_groups(groups) }
+  if is_sure and offered.value() is not none { playing.release_groups(groups) }
 }
 
 fn confirm_release(groups: Groups) -> Bool {
@@ -110,7 +111,7 @@ view Sites(groups: Groups) {
     @lists,
     bat => bat.index(),
     bat => bat.label,
-    on.move: game.regroup(Bat.all[value.id], Site.all[value.to.list], value.to.index),
+    on.move: playing.regroup(Bat.all[value.id], Site.all[value.to.list], value.to.index),
   )
 
   for at, site in Site.all key site {
@@ -162,7 +163,7 @@ view Member(bat: Bat, groups: Groups) {
       id="move-{bat.name}"
       aria-label="Move {bat.label} to the other site"
       on.click={
-        game.regroup(bat, @elsewhere, bat_count)
+        playing.regroup(bat, @elsewhere, bat_count)
         Window.focus("move-{bat.name}")
       }
     >

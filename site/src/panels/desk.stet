@@ -2,6 +2,7 @@
 import icons { Icon }
 import ../attention
 import ../game
+import ../playing
 import ../rules/hunts { forecast, season_length }
 import ../words { names, names_then }
 import ./ledger { Ledger }
@@ -31,7 +32,7 @@ live next_step = if game.is_night {
 }
 
 fn go_on() {
-  if game.is_night { game.wait_for_dawn() } else { game.leave_dawn() }
+  if game.is_night { playing.wait_for_dawn() } else { playing.leave_dawn() }
 }
 
 pub view Desk() {

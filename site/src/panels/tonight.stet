@@ -1,6 +1,7 @@
 // Who came home hungry, and what will become of each if the keeper changes nothing more.
 import ../art/bat { Portrait }
 import ../game
+import ../playing
 import ../rules/bats { Bat }
 import ../rules/hints { Hint }
 import ../rules/reading
@@ -53,7 +54,7 @@ view Case(bat: Bat) {
         class="small"
         aria-label="Hand feed {bat.label}"
         disabled={not game.dawn.night.can_hand_feed(bat)}
-        on.click={game.hand_feed(bat)}
+        on.click={playing.hand_feed(bat)}
       >
         "Hand feed 1"
       </button>
@@ -61,7 +62,7 @@ view Case(bat: Bat) {
         <button
           class="small ghost"
           aria-label="Take back from {bat.label}"
-          on.click={game.take_back_feed(bat)}
+          on.click={playing.take_back_feed(bat)}
         >
           "Take back"
         </button>

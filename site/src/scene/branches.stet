@@ -1,6 +1,7 @@
 // The perches, and the buttons that push them together.
 import ../asking
 import ../game
+import ../playing
 import ../rules/perches { Gap, Perch }
 import ../words { gap_move }
 import ./carrying
@@ -49,7 +50,7 @@ pub view GapButton(gap: Gap) {
   live label = gap_move(gap, not @is_closed)
   live is_advised = asking.advised_moves.has(:set_gap(gap, not @is_closed))
 
-  fn toggle() { game.set_gap(gap, not @is_closed) }
+  fn toggle() { playing.set_gap(gap, not @is_closed) }
 
   <g
     class="gap"

@@ -3,6 +3,7 @@ import page
 import extra/sortable/dragging
 import ../attention
 import ../game
+import ../playing
 import ../rules/bats { Bat }
 import ../rules/perches { Perch }
 import ./frame
@@ -90,8 +91,8 @@ fn follow() {
 
 fn put_down() {
   match @load {
-    some(:bat(bat)) => if @target is some(other) { game.swap(bat, other) }
-    some(:perch(perch)) => if @pull.abs() >= least_pull { game.slide(perch, @pull > 0.0) }
+    some(:bat(bat)) => if @target is some(other) { playing.swap(bat, other) }
+    some(:perch(perch)) => if @pull.abs() >= least_pull { playing.slide(perch, @pull > 0.0) }
     none => {}
   }
 

@@ -3,6 +3,7 @@ import widgets/tooltips
 import ./arriving
 import ./asking
 import ./ending/choosing { Choosing }
+import ./ending/releasing
 import ./ending/report { Report }
 import ./game
 import ./panels/desk { Desk }
@@ -27,7 +28,7 @@ claim never uses saving.change except [playing.play, playing.follow_link, saving
 // Bats are released only after a yes, in just the groups that the question named.
 claim before season.Season.release(chosen) {
   dialog.confirm returned true
-    and any choosing.confirm_release(groups) returned true { chosen.stage == :choosing(groups) }
+    and any releasing.confirm_release(groups) returned true { chosen.stage == :choosing(groups) }
 }
 
 view Page() {

@@ -1,19 +1,17 @@
 // The screen on which the keeper sorts the bats into two release groups.
 import icons { Icon }
 import extra/sortable
-import widgets/dialog
 import ../art/bat { Portrait }
 import ../art/web { Web }
-import ../fleeting { until_next_move }
 import ../game
 import ../panels/answer { Answers, ShowMeHow }
 import ../panels/notice
 import ../playing
 import ../rules/bats { Bat, bat_count }
+import ../rules/regrouping { destination }
 import ../rules/release { Groups, Site, site_room, weak_spot }
 import ../words { names, names_then }
-
-var times_asked = 0
+import ./releasing { verdict }
 
 pub view Choosing(groups: Groups) {
   live safe = groups.safe_bats(game.bonds)
@@ -47,14 +45,14 @@ pub view Choosing(groups: Groups) {
         class="primary"
         disabled={not groups.fit()}
         on.mousedown={event.prevent_default()}
-        on.click={ask_to_release()}
+        on.click={releasing.ask_to_release()}
       >
         "Release them"
       </button>
     </header>
 
-    // The key makes it another board for each question, so a bat who's still lifted goes back.
-    <Sites key={@times_asked} groups={groups}/>
+    // The key makes it another board as the question opens, so a bat who's still lifted goes back.
+    <Sites key={releasing.ask_to_release.running} groups={groups}/>
     <figure class="panel ring">
       // The ring runs down the well's side, and back up the fig's.
       <Web
@@ -68,41 +66,6 @@ pub view Choosing(groups: Groups) {
       </figcaption>
     </figure>
   </main>
-}
-
-// Another tab may play on while the question is up, and the yes is only for the groups that it
-// named.
-action ask_to_release() {
-  skip if running
-
-  :choosing(groups) = game.current.stage else return
-  offered = until_next_move(groups)
-  @times_asked += 1
-  is_sure = await confirm_release(groups)
-  if is_sure and offered.value() is not none { playing.release_groups(groups) }
-}
-
-fn confirm_release(groups: Groups) -> Bool {
-  lines =
-    Site.all.map(site => "{site.label}: {names(groups.at(site).sorted_by(bat => bat.index()))}.")
-  await dialog.confirm(
-    "Release these groups?",
-    detail: "{lines.join("\n")}\n{verdict(groups, groups.safe_bats(game.bonds).size)}",
-    accept: "Let them go",
-    decline: "Not yet",
-    is_destructive: true,
-  )
-}
-
-fn verdict(groups: Groups, safe: Int) -> Text {
-  if not groups.fit() { return "One site is overfull. Move a bat out of it." }
-  best = game.could_be_safe.size
-  count = "{safe} of {bat_count} would be safe."
-  if safe < best {
-    "{count} Another split would keep {best} safe."
-  } else {
-    "{count} No split does better."
-  }
 }
 
 view Sites(groups: Groups) {
@@ -125,19 +88,18 @@ view Sites(groups: Groups) {
       </header>
       <div class="members">
         <sortable.Column board={@board} index={at} label={site.label}>
-          view row(bat) { <Member bat={bat} groups={groups}/> }
+          view row(bat) { <Member bat={bat} site={site} groups={groups}/> }
         </sortable.Column>
       </div>
     </section>
   }
 }
 
-view Member(bat: Bat, groups: Groups) {
-  live site: Site = if groups.at(:fig).has(bat) { :fig } else { :well }
-  live elsewhere: Site = if @site == :fig { :well } else { :fig }
+view Member(bat: Bat, site: Site, groups: Groups) {
+  live elsewhere = destination(groups, bat)
   live allies = game.bonds.allies(bat)
   live parted = @allies.filter(ally => groups.at(@elsewhere).has(ally))
-  live weakness = weak_spot(game.bonds, groups.at(@site), bat)
+  live weakness = weak_spot(game.bonds, groups.at(site), bat)
 
   <div class="member" class.at-risk={@weakness is not none} data-member={bat.name}>
     <Portrait bat={bat} mood={if @weakness is none { :content } else { :hungry }}/>
@@ -154,7 +116,7 @@ view Member(bat: Bat, groups: Groups) {
         </span>
       </p>
       <p class="muted">
-        "Can count on {names(@allies.filter(ally => groups.at(@site).has(ally)))}."
+        "Can count on {names(@allies.filter(ally => groups.at(site).has(ally)))}."
         if not @parted.is_empty() { " Parted from {names(@parted)}." }
       </p>
     </div>

@@ -1,6 +1,9 @@
 import json
-import test_tabs { css, open_blank_tab, open_tab, wait }
-import ./helpers { in_roost, let_them_go, lineup, open_saved, pass_night }
+import test_tabs { css, open_tab, wait }
+import ./helpers {
+  after_nights, in_roost, let_them_go, lineup, open_on, open_saved, open_text, pass_night,
+  save_unheard,
+}
 import ./rules/keeper
 import ./rules/season { Season }
 
@@ -15,11 +18,7 @@ test "the first night shows nine bats, two of them a portion short" {
 }
 
 test "the roost fits a phone, where it stays put when a bat is picked, and a finger can drag" {
-  tab = open_blank_tab()
-  tab.add_touch_screen()
-  tab.set_reduced_motion(true)
-  tab.resize(360, 900)
-  tab.visit("/")
+  tab = open_on(360, 900, none, has_touch: true)
   expect not tab.overflows_horizontally(css("html"))
   before = tab.bounding_box(css("#roost"))
 
@@ -44,14 +43,9 @@ test "the roost fits a phone, where it stays put when a bat is picked, and a fin
 
 test "at 390 by 800, all nine bats are in view above the button, on every night and at every dawn" {
   set_time_limit(120s)
-  tab = open_blank_tab()
 
   // A touch screen has larger buttons and text.
-  if each(false, true) { tab.add_touch_screen() }
-  tab.set_reduced_motion(true)
-  tab.resize(390, 800)
-  tab.store(:local, "season", json.encode(Season(each(1, 9))))
-  tab.visit("/")
+  tab = open_on(390, 800, Season(each(1, 9)), has_touch: each(false, true))
   for _ in 0..24 {
     button = tab.bounding_box(css(".desk .primary"))
     spots = tab.bounding_boxes(css(".bat .spot"))
@@ -81,22 +75,18 @@ test "a tab that missed the dawn can't spend the night again" {
   tab = open_tab("/")
   var elsewhere = Season(1)
   elsewhere.wait_for_dawn()
-  tab.store(:local, "season", json.encode(elsewhere), is_heard: false)
+  save_unheard(tab, elsewhere)
   tab.click("Wait for dawn")
   expect tab.is_visible("On to night 2")
 }
 
 test "a damaged save gives a fresh season" {
-  tab = open_blank_tab()
-  tab.store(:local, "season", json.encode(Season(1)).replace("isla", "alba"))
-  tab.visit("/")
+  tab = open_text(json.encode(Season(1)).replace("isla", "alba"))
   expect lineup(tab) == "AGEHBFCDI"
 }
 
 test "a keeper whose save was cut off is told that this is a fresh season" {
-  tab = open_blank_tab()
-  tab.store(:local, "season", json.encode(helpers.after_nights(7, 4)).first_bytes(60))
-  tab.visit("/")
+  tab = open_text(json.encode(after_nights(7, 4)).first_bytes(60))
   expect tab.is_visible("Night 1: A dark night")
   expect tab.is_visible("Your saved season couldn't be read, so this is a fresh one.")
 }
@@ -109,7 +99,7 @@ test "the game goes on when nothing can be saved" {
 }
 
 test "it also goes on past the last night that could be saved" {
-  tab = open_saved(helpers.after_nights(1, 3))
+  tab = open_saved(after_nights(1, 3))
   tab.set_storage_full(true)
   for _ in 0..2 { pass_night(tab) }
   expect tab.is_visible("Night 6: Full moon")

@@ -1,6 +1,8 @@
-import json
 import test_tabs { BrowserTab, css, open_blank_tab, open_tab, role }
-import ./helpers { after_nights, lineup, open_saved, pass_night, released, saved_in, season_shown }
+import ./helpers {
+  after_nights, lineup, open_on, open_saved, pass_night, put_save, released, saved_in, saved_text,
+  season_shown,
+}
 import ./panels/answer { all_together }
 import ./rules/season { Season, Seed }
 
@@ -51,9 +53,9 @@ test "042 is season 42, and starting over stays in it" {
 test "a link to the season that's under way carries on with it" {
   played = each(all_together(10, 5), Season(10), after_nights(10, 12), released(10))
   tab = open_saved(played)
-  (screen, save) = (tab.screen(), tab.stored(:local, "season"))
+  (screen, save) = (tab.screen(), saved_text(tab))
   tab.visit("/?season=10")
-  expect tab.screen() == screen and tab.stored(:local, "season") == save
+  expect tab.screen() == screen and saved_text(tab) == save
   expect has_no_question_or_notice(tab) and tab.address() == "/"
 }
 
@@ -121,7 +123,7 @@ test "neither a stray key nor a reload is a yes" {
 
 test "the yes is dropped if another tab has played on meanwhile" {
   tab = open_saved(after_nights(10, 4), address: "/?season=42")
-  tab.store(:local, "season", json.encode(after_nights(10, 5)), is_heard: each(true, false))
+  put_save(tab, after_nights(10, 5), is_heard: each(true, false))
   tab.click("On to season 42")
   expect saved_in(tab) == after_nights(10, 5) and tab.is_visible("Night 6: Full moon")
   expect season_shown(tab) == "Season 10"
@@ -175,17 +177,13 @@ test "Back doesn't follow the link again" {
   tab.visit("/?season=42")
   tab.back()
   expect tab.address() == "/?from=before"
-  tab.store(:local, "season", json.encode(Season(7)))
+  put_save(tab, Season(7))
   tab.forward()
   expect is_at_start_of(tab, 7) and tab.address() == "/"
 }
 
 test "at 390 by 800, the longest number and all nine bats are in view" {
-  tab = open_blank_tab()
-  if each(false, true) { tab.add_touch_screen() }
-  tab.set_reduced_motion(true)
-  tab.resize(390, 800)
-  tab.visit("/?season=9999")
+  tab = open_on(390, 800, none, address: "/?season=9999", has_touch: each(false, true))
   expect is_at_start_of(tab, 9999) and tab.is_focused(css(".desk h2"))
   number = tab.bounding_box(css(".season"))
   expect number.y >= 0.0 and number.x >= 0.0 and number.x + number.width <= 390.0

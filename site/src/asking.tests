@@ -1,7 +1,6 @@
 // How long advice and "Put them back" last, and where the focus and the page go meanwhile.
-import json
-import test_tabs { BrowserTab, css, open_blank_tab, open_tab, wait }
-import ./helpers { after_nights, open_saved, saved_in }
+import test_tabs { BrowserTab, css, open_tab, wait }
+import ./helpers { after_nights, open_on, open_saved, put_save, released, saved_in }
 import ./panels/answer { advice_in, all_together }
 import ./rules/season { Season }
 
@@ -136,7 +135,7 @@ test "Escape closes the advice from anywhere, and leaves the focus there" {
 // What another tab may have saved: a move on the same screen, the next night, or the report.
 fn moved_on(from: Season, how: Int) -> Season {
   if how == 1 { return after_nights(1, 4) }
-  if how == 2 { return helpers.released(1) }
+  if how == 2 { return released(1) }
   var moved = from
   moved.swap(:canela, :haba)
   moved.regroup(:alba, :well, 0)
@@ -150,20 +149,10 @@ test "after another tab's move, no button changes the season or loses the focus"
   if button != "Do it" { tab.click("Do it") }
   tab.focus(button)
   newer = moved_on(saved_in(tab) else panic("it was saved"), each(0..3))
-  tab.store(:local, "season", json.encode(newer), is_heard: is_heard)
+  put_save(tab, newer, is_heard: is_heard)
   if not is_heard { tab.press("enter") }
   expect saved_in(tab) == newer and not has_advice(tab)
   expect tab.count(css(":is(main, main *)[tabindex='-1']:focus")) == 1
-}
-
-fn open_on(width: Int, height: Int, start: Season) -> BrowserTab {
-  tab = open_blank_tab()
-  tab.add_touch_screen()
-  tab.set_reduced_motion(true)
-  tab.resize(width, height)
-  tab.store(:local, "season", json.encode(start))
-  tab.visit("/")
-  tab
 }
 
 fn is_in_view(tab: BrowserTab, target: Str, height: Int) -> Bool {
@@ -177,7 +166,7 @@ test "on a phone, what a finger has asked for is in view, and nothing covers it"
   set_time_limit(120s)
   screen = each(Screen.all)
   (width, height) = each((390, 800), (320, 568), (844, 390))
-  tab = open_on(width, height, start_of(screen))
+  tab = open_on(width, height, start_of(screen), has_touch: true)
   tab.tap(screen.question)
   expect is_in_view(tab, css(".answer"), height) and not tab.overflows_horizontally(css("html"))
   wait(1s)
@@ -193,7 +182,7 @@ test "a double click does what one click does" {
   set_time_limit(300s)
   screen = each(Screen.all)
   (width, height) = each((390, 800), (1280, 800))
-  tab = open_on(width, height, start_of(screen))
+  tab = open_on(width, height, start_of(screen), has_touch: true)
   for label in [screen.question, "Not now", screen.question, "Do it", "Put them back"] {
     tab.double_click(label)
     wait(1s)

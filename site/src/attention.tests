@@ -1,7 +1,6 @@
 // What the keeper was looking at mustn't outlast the part of the season that it belonged to.
-import json
 import test_tabs { BrowserTab, css, open_tab }
-import ./helpers { after_nights, in_roost, open_saved, released }
+import ./helpers { after_nights, in_roost, open_saved, put_save, released }
 import ./rules/season { Season }
 
 with test_tabs
@@ -58,7 +57,7 @@ test "once another tab has moved on, the page shows just what a reload would" {
   set_time_limit(120s)
   tab = take_interest(each(Interest.all))
   moves_on = [released_otherwise(), Season(2), after_nights(2, 2)]
-  for newer in moves_on[..each(1, 3)] { tab.store(:local, "season", json.encode(newer)) }
+  for newer in moves_on[..each(1, 3)] { put_save(tab, newer) }
 
   expect tab.screen() == open_tab("/").screen()
 }

@@ -1,7 +1,9 @@
 // A save can fail, and the keeper plays on. None of her moves may go missing without a warning.
-import json
 import test_tabs { BrowserTab, css, open_tab, wait }
-import ./helpers { after_nights, let_them_go, lineup, open_saved, pass_night, saved_in, swap }
+import ./helpers {
+  after_nights, let_them_go, lineup, open_saved, pass_night, put_save, put_save_text, save_unheard,
+  saved_in, swap,
+}
 import ./rules/season { Season }
 import ./words { gap_move }
 
@@ -32,7 +34,7 @@ test "another tab's move stands over an unsaved dawn, and what's played afterwar
   swapped.swap(:alba, :isla)
   is_frozen = each(false, true)
   if is_frozen {
-    tab.store(:local, "season", json.encode(swapped), is_heard: false)
+    save_unheard(tab, swapped)
     tab.click("On to night 6")
   } else {
     second = open_tab("/")
@@ -79,14 +81,14 @@ fn bring_about(tab: BrowserTab, meanwhile: Meanwhile, edit expected: Expected) {
       var newer = saved_in(tab) else Season(1)
       newer.leave_dawn()
       newer.set_gap(1, not newer.tonight.seating.is_closed[1])
-      tab.store(:local, "season", json.encode(newer), is_heard: is_heard)
+      put_save(tab, newer, is_heard: is_heard)
       if is_heard { expected = Expected { shown: newer } } else { expected.unheard = newer }
     }
     :save_erased => {
-      tab.store(:local, "season", none)
+      put_save_text(tab, none)
       if not expected.is_unsaved { expected = Expected { shown: Season(1) } }
     }
-    :save_damaged => tab.store(:local, "season", "damaged")
+    :save_damaged => put_save_text(tab, "damaged")
     :reloaded => {
       tab.reload()
       expected = Expected { shown: saved_in(tab) else Season(1) }

@@ -54,13 +54,6 @@ pub fn reach_third_dawn(tab: BrowserTab) {
   tab.click("Wait for dawn")
 }
 
-pub fn open_saved(season: Season, address: Str = "/") -> BrowserTab {
-  tab = open_blank_tab()
-  tab.store(:local, "season", json.encode(season))
-  tab.visit(address)
-  tab
-}
-
 // A season in which this many nights have gone by, and the keeper did nothing.
 pub fn after_nights(seed: Seed, nights: Int) -> Season {
   var idle = Season(seed)
@@ -78,6 +71,66 @@ pub fn released(seed: Seed) -> Season {
   over
 }
 
-pub fn saved_in(tab: BrowserTab) -> Season? {
-  json.try_decode<Season>(try tab.stored(:local, "season"))
+// The save.
+
+const save_key = "season"
+
+// The page takes this for another tab's save.
+pub fn put_save(tab: BrowserTab, season: Season, is_heard: Bool = true) {
+  tab.store(:local, save_key, json.encode(season), is_heard: is_heard)
+}
+
+// A tab that was frozen, or that the keeper came Back to, hasn't heard what other tabs have saved.
+pub fn save_unheard(tab: BrowserTab, newer: Season) { put_save(tab, newer, is_heard: false) }
+
+// None erases the save.
+pub fn put_save_text(tab: BrowserTab, text: Str?) { tab.store(:local, save_key, text) }
+
+pub fn saved_text(tab: BrowserTab) -> Text? { tab.stored(:local, save_key) }
+
+pub fn saved_in(tab: BrowserTab) -> Season? { json.try_decode<Season>(try saved_text(tab)) }
+
+// What was kept of a save that couldn't be read.
+pub fn unread_text(tab: BrowserTab) -> Text? { tab.stored(:local, "{save_key}.unread") }
+
+// Opening the page.
+
+pub fn open_saved(season: Season, address: Str = "/") -> BrowserTab {
+  open_text(json.encode(season), address: address)
+}
+
+pub fn open_text(text: Str, address: Str = "/") -> BrowserTab {
+  tab = open_blank_tab()
+  put_save_text(tab, text)
+  tab.visit(address)
+  tab
+}
+
+// It has no page yet. With no motion, everything is in its place at once.
+pub fn sized_tab(
+  width: Int,
+  height: Int,
+  has_touch: Bool = false,
+  has_motion: Bool = false,
+) -> BrowserTab {
+  tab = open_blank_tab()
+  if has_touch { tab.add_touch_screen() }
+  if not has_motion { tab.set_reduced_motion(true) }
+  tab.resize(width, height)
+  tab
+}
+
+// With no season, it's a first visit.
+pub fn open_on(
+  width: Int,
+  height: Int,
+  season: Season?,
+  address: Str = "/",
+  has_touch: Bool = false,
+  has_motion: Bool = false,
+) -> BrowserTab {
+  tab = sized_tab(width, height, has_touch: has_touch, has_motion: has_motion)
+  if season is some(saved) { put_save(tab, saved) }
+  tab.visit(address)
+  tab
 }

@@ -1,8 +1,11 @@
 // A fresh season never takes the place of a saved one unless the keeper is told.
 import json
-import test_tabs { BrowserTab, css, open_blank_tab, open_tab, role }
+import test_tabs { BrowserTab, css, open_tab, role }
 import ./full_storage { is_warning }
-import ./helpers { after_nights, in_roost, open_saved, released, saved_in }
+import ./helpers {
+  after_nights, in_roost, open_saved, open_text, put_save_text, released, saved_in, saved_text,
+  sized_tab, unread_text,
+}
 import ./rules/season { Season }
 
 with test_tabs
@@ -10,13 +13,6 @@ with test_tabs
 const notice = "Your saved season couldn't be read, so this is a fresh one."
 
 fn has_notice(tab: BrowserTab) -> Bool { tab.texts(role(:alert)).has(notice) }
-
-fn open_text(text: Str, address: Str = "/") -> BrowserTab {
-  tab = open_blank_tab()
-  tab.store(:local, "season", text)
-  tab.visit(address)
-  tab
-}
 
 fn sound() -> Text { json.encode(after_nights(7, 4)) }
 
@@ -53,7 +49,7 @@ test "the notice goes at the first move, and the old text is kept" {
   tab = open_text(text)
   expect has_notice(tab) and tab.is_visible("Night 1: A dark night")
   tab.click("Hand feed Bruma")
-  expect not has_notice(tab) and tab.stored(:local, "season.unread") == text
+  expect not has_notice(tab) and unread_text(tab) == text
   tab.reload()
   expect not has_notice(tab) and tab.is_visible("Feed: 5 left")
 }
@@ -74,12 +70,12 @@ test "any move ends it, and replaces the save as soon as there's room" {
   for target in presses { tab.click(target) }
   expect not has_notice(tab) and is_warning(tab) == is_full
   if is_full {
-    expect tab.stored(:local, "season") == "damaged"
+    expect saved_text(tab) == "damaged"
     tab.set_storage_full(false)
     for target in ["Start over", "Back to night 1"] { tab.click(target) }
   }
 
-  expect saved_in(tab)?.seed == 1 and tab.stored(:local, "season.unread") == "damaged"
+  expect saved_in(tab)?.seed == 1 and unread_text(tab) == "damaged"
 }
 
 test "starting over replaces a save that can't be read, but only after a yes" {
@@ -88,20 +84,20 @@ test "starting over replaces a save that can't be read, but only after a yes" {
   for target in ["Start over", "Cancel"] { tab.click(target) }
   expect has_notice(tab)
   tab.reload()
-  expect has_notice(tab) and tab.stored(:local, "season") == text
+  expect has_notice(tab) and saved_text(tab) == text
 
   for target in ["Start over", "Back to night 1"] { tab.click(target) }
   tab.reload()
   expect not has_notice(tab)
     and tab.is_visible("Season 1")
     and tab.is_visible("Night 1: A dark night")
-  expect tab.stored(:local, "season.unread") == text
+  expect unread_text(tab) == text
 }
 
 test "a link saves its season over one that can't be read, and still says so" {
   tab = open_text("damaged", address: "/?season=42")
   expect has_notice(tab) and saved_in(tab) == Season(42)
-  expect tab.stored(:local, "season.unread") == "damaged"
+  expect unread_text(tab) == "damaged"
   tab.click(each("Dismiss", "Hand feed Bruma"))
   expect not has_notice(tab)
 }
@@ -109,10 +105,10 @@ test "a link saves its season over one that can't be read, and still says so" {
 test "a link to season 1 carries on with the one that's standing in, until the first move" {
   tab = open_text("damaged", address: "/?season=1")
   expect has_notice(tab) and tab.is_visible("Season 1") and tab.address() == "/"
-  expect tab.stored(:local, "season") == "damaged"
+  expect saved_text(tab) == "damaged"
   tab.click("Hand feed Bruma")
   expect not has_notice(tab) and saved_in(tab)?.seed == 1
-  expect tab.stored(:local, "season.unread") == "damaged"
+  expect unread_text(tab) == "damaged"
 }
 
 test "it outlasts time and looking around, until it's dismissed" {
@@ -123,14 +119,13 @@ test "it outlasts time and looking around, until it's dismissed" {
   expect has_notice(tab)
   tab.press_in("Dismiss", "enter")
   expect not has_notice(tab) and tab.is_focused(css(".desk h2"))
-  expect tab.stored(:local, "season") == "damaged"
+  expect saved_text(tab) == "damaged"
 }
 
 test "it's in view, covers nothing, and is read out with the heading that has the focus" {
   (width, height) = each((320, 568), (390, 800), (844, 390), (1280, 800))
-  tab = open_blank_tab()
-  tab.resize(width, height)
-  tab.store(:local, "season", "damaged")
+  tab = sized_tab(width, height, has_motion: true)
+  put_save_text(tab, "damaged")
   tab.visit("/")
   box = tab.bounding_box(css(".notice"))
   expect box.y >= 0.0 and box.y + box.height <= F64(height)
@@ -150,7 +145,7 @@ test "there's no notice on a first visit, or while the keeper's own season is on
 
   // An open page holds on to its season, so nothing has been lost.
   before = tab.screen()
-  tab.store(:local, "season", "damaged")
+  put_save_text(tab, "damaged")
   expect tab.screen() == before
 }
 
@@ -161,7 +156,7 @@ test "after a link, it outlasts the opening of another tab, but not a move there
   expect has_notice(first) and not has_notice(second)
   second.click("Hand feed Bruma")
   expect not has_notice(first) and first.is_visible("Feed: 5 left")
-  expect first.stored(:local, "season.unread") == "damaged"
+  expect unread_text(first) == "damaged"
 }
 
 test "starting over ends it and a bad link's notice at once, and for good" {
@@ -171,5 +166,5 @@ test "starting over ends it and a bad link's notice at once, and for good" {
   expect tab.count(css(".notice")) == 0
   tab.reload()
   expect tab.count(css(".notice")) == 0 and tab.is_visible("Night 1: A dark night")
-  expect tab.stored(:local, "season.unread") == "damaged"
+  expect unread_text(tab) == "damaged"
 }

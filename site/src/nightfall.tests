@@ -1,7 +1,6 @@
 // However a night comes to be on the screen, it mustn't end until the keeper means it to.
-import json
-import test_tabs { BrowserTab, css, open_blank_tab, wait }
-import ./helpers { after_nights, released, saved_in }
+import test_tabs { BrowserTab, css, wait }
+import ./helpers { after_nights, open_on, open_saved, put_save, released, save_unheard, saved_in }
 import ./rules/season { Season }
 
 with test_tabs
@@ -58,10 +57,10 @@ fn bring_on_night(tab: BrowserTab, way: Way) {
     :another_tab_went_on | :another_tab_changed_seasons => {
       tab.focus("Wait for dawn")
       newer = if way == :another_tab_went_on { after_nights(1, 5) } else { Season(2) }
-      tab.store(:local, "season", json.encode(newer))
+      put_save(tab, newer)
     }
     :caught_up => {
-      tab.store(:local, "season", json.encode(after_nights(1, 5)), is_heard: false)
+      save_unheard(tab, after_nights(1, 5))
       tab.double_click("Wait for dawn")
     }
     :opened_by_a_link => tab.visit("/?season=42")
@@ -86,11 +85,7 @@ test "a night begins at its heading, with the roost in view and the dawn one Tab
   set_time_limit(300s)
   way = each(Way.all)
   (width, height) = each((390, 800), (1280, 800), (844, 390))
-  tab = open_blank_tab()
-  tab.resize(width, height)
-  tab.set_reduced_motion(true)
-  if save_before(way) is some(save) { tab.store(:local, "season", json.encode(save)) }
-  tab.visit("/")
+  tab = open_on(width, height, save_before(way))
   bring_on_night(tab, way)
   expect tab.is_focused(css(".desk h2")) and tab.has_text(css(".desk h2"), "Night")
   expect 0.0 <= tab.bounding_box(css("#roost")).y < F64(height / 2)
@@ -103,7 +98,7 @@ test "a night begins at its heading, with the roost in view and the dawn one Tab
 }
 
 test "a move within the night leaves the focus and the page where they are" {
-  tab = helpers.open_saved(after_nights(1, 4))
+  tab = open_saved(after_nights(1, 4))
   tab.resize(390, 800)
   tab.focus("Hand feed Bruma")
   before = tab.bounding_box(css("#roost"))

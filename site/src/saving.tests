@@ -1,13 +1,10 @@
 // A tab that was frozen, or that the keeper came Back to, hasn't heard what other tabs have saved.
-import json
 import test_tabs { BrowserTab, css, open_tab }
-import ./helpers { after_nights, open_saved, released, saved_in }
+import ./helpers {
+  after_nights, let_them_go, open_saved, put_save, released, save_unheard, saved_in, swap,
+}
 
 with test_tabs
-
-fn save_unheard(tab: BrowserTab, newer: Season) {
-  tab.store(:local, "season", json.encode(newer), is_heard: false)
-}
 
 test "a tab that's behind doesn't end a night that the keeper hasn't seen" {
   tab = open_tab("/")
@@ -56,14 +53,14 @@ fn ready_for(gesture: Gesture, seed: season.Seed) -> Season {
 
 fn make(tab: BrowserTab, gesture: Gesture) {
   match gesture {
-    :swap_bats => helpers.swap(tab, :alba, :isla)
+    :swap_bats => swap(tab, :alba, :isla)
     :push_perches => tab.click("Push the first two perches together")
     :hand_feed => tab.click("Hand feed Haba")
     :take_back => tab.click("Take back from Haba")
     :wait_for_dawn => tab.click("Wait for dawn")
     :leave_dawn => tab.click("On to night 3")
     :regroup => tab.click("Move Alba to the other site")
-    :release => helpers.let_them_go(tab)
+    :release => let_them_go(tab)
     :start_over => {
       tab.click("Start over")
       tab.click("Back to night 1")
@@ -124,7 +121,7 @@ test "a yes erases only the season that it was asked about" {
   )
   tab = open_saved(released(1))
   tab.click(question)
-  tab.store(:local, "season", json.encode(after_nights(2, 5)))
+  put_save(tab, after_nights(2, 5))
   tab.click(yes)
   expect saved_in(tab) == after_nights(2, 5) and tab.is_visible("Night 6: Full moon")
 }

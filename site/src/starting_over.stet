@@ -11,6 +11,7 @@ pub fn ask_to_retry() {
     detail: "The bats will forget every favor. The same hunts will fail on the same nights.",
     accept: "Back to night 1",
   }
+
   if not await is_agreed(step, :if_the_season_differs) { return }
   attention.pick(none)
   playing.retry()
@@ -24,6 +25,7 @@ pub fn ask_for_next_season() {
     accept: "On to the next season",
     is_destructive: false,
   }
+
   if await is_agreed(step, :if_the_season_differs) { playing.begin_next_season() }
 }
 
@@ -35,5 +37,6 @@ pub fn ask_to_leave_for(seed: Seed) {
     accept: "On to season {seed}",
     decline: "Stay in season {leaving}",
   }
+
   if await is_agreed(step, :if_the_season_differs) { playing.leave_for(seed) }
 }

@@ -1,7 +1,8 @@
 // A release is final. So it comes only after a yes, in just the groups that the question named.
-import json
-import test_tabs { BrowserTab, css, open_blank_tab, open_tab, wait }
-import ../helpers { after_nights, open_saved, released, saved_in }
+import test_tabs { BrowserTab, css, open_tab, wait }
+import ../helpers {
+  after_nights, open_on, open_saved, released, save_unheard, saved_in, saved_text,
+}
 import ../rules/bats { Bat }
 import ../rules/release { Site }
 import ../words { names }
@@ -37,7 +38,7 @@ test "the question names both groups and repeats the verdict, and a yes gives th
 
 test "nothing but a yes releases them" {
   tab = open_saved(after_nights(1, 12))
-  (screen, save) = (tab.screen(), tab.stored(:local, "season"))
+  (screen, save) = (tab.screen(), saved_text(tab))
   tab.click("Release them")
   match each("enter", "space", "escape", "Not yet", "reload") {
     "Not yet" => tab.click("Not yet")
@@ -45,17 +46,13 @@ test "nothing but a yes releases them" {
     key => tab.press(key)
   }
 
-  expect is_choosing(tab) and tab.screen() == screen and tab.stored(:local, "season") == save
+  expect is_choosing(tab) and tab.screen() == screen and saved_text(tab) == save
 }
 
 test "a second press, quick or slow, gets no further than the question" {
   set_time_limit(120s)
   (width, height) = each((844, 390), (667, 375), (320, 568), (390, 800), (761, 400), (1280, 800))
-  tab = open_blank_tab()
-  if each(false, true) { tab.add_touch_screen() }
-  tab.resize(width, height)
-  tab.store(:local, "season", json.encode(after_nights(1, 12)))
-  tab.visit("/")
+  tab = open_on(width, height, after_nights(1, 12), has_touch: each(false, true), has_motion: true)
   tab.double_click("Release them")
   wait(1s)
   expect tab.is_focused("Not yet") and saved_in(tab) == after_nights(1, 12)
@@ -103,7 +100,7 @@ test "the yes is dropped if another tab has played on meanwhile" {
   var moved = after_nights(1, 12)
   moved.regroup(:alba, :well, 9)
   if each(false, true) {
-    tab.store(:local, "season", json.encode(moved), is_heard: false)
+    save_unheard(tab, moved)
   } else {
     open_tab("/").click("Move Alba to the other site")
   }

@@ -1,6 +1,7 @@
-import json
 import test_tabs { BrowserTab, css, open_tab }
-import ../helpers { let_them_go, open_saved, pass_night, released, saved_in, season_shown }
+import ../helpers {
+  let_them_go, open_saved, pass_night, put_save, released, saved_in, season_shown,
+}
 import ../rules/keeper
 import ../rules/season { Season }
 
@@ -150,7 +151,7 @@ test "the link is to the report that's on the screen, whatever the page was open
   tab = open_saved(released(10), address: "/?from=chat&season=42#top")
   tab.click("Stay in season 10")
   expect link_in(tab) == "{origin}/?season=10"
-  tab.store(:local, "season", json.encode(released(7)))
+  put_save(tab, released(7))
   expect link_in(tab) == "{origin}/?season=7" and season_shown(tab) == "Season 7"
 }
 

@@ -1,7 +1,6 @@
 // The ticket's cases. In each, the keeper made no move on any earlier night.
-import json
 import test_tabs { BrowserTab, css, open_tab }
-import ../helpers { after_nights, lineup, open_saved, saved_in, swap }
+import ../helpers { after_nights, lineup, open_saved, save_unheard, saved_in, saved_text, swap }
 import ../rules/season { Season, Seed }
 
 with test_tabs
@@ -24,14 +23,14 @@ test "asking changes nothing, Do it makes the move, and Put them back undoes it"
   expect short_in(tab) == ["2 short", "Haba"]
   expect tab.texts(css("[data-case=alba] .ask span"))
     == ["Eco could repay her", "Greta could repay her"]
-  save = tab.stored(:local, "season")
+  save = saved_text(tab)
   tab.click("Show me how Eco could repay Alba")
   expect advice_in(tab) == [
     "Pull the first two perches apart.",
     "Alba and Eco would become friends.",
     "Alba and Greta would become friends.",
   ]
-  expect tab.stored(:local, "season") == save and not tab.is_visible("Put them back")
+  expect saved_text(tab) == save and not tab.is_visible("Put them back")
 
   tab.click("Do it")
   expect tab.texts(css("[data-case=alba] .sources span:first-child"))
@@ -40,7 +39,7 @@ test "asking changes nothing, Do it makes the move, and Put them back undoes it"
   expect tab.is_visible("Done: Eco will repay Alba.")
 
   tab.click("Put them back")
-  expect tab.stored(:local, "season") == save and short_in(tab) == ["2 short", "Haba"]
+  expect saved_text(tab) == save and short_in(tab) == ["2 short", "Haba"]
   expect tab.count(css(".gap.closed")) == 2 and not tab.is_visible("Put them back")
 }
 
@@ -107,7 +106,7 @@ test "in a tab that's behind, Do it makes none of the moves, and the page catche
   tab.click("Show me how Greta could repay Eco")
   var moved = all_together(10, 5)
   moved.swap(:canela, :haba)
-  tab.store(:local, "season", json.encode(moved), is_heard: false)
+  save_unheard(tab, moved)
   tab.click("Do it")
   expect saved_in(tab) == moved and lineup(tab) == "AGECBFHDI"
   expect advice_in(tab).is_empty() and not tab.is_visible("Put them back")

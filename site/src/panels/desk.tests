@@ -1,5 +1,5 @@
 import test_tabs { BrowserTab, css, open_tab }
-import ../helpers { after_nights, lineup, open_saved, pass_night, saved_in, swap }
+import ../helpers { after_nights, in_roost, lineup, open_saved, pass_night, saved_in, swap }
 import ../rules/bats { Bat }
 
 with test_tabs
@@ -83,10 +83,10 @@ test "the keys go on from a dawn, but it takes a Tab to end the next night" {
 
 test "a bat who was picked before dawn isn't swapped by the next night's first press" {
   tab = open_tab("/")
-  tab.click(helpers.in_roost(:alba))
+  tab.click(in_roost(:alba))
   expect tab.is_visible("Choose a bat to trade places with Alba.")
   pass_night(tab)
-  tab.click(helpers.in_roost(:isla))
+  tab.click(in_roost(:isla))
   expect lineup(tab) == "AGEHBFCDI"
 }
 

@@ -1,7 +1,6 @@
 // An earlier dawn, read in a small window.
-import json
-import test_tabs { BrowserTab, css, open_blank_tab, wait }
-import ../helpers { after_nights }
+import test_tabs { BrowserTab, css, wait }
+import ../helpers { after_nights, open_on, open_saved, put_save }
 import ../rules/keeper
 import ../rules/season { Season }
 
@@ -10,22 +9,12 @@ with test_tabs
 test "a dawn says who has come back from care" {
   var played = after_nights(1, 1)
   played.wait_for_dawn()
-  tab = helpers.open_saved(played)
+  tab = open_saved(played)
   expect tab.texts(css(".entry")) == ["Alba gave Eco 1 portion", "Fresa gave Haba 1 portion"]
   expect tab.texts(css(".footnotes p")) == [
     "Bruma has recovered, and will hunt again.",
     "The roost held 39 portions before sharing, and 39 after.",
   ]
-}
-
-fn open_on(width: Int, height: Int, played: Season, has_touch: Bool = false) -> BrowserTab {
-  tab = open_blank_tab()
-  if has_touch { tab.add_touch_screen() }
-  tab.set_reduced_motion(true)
-  tab.resize(width, height)
-  tab.store(:local, "season", json.encode(played))
-  tab.visit("/")
-  tab
 }
 
 fn at_last_dawn() -> Season {
@@ -95,7 +84,7 @@ test "at 320 wide, no dawn spills out sideways from under the roost either" {
     played.reseat(choices.seating)
     for bat in choices.hand_fed { played.hand_feed(bat) }
     played.wait_for_dawn()
-    tab.store(:local, "season", json.encode(played))
+    put_save(tab, played)
     expect not tab.overflows_horizontally(css("html, .ledger, .ledger li"))
     played.leave_dawn()
   }

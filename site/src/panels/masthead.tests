@@ -1,7 +1,7 @@
-import json
 import test_tabs { css, open_tab }
 import ../helpers {
-  after_nights, lineup, open_saved, pass_night, reach_third_dawn, released, season_shown,
+  after_nights, lineup, open_saved, put_save, reach_third_dawn, released, save_unheard,
+  season_shown,
 }
 
 with test_tabs
@@ -22,9 +22,9 @@ test "the season's number is at the top at every stage" {
 test "the number changes just when the season on the screen does" {
   tab = open_tab("/")
   expect season_shown(tab) == "Season 1"
-  tab.store(:local, "season", json.encode(released(7)))
+  put_save(tab, released(7))
   expect season_shown(tab) == "Season 7"
-  tab.store(:local, "season", json.encode(after_nights(8, 5)), is_heard: false)
+  save_unheard(tab, after_nights(8, 5))
   expect season_shown(tab) == "Season 7" and tab.is_visible("Start a new season")
 }
 

@@ -1,7 +1,9 @@
 // A bad link. The notice of a lost season is tried in lost_season.tests.
-import json
-import test_tabs { BrowserTab, css, open_blank_tab, open_tab, role, wait }
-import ../helpers { after_nights, in_roost, open_saved, released, saved_in, season_shown, swap }
+import test_tabs { BrowserTab, css, open_tab, role, wait }
+import ../helpers {
+  after_nights, in_roost, open_on, open_saved, open_text, released, saved_in, saved_text,
+  season_shown, swap,
+}
 import ../rules/season { Season }
 import ./answer { all_together }
 
@@ -15,9 +17,9 @@ test "a bad link opens the saved season under a notice, which the first move end
   set_time_limit(240s)
   number = each("0", "10000", "-3", "4.5", "bat", "", "99999999999999999999", "+42", "%ff", "4\\")
   tab = open_saved(all_together(10, 5))
-  save = tab.stored(:local, "season")
+  save = saved_text(tab)
   tab.visit("/?season={number}")
-  expect has_notice(tab) and tab.address() == "/" and tab.stored(:local, "season") == save
+  expect has_notice(tab) and tab.address() == "/" and saved_text(tab) == save
   expect season_shown(tab) == "Season 10" and tab.is_visible("Night 5: Moonlight")
   expect tab.count(css(".gap.closed")) == 2 and tab.count(css("dialog")) == 0
   swap(tab, :alba, :isla)
@@ -48,10 +50,7 @@ test "at every stage it's in view, is read out with the focus, and leaves that o
   at_dawn.wait_for_dawn()
   played = each(after_nights(10, 4), at_dawn, after_nights(10, 12), released(10))
   (width, height) = each((390, 800), (844, 390), (1280, 800))
-  tab = open_blank_tab()
-  tab.resize(width, height)
-  tab.store(:local, "season", json.encode(played))
-  tab.visit("/?season=0")
+  tab = open_on(width, height, played, address: "/?season=0", has_motion: true)
   box = tab.bounding_box(css(".notice"))
   expect box.y >= 0.0 and box.y + box.height <= tab.bounding_box(css(".masthead")).y
   expect not tab.overflows_horizontally(css("html"))
@@ -63,13 +62,11 @@ test "at every stage it's in view, is read out with the focus, and leaves that o
 }
 
 test "a bad link and a lost season are both told, and dismissed one at a time" {
-  tab = open_blank_tab()
-  tab.store(:local, "season", "damaged")
-  tab.visit("/?season=bat")
+  tab = open_text("damaged", address: "/?season=bat")
   lost = "Your saved season couldn't be read, so this is a fresh one."
   expect tab.texts(css(".notice p")) == [lost, bad_link]
   expect tab.attribute(css(":focus"), "aria-describedby") == "lost-season bad-link"
   (dismissed, left) = each(("bad-link", lost), ("lost-season", bad_link))
   tab.click(css("#{dismissed} + button"))
-  expect tab.texts(css(".notice p")) == [left] and tab.stored(:local, "season") == "damaged"
+  expect tab.texts(css(".notice p")) == [left] and saved_text(tab) == "damaged"
 }

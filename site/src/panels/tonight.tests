@@ -1,6 +1,6 @@
-import json
 import random
 import test_tabs { css, open_tab }
+import ../helpers { put_save }
 import ../rules/hunts { season_length }
 import ../rules/perches { Seating }
 import ../rules/roost { Dawn }
@@ -54,7 +54,7 @@ test "a bat in danger has a hint, and is said to need the feed just when no seat
     for bat in Bat.all { played.swap(bat, Bat.all[rng.below(9)]) }
     for gap in 0..2 { played.set_gap(gap, rng.below(2) == 0) }
     played.hand_feed(Bat.all[rng.below(9)])
-    tab.store(:local, "season", json.encode(played))
+    put_save(tab, played)
 
     dawn = played.latest_dawn()
     every_dawn = seatings.map(seating => dawn.night.until_dawn(seating))

@@ -1,6 +1,7 @@
-import json
 import test_tabs { BrowserTab, css, open_tab, role, wait }
-import ../helpers { after_nights, in_roost, left_of, lineup, open_saved, released, swap }
+import ../helpers {
+  after_nights, in_roost, left_of, lineup, open_saved, put_save, released, saved_text, swap,
+}
 import ../rules/season { Season }
 
 with test_tabs
@@ -49,7 +50,7 @@ test "a press on the empty sky puts a picked bat down, and saves nothing" {
   tab.point_at(css("#roost"), 300.0, 440.0)
   tab.pointer_down()
   tab.pointer_up()
-  expect tab.count(css(picked)) == 0 and tab.stored(:local, "season") is none
+  expect tab.count(css(picked)) == 0 and saved_text(tab) is none
 }
 
 test "the keyboard can swap bats and move perches" {
@@ -164,11 +165,11 @@ test "a click with no pointer picks a bat, even after a drag" {
 
 // What a press can change: the save, and which bats are picked or unlucky.
 fn after_press(tab: BrowserTab) -> (Text?, List<Text>) {
-  (tab.stored(:local, "season"), tab.texts(css("[aria-pressed=true] > text")))
+  (saved_text(tab), tab.texts(css("[aria-pressed=true] > text")))
 }
 
 fn go_back_to(tab: BrowserTab, start: Season) {
-  tab.store(:local, "season", json.encode(start))
+  put_save(tab, start)
   tab.reload()
 }
 

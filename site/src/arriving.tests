@@ -1,9 +1,8 @@
 import test_tabs { BrowserTab, css, open_blank_tab, open_tab, role }
 import ./helpers {
-  after_nights, lineup, open_on, open_saved, pass_night, put_save, released, saved_in, saved_text,
-  season_shown,
+  after_nights, all_together, click_each, lineup, open_on, open_saved, pass_night, put_save,
+  released, saved_in, saved_text, season_shown,
 }
-import ./panels/answer { all_together }
 import ./rules/season { Season, Seed }
 
 with test_tabs
@@ -45,8 +44,7 @@ test "042 is season 42, and starting over stays in it" {
   tab = open_tab("/?season=042")
   expect is_at_start_of(tab, 42)
   pass_night(tab)
-  tab.click("Start over")
-  tab.click("Back to night 1")
+  click_each(tab, ["Start over", "Back to night 1"])
   expect is_at_start_of(tab, 42)
 }
 
@@ -151,8 +149,7 @@ test "a link opens its season when nothing can be saved" {
 test "a link has the same luck as playing on" {
   set_time_limit(120s)
   (linked, played_on) = (open_tab("/?season=42", browser: "other"), open_saved(released(41)))
-  played_on.click("Start a new season")
-  played_on.click("On to the next season")
+  click_each(played_on, ["Start a new season", "On to the next season"])
   for _ in 0..12 {
     expect needs(linked) == needs(played_on) and not needs(linked).is_empty()
     for tab in [linked, played_on] { pass_night(tab) }

@@ -1,7 +1,9 @@
 // How long advice and "Put them back" last, and where the focus and the page go meanwhile.
 import test_tabs { BrowserTab, css, open_tab, wait }
-import ./helpers { after_nights, open_on, open_saved, put_save, released, saved_in }
-import ./panels/answer { advice_in, all_together }
+import ./helpers {
+  advice_in, after_nights, all_together, click_each, is_in_view, open_on, open_saved, put_save,
+  released, saved_in, whole_window,
+}
 import ./rules/season { Season }
 
 with test_tabs
@@ -53,7 +55,7 @@ test "any move, in this tab or another, ends both the advice and Put them back" 
 test "starting over closes the advice even if it changes nothing" {
   tab = open_tab("/")
   tab.click("Show me how Bruma could reach tomorrow")
-  for label in ["Start over", "Back to night 1"] { tab.click(label) }
+  click_each(tab, ["Start over", "Back to night 1"])
   expect not has_advice(tab)
 }
 
@@ -72,14 +74,14 @@ const about_isla = "Show me how Isla could repay Canela"
 
 test "a second question takes the first one's place" {
   tab = open_saved(after_nights(5, 6))
-  for label in [about_fresa, about_isla] { tab.click(label) }
+  click_each(tab, [about_fresa, about_isla])
   expect tab.texts(css(".answer h3")) == ["How Isla could repay Canela"]
 }
 
 test "Put them back outlasts a question, and undoes only the latest advice" {
   start = after_nights(5, 6)
   tab = open_saved(start)
-  for label in [about_fresa, "Do it"] { tab.click(label) }
+  click_each(tab, [about_fresa, "Do it"])
   between = saved_in(tab)
   tab.click(about_isla)
   tab.press("escape")
@@ -119,7 +121,7 @@ test "closing the advice, or undoing it, returns the focus to the button that as
   match each(0..3) {
     0 => tab.click("Not now")
     1 => tab.press("escape")
-    else => for label in ["Do it", "Put them back"] { tab.click(label) }
+    else => click_each(tab, ["Do it", "Put them back"])
   }
 
   expect not has_advice(tab) and saved_in(tab) == start_of(screen)
@@ -155,11 +157,10 @@ test "after another tab's move, no button changes the season or loses the focus"
   expect tab.count(css(":is(main, main *)[tabindex='-1']:focus")) == 1
 }
 
-fn is_in_view(tab: BrowserTab, target: Str, height: Int) -> Bool {
-  box = tab.bounding_box(target)
-  box.y >= 0.0
-    and box.y + box.height <= F64(height) + 0.5
-    and not box.overlaps(tab.bounding_box(css("main .primary")))
+// On a phone, the main button is fixed over the page.
+fn is_uncovered(tab: BrowserTab, target: Str, frame: test_tabs.BoundingBox) -> Bool {
+  is_in_view(tab, target, frame, overhang: 0.5)
+    and not tab.bounding_box(target).overlaps(tab.bounding_box(css("main .primary")))
 }
 
 test "on a phone, what a finger has asked for is in view, and nothing covers it" {
@@ -167,14 +168,15 @@ test "on a phone, what a finger has asked for is in view, and nothing covers it"
   screen = each(Screen.all)
   (width, height) = each((390, 800), (320, 568), (844, 390))
   tab = open_on(width, height, start_of(screen), has_touch: true)
+  frame = whole_window(width, height)
   tab.tap(screen.question)
-  expect is_in_view(tab, css(".answer"), height) and not tab.overflows_horizontally(css("html"))
+  expect is_uncovered(tab, css(".answer"), frame) and not tab.overflows_horizontally(css("html"))
   wait(1s)
   tab.tap("Do it")
-  expect is_in_view(tab, css(".taken"), height)
+  expect is_uncovered(tab, css(".taken"), frame)
   wait(1s)
   tab.tap("Put them back")
-  expect saved_in(tab) == start_of(screen) and is_in_view(tab, screen.question, height)
+  expect saved_in(tab) == start_of(screen) and is_uncovered(tab, screen.question, frame)
 }
 
 // Each of these buttons makes the page shift, which may bring another under the pointer.

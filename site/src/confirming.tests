@@ -1,5 +1,5 @@
 import test_tabs { css, open_tab }
-import ./helpers { after_nights, in_roost, open_saved, saved_in, season_shown, swap }
+import ./helpers { after_nights, click_each, in_roost, open_saved, saved_in, season_shown, swap }
 
 with test_tabs
 
@@ -30,6 +30,6 @@ test "starting over puts a picked bat down, even on the first night" {
   tab = open_tab("/")
   tab.click(in_roost(:eco))
   expect tab.count(css(".bat[aria-pressed=true]")) == 1
-  for label in ["Start over", "Back to night 1"] { tab.click(label) }
+  click_each(tab, ["Start over", "Back to night 1"])
   expect tab.count(css(".bat[aria-pressed=true]")) == 0
 }

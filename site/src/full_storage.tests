@@ -1,17 +1,13 @@
 // A save can fail, and the keeper plays on. None of her moves may go missing without a warning.
 import test_tabs { BrowserTab, css, open_tab, wait }
 import ./helpers {
-  after_nights, let_them_go, lineup, open_saved, pass_night, put_save, put_save_text, save_unheard,
-  saved_in, swap,
+  after_nights, click_each, is_warning, let_them_go, lineup, open_saved, pass_night, put_save,
+  put_save_text, save_unheard, saved_in, swap,
 }
 import ./rules/season { Season }
 import ./words { gap_move }
 
 with test_tabs
-
-const warning = "Your changes couldn't be saved on this device."
-
-pub fn is_warning(tab: BrowserTab) -> Bool { tab.screen().contains(warning) }
 
 fn dismiss_warning(tab: BrowserTab) { tab.click(css("#notices button", text: "Dismiss")) }
 
@@ -100,7 +96,7 @@ fn bring_about(tab: BrowserTab, meanwhile: Meanwhile, edit expected: Expected) {
 fn make(tab: BrowserTab, move: Move, shown: Season) -> Season {
   var moved = shown
   if move == :start_over {
-    for label in ["Start over", "Back to night 1"] { tab.click(label) }
+    click_each(tab, ["Start over", "Back to night 1"])
     moved = Season(shown.seed)
   } else if shown.stage is :dawn {
     tab.click(css(".desk .primary"))

@@ -1,10 +1,9 @@
 // A fresh season never takes the place of a saved one unless the keeper is told.
 import json
 import test_tabs { BrowserTab, css, open_tab, role }
-import ./full_storage { is_warning }
 import ./helpers {
-  after_nights, in_roost, open_saved, open_text, put_save_text, released, saved_in, saved_text,
-  sized_tab, unread_text,
+  after_nights, click_each, in_roost, is_in_view, is_warning, open_saved, open_text, put_save_text,
+  released, saved_in, saved_text, sized_tab, unread_text, whole_window,
 }
 import ./rules/season { Season }
 
@@ -67,12 +66,12 @@ test "any move ends it, and replaces the save as soon as there's room" {
   is_full = each(false, true)
   tab.set_storage_full(is_full)
   expect has_notice(tab)
-  for target in presses { tab.click(target) }
+  click_each(tab, presses)
   expect not has_notice(tab) and is_warning(tab) == is_full
   if is_full {
     expect saved_text(tab) == "damaged"
     tab.set_storage_full(false)
-    for target in ["Start over", "Back to night 1"] { tab.click(target) }
+    click_each(tab, ["Start over", "Back to night 1"])
   }
 
   expect saved_in(tab)?.seed == 1 and unread_text(tab) == "damaged"
@@ -81,12 +80,12 @@ test "any move ends it, and replaces the save as soon as there's room" {
 test "starting over replaces a save that can't be read, but only after a yes" {
   text = Text(sound().first_bytes(60))
   tab = open_text(text)
-  for target in ["Start over", "Cancel"] { tab.click(target) }
+  click_each(tab, ["Start over", "Cancel"])
   expect has_notice(tab)
   tab.reload()
   expect has_notice(tab) and saved_text(tab) == text
 
-  for target in ["Start over", "Back to night 1"] { tab.click(target) }
+  click_each(tab, ["Start over", "Back to night 1"])
   tab.reload()
   expect not has_notice(tab)
     and tab.is_visible("Season 1")
@@ -114,7 +113,7 @@ test "a link to season 1 carries on with the one that's standing in, until the f
 test "it outlasts time and looking around, until it's dismissed" {
   tab = open_text("damaged")
   test_tabs.wait(10m)
-  for target in ["Guide", "Back to the bats", "Start over", "Cancel"] { tab.click(target) }
+  click_each(tab, ["Guide", "Back to the bats", "Start over", "Cancel"])
   for _ in 0..2 { tab.click(in_roost(:alba)) }
   expect has_notice(tab)
   tab.press_in("Dismiss", "enter")
@@ -128,7 +127,7 @@ test "it's in view, covers nothing, and is read out with the heading that has th
   put_save_text(tab, "damaged")
   tab.visit("/")
   box = tab.bounding_box(css(".notice"))
-  expect box.y >= 0.0 and box.y + box.height <= F64(height)
+  expect is_in_view(tab, css(".notice"), whole_window(width, height))
   expect not tab.overflows_horizontally(css("html"))
   for other in tab.bounding_boxes(css(".masthead, #roost, .desk .primary")) {
     expect not box.overlaps(other)
@@ -162,7 +161,7 @@ test "after a link, it outlasts the opening of another tab, but not a move there
 test "starting over ends it and a bad link's notice at once, and for good" {
   tab = open_text("damaged", address: "/?season=bat")
   expect has_notice(tab) and tab.count(css(".notice")) == 2
-  for target in ["Start over", "Back to night 1"] { tab.click(target) }
+  click_each(tab, ["Start over", "Back to night 1"])
   expect tab.count(css(".notice")) == 0
   tab.reload()
   expect tab.count(css(".notice")) == 0 and tab.is_visible("Night 1: A dark night")

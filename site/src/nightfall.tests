@@ -1,6 +1,8 @@
 // However a night comes to be on the screen, it mustn't end until the keeper means it to.
 import test_tabs { BrowserTab, css, wait }
-import ./helpers { after_nights, open_on, open_saved, put_save, released, save_unheard, saved_in }
+import ./helpers {
+  after_nights, click_each, open_on, open_saved, put_save, released, save_unheard, saved_in,
+}
 import ./rules/season { Season }
 
 with test_tabs
@@ -69,10 +71,6 @@ fn bring_on_night(tab: BrowserTab, way: Way) {
       tab.click(if way == :left_for_a_link { "On to season 42" } else { "Stay in season 1" })
     }
   }
-}
-
-fn click_each(tab: BrowserTab, labels: [Str]) {
-  for label in labels { tab.click(label) }
 }
 
 fn scroll_down(tab: BrowserTab) {

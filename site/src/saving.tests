@@ -1,7 +1,8 @@
 // A tab that was frozen, or that the keeper came Back to, hasn't heard what other tabs have saved.
 import test_tabs { BrowserTab, css, open_tab }
 import ./helpers {
-  after_nights, let_them_go, open_saved, put_save, released, save_unheard, saved_in, swap,
+  after_nights, click_each, let_them_go, open_saved, put_save, released, save_unheard, saved_in,
+  swap,
 }
 
 with test_tabs
@@ -61,18 +62,9 @@ fn make(tab: BrowserTab, gesture: Gesture) {
     :leave_dawn => tab.click("On to night 3")
     :regroup => tab.click("Move Alba to the other site")
     :release => let_them_go(tab)
-    :start_over => {
-      tab.click("Start over")
-      tab.click("Back to night 1")
-    }
-    :try_again => {
-      tab.click("Try this one again")
-      tab.click("Back to night 1")
-    }
-    :next_season => {
-      tab.click("Start a new season")
-      tab.click("On to the next season")
-    }
+    :start_over => click_each(tab, ["Start over", "Back to night 1"])
+    :try_again => click_each(tab, ["Try this one again", "Back to night 1"])
+    :next_season => click_each(tab, ["Start a new season", "On to the next season"])
   }
 }
 

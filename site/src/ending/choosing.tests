@@ -1,13 +1,8 @@
 import test_tabs { BrowserTab, css, open_tab }
-import ../helpers { after_nights, open_saved, pass_night, saved_in }
-import ../panels/answer { advice_in }
+import ../helpers { advice_in, after_nights, members, open_saved, pass_night, saved_in }
 import ../rules/keeper
 
 with test_tabs
-
-pub fn members(tab: BrowserTab, site: Str) -> List<Text> {
-  tab.texts(css("[data-site={site}] .member b"))
-}
 
 fn standing(tab: BrowserTab, bat: Str) -> List<Text> { tab.texts(css("[data-member={bat}] p")) }
 

@@ -1,12 +1,12 @@
 // A release is final. So it comes only after a yes, in just the groups that the question named.
 import test_tabs { BrowserTab, css, open_tab, wait }
 import ../helpers {
-  after_nights, open_on, open_saved, released, save_unheard, saved_in, saved_text,
+  after_nights, click_each, members, open_on, open_saved, released, save_unheard, saved_in,
+  saved_text,
 }
 import ../rules/bats { Bat }
 import ../rules/release { Site }
 import ../words { names }
-import ./choosing { members }
 
 with test_tabs
 
@@ -164,7 +164,7 @@ test "whatever another tab does while the question is up, its yes changes nothin
   tab = open_saved(after_nights(1, 12))
   tab.click("Release them")
   other = open_tab("/")
-  for label in labels { other.click(label) }
+  click_each(other, labels)
   save = saved_in(other)
   tab.click("Let them go")
   expect saved_in(tab) == save and tab.texts(css("#heading")) == other.texts(css("#heading"))

@@ -1,6 +1,6 @@
 import test_tabs { BrowserTab, css, open_tab }
 import ../helpers {
-  let_them_go, open_saved, pass_night, put_save, released, saved_in, season_shown,
+  click_each, let_them_go, open_saved, pass_night, put_save, released, saved_in, season_shown,
 }
 import ../rules/keeper
 import ../rules/season { Season }
@@ -107,20 +107,17 @@ test "leaving the report needs a yes" {
 
 test "a new season has new luck, and trying again has the same" {
   tab = release_well()
-  tab.click("Start a new season")
-  tab.click("On to the next season")
+  click_each(tab, ["Start a new season", "On to the next season"])
   expect tab.is_visible("Night 1: A dark night") and saved_in(tab)?.seed == 2
   again = release_well()
-  again.click("Try this one again")
-  again.click("Back to night 1")
+  click_each(again, ["Try this one again", "Back to night 1"])
   expect again.is_visible("Night 1: A dark night") and saved_in(again)?.seed == 1
 }
 
 test "the last season is followed by the first" {
   tab = open_saved(keeper.play(season.last_seed, false))
   let_them_go(tab)
-  tab.click("Start a new season")
-  tab.click("On to the next season")
+  click_each(tab, ["Start a new season", "On to the next season"])
   expect saved_in(tab)?.seed == 1
 }
 
@@ -140,8 +137,7 @@ test "the report's link opens its season in another browser, with none of the mo
   expect season_shown(other) == "Season 9999" and other.is_visible("Night 1: A dark night")
   expect saved_in(other) == Season(9999)
 
-  tab.click("Start a new season")
-  tab.click("On to the next season")
+  click_each(tab, ["Start a new season", "On to the next season"])
   expect season_shown(tab) == "Season 1"
   tab.reload()
   expect season_shown(tab) == "Season 1"

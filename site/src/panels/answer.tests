@@ -1,19 +1,13 @@
 // The ticket's cases. In each, the keeper made no move on any earlier night.
 import test_tabs { BrowserTab, css, open_tab }
-import ../helpers { after_nights, lineup, open_saved, save_unheard, saved_in, saved_text, swap }
-import ../rules/season { Season, Seed }
+import ../helpers {
+  advice_in, after_nights, all_together, lineup, open_saved, save_unheard, saved_in, saved_text,
+  swap,
+}
 
 with test_tabs
 
 const refusal = "No seating does that without leaving a bat shorter."
-
-pub fn all_together(seed: Seed, night: Int) -> Season {
-  var joined = after_nights(seed, night - 1)
-  for gap in 0..2 { joined.set_gap(gap, true) }
-  joined
-}
-
-pub fn advice_in(tab: BrowserTab) -> List<Text> { tab.texts(css(".answer :is(li, p)")) }
 
 fn short_in(tab: BrowserTab) -> List<Text> { tab.texts(css(".bat:has(.plea) text")) }
 

@@ -1,15 +1,13 @@
 // An earlier dawn, read in a small window.
-import test_tabs { BrowserTab, css, wait }
-import ../helpers { after_nights, open_on, open_saved, put_save }
+import test_tabs { css, wait }
+import ../helpers { after_nights, at_dawn, is_in_view, open_on, open_saved, put_save, whole_window }
 import ../rules/keeper
 import ../rules/season { Season }
 
 with test_tabs
 
 test "a dawn says who has come back from care" {
-  var played = after_nights(1, 1)
-  played.wait_for_dawn()
-  tab = open_saved(played)
+  tab = open_saved(at_dawn(1, 2))
   expect tab.texts(css(".entry")) == ["Alba gave Eco 1 portion", "Fresa gave Haba 1 portion"]
   expect tab.texts(css(".footnotes p")) == [
     "Bruma has recovered, and will hunt again.",
@@ -17,35 +15,23 @@ test "a dawn says who has come back from care" {
   ]
 }
 
-fn at_last_dawn() -> Season {
-  var last = after_nights(1, 11)
-  last.wait_for_dawn()
-  last
-}
-
-fn is_in_view(tab: BrowserTab, target: Str) -> Bool {
-  (box, frame) = (tab.bounding_box(target), tab.bounding_box(css("dialog")))
-  box.x >= frame.x
-    and box.x + box.width <= frame.x + frame.width
-    and box.y >= frame.y
-    and box.y + box.height <= frame.y + frame.height
-}
-
 test "on a phone's side, dawn 4 opens at its heading and its first gift" {
-  tab = open_on(844, 390, at_last_dawn())
+  tab = open_on(844, 390, at_dawn(1, 12))
   tab.click("Read dawn 4")
-  expect is_in_view(tab, css("dialog h2", text: "Dawn 4"))
-  expect is_in_view(tab, css("dialog .entry", text: "Eco gave Alba 1 portion"))
+  frame = tab.bounding_box(css("dialog"))
+  expect is_in_view(tab, css("dialog h2", text: "Dawn 4"), frame)
+  expect is_in_view(tab, css("dialog .entry", text: "Eco gave Alba 1 portion"), frame)
 }
 
 test "at 320 wide, the whole of dawn 6's longest row can be read" {
-  tab = open_on(320, 568, at_last_dawn())
+  tab = open_on(320, 568, at_dawn(1, 12))
   tab.click("Read dawn 6")
   tab.scroll_by(css("dialog"), 0.0, 2000.0)
   wait(1s)
   expect is_in_view(
     tab,
     css("dialog .entry", text: "Isla was left hungry, and was taken into care"),
+    tab.bounding_box(css("dialog")),
   )
 }
 
@@ -66,10 +52,8 @@ test "every dialog opens at its heading, never scrolls sideways and can be close
   tab = open_on(width, height, played, has_touch: each(false, true))
   for (opener, closer) in dialogs() {
     tab.click(opener)
-    frame = tab.bounding_box(css("dialog"))
-    expect frame.x >= 0.0 and frame.x + frame.width <= F64(width)
-    expect frame.y >= 0.0 and frame.y + frame.height <= F64(height)
-    expect is_in_view(tab, css("dialog h2"))
+    expect is_in_view(tab, css("dialog"), whole_window(width, height))
+    expect is_in_view(tab, css("dialog h2"), tab.bounding_box(css("dialog")))
     expect not tab.overflows_horizontally(css("html, dialog, dialog :is(ul, li)"))
     tab.click(closer)
     expect tab.count(css("dialog")) == 0

@@ -1,6 +1,6 @@
 import test_tabs { css, open_tab }
 import ../helpers {
-  after_nights, lineup, open_saved, put_save, reach_third_dawn, released, save_unheard,
+  after_nights, click_each, lineup, open_saved, put_save, reach_third_dawn, released, save_unheard,
   season_shown,
 }
 
@@ -14,8 +14,7 @@ test "the season's number is at the top at every stage" {
   }
 
   expect season_shown(tab) == "Season 42"
-  tab.click("Start a new season")
-  tab.click("On to the next season")
+  click_each(tab, ["Start a new season", "On to the next season"])
   expect season_shown(tab) == "Season 43"
 }
 
@@ -55,11 +54,9 @@ test "the calendar marks tonight, and opens an earlier dawn as it was" {
 test "starting over needs a yes" {
   tab = open_tab("/")
   reach_third_dawn(tab)
-  tab.click("Start over")
-  tab.click("Cancel")
+  click_each(tab, ["Start over", "Cancel"])
   expect tab.is_visible("On to night 4")
-  tab.click("Start over")
-  tab.click("Back to night 1")
+  click_each(tab, ["Start over", "Back to night 1"])
   expect tab.is_visible("Night 1: A dark night") and tab.is_visible("Feed: 6 left")
   expect lineup(tab) == "AGEHBFCDI"
 }

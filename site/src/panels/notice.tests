@@ -1,11 +1,9 @@
 // A bad link. The notice of a lost season is tried in lost_season.tests.
 import test_tabs { BrowserTab, css, open_tab, role, wait }
 import ../helpers {
-  after_nights, in_roost, open_on, open_saved, open_text, released, saved_in, saved_text,
-  season_shown, swap,
+  after_nights, all_together, at_dawn, click_each, in_roost, open_on, open_saved, open_text,
+  released, saved_in, saved_text, season_shown, swap,
 }
-import ../rules/season { Season }
-import ./answer { all_together }
 
 with test_tabs
 
@@ -36,8 +34,8 @@ test "with nothing saved, it opens season 1 and saves nothing" {
 test "the notice outlasts time and looking around, but not a move in another tab" {
   tab = open_tab("/?season=bat")
   wait(10m)
-  for target in ["Guide", "Back to the bats", "Start over", "Cancel"] { tab.click(target) }
-  for target in ["Show me how Bruma could reach tomorrow", "Not now"] { tab.click(target) }
+  click_each(tab, ["Guide", "Back to the bats", "Start over", "Cancel"])
+  click_each(tab, ["Show me how Bruma could reach tomorrow", "Not now"])
   for _ in 0..2 { tab.click(in_roost(:alba)) }
   expect has_notice(tab)
   open_tab("/").click("Hand feed Bruma")
@@ -46,9 +44,7 @@ test "the notice outlasts time and looking around, but not a move in another tab
 
 test "at every stage it's in view, is read out with the focus, and leaves that on the heading" {
   set_time_limit(180s)
-  var at_dawn = Season(10)
-  at_dawn.wait_for_dawn()
-  played = each(after_nights(10, 4), at_dawn, after_nights(10, 12), released(10))
+  played = each(after_nights(10, 4), at_dawn(10, 1), after_nights(10, 12), released(10))
   (width, height) = each((390, 800), (844, 390), (1280, 800))
   tab = open_on(width, height, played, address: "/?season=0", has_motion: true)
   box = tab.bounding_box(css(".notice"))

@@ -4,6 +4,7 @@ import ../helpers { put_save }
 import ../rules/hunts { season_length }
 import ../rules/perches { Seating }
 import ../rules/roost { Dawn }
+import ../rules/samples { every_seating }
 import ../rules/season { Season }
 
 with test_tabs
@@ -47,7 +48,7 @@ fn has_no_gap_between(seating: Seating, bat: Bat, other: Bat) -> Bool {
 test "a bat in danger has a hint, and is said to need the feed just when no seating would do" {
   set_time_limit(300s)
   seed = each(1..=6)
-  seatings = reading.every_seating()
+  seatings = every_seating()
   tab = open_tab("/")
   var rng = random.new(seed), played = Season(seed)
   for _ in 0..season_length {

@@ -1,10 +1,11 @@
 import random
 import ./hunts
-import ./moves { distance, rank, shuffled_seating }
+import ./moves { distance, rank }
 import ./perches { Seating }
 import ./roost { Roost }
 import ./season
 import ./prospects
+import ./samples { every_seating, shuffled_seating }
 
 // The ticket's words, without the code's helpers.
 pub fn is_answer(dawn: Dawn, now: Dawn, aim: Aim) -> Bool {
@@ -41,7 +42,7 @@ fn careless_season(seed: Int) -> List<Dawn> {
 
 test "advice is as short, and makes as many friends, as the best of all 6,720 seatings" {
   set_time_limit(120s)
-  seatings = reading.every_seating()
+  seatings = every_seating()
   for now in careless_season(each(1..=12)) {
     dawns = seatings.map(seating => now.night.until_dawn(seating))
     for aim in aims_at(now) {

@@ -1,5 +1,5 @@
 import random
-import ./reading { hung }
+import ./samples { shuffled_seating }
 
 // The fewest moves between two seatings, by counting. Two bats who each want the other's perch take
 // one swap, and the rest go round in threes, which take two.
@@ -10,14 +10,6 @@ pub fn distance(from: Seating, to: Seating) -> Int {
     [(0, 1), (0, 2), (1, 2)].sum(((here, there)) => min(going[here][there], going[there][here]))
   rounds = (going[0][1] - going[1][0]).abs()
   trades + 2 * rounds + [0, 1].count(gap => from.is_closed[gap] != to.is_closed[gap])
-}
-
-pub fn shuffled_seating(edit rng: random.Rng) -> Seating {
-  var order: List<Bat> = Bat.all
-  rng.shuffle(edit order)
-  var seating = hung(order)
-  for gap in 0..2 { seating.set_gap(gap, rng.below(2) == 0) }
-  seating
 }
 
 test "each of the 6,720 arrangements has one route, which gets there and is as short as can be" {

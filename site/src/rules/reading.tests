@@ -3,41 +3,7 @@ import ./bonds { Bonds }
 import ./drawn { Pasts, bonds_from }
 import ./hunts
 import ./roost { Roost, with_bonds, with_lean_bats }
-
-// The ways to hang three bats on each perch, with each gap open or closed.
-pub fn every_seating() -> List<Seating> {
-  var found = List<Seating>()
-  for first in trios(Bat.all) {
-    for middle in trios(Bat.all.filter(bat => not first.has(bat))) {
-      var seating = hung(first + middle)
-      for closed in 0..4 {
-        seating.set_gap(0, closed % 2 == 1)
-        seating.set_gap(1, closed >= 2)
-        found.push(seating)
-      }
-    }
-  }
-
-  found
-}
-
-fn trios(among: [Bat]) -> List<List<Bat>> {
-  var found = List<List<Bat>>()
-  for at, bat in among {
-    for (second, third) in bats.pairs(among[at + 1..]) { found.push([bat, second, third]) }
-  }
-
-  found
-}
-
-// A seating that begins with these bats.
-pub fn hung(order: [Bat]) -> Seating {
-  var seating = Seating()
-  for at, bat in order { seating.swap(bat, seating.places[at]) }
-  seating
-}
-
-expect every_seating().size == 1680 * 4
+import ./samples { every_seating, hung }
 
 fn befriends(dawn: Dawn, debtor: Bat, bat: Bat) -> Bool {
   not dawn.night.bonds.between(debtor, bat).is_lasting()

@@ -1,5 +1,6 @@
 import ./drawn { Pasts, bonds_from }
-import ./release { Headcount, every_subset, never_left_out, shuffled, split_after, two_rings }
+import ./release { Headcount, every_subset, never_left_out, split_after }
+import ./samples { shuffled, two_rings }
 
 test "the movers are the fewest that reach a best split, and then the first by the alphabet" (
   pasts: Pasts,

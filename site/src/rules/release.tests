@@ -1,23 +1,5 @@
-import random
 import ./drawn { Pasts, bonds_from }
-
-fn with_friends(friends: [(Bat, Bat)]) -> Bonds {
-  var bonds = Bonds()
-  for (bat, other) in friends {
-    bonds.note_favor(bat, other)
-    bonds.note_favor(other, bat)
-  }
-
-  bonds
-}
-
-// With their kin, these make one ring of four and one of five.
-pub fn two_rings() -> Bonds {
-  with_friends([
-    (:bruma, :eco), (:fresa, :alba), (:dulce, :greta), (:greta, :haba), (:haba, :isla),
-    (:isla, :canela),
-  ])
-}
+import ./samples { shuffled, two_rings, with_friends }
 
 expect all_splits().size == 126 and all_splits().all(groups => groups.fit())
 
@@ -62,14 +44,6 @@ test "a move can overfill a site" {
   expect groups.at(:fig) == [:alba, :isla, :bruma, :canela, :dulce, :eco] and not groups.fit()
   groups.move(:alba, :well, 99)
   expect groups.at(:well) == [:fresa, :greta, :haba, :alba] and groups.fit()
-}
-
-// The keeper may put a group in any order.
-pub fn shuffled(seed: Int) -> List<Bat> {
-  var order: List<Bat> = Bat.all
-  var rng = random.new(seed)
-  rng.shuffle(edit order)
-  order
 }
 
 // The slow way: play every night on which one or two of the group miss.

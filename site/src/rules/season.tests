@@ -1,12 +1,4 @@
-fn at_release() -> Season {
-  var season = Season(1)
-  for _ in 0..season_length {
-    season.wait_for_dawn()
-    season.leave_dawn()
-  }
-
-  season
-}
+import ../helpers { after_nights, swap }
 
 test "feed that's taken back before dawn is as good as new" {
   var season = Season(1)
@@ -39,7 +31,7 @@ test "feed can't be taken back at dawn, even if a save has some planned" {
 }
 
 test "an overfull site holds up the release" {
-  var season = at_release()
+  var season = after_nights(1, 12)
   season.regroup(:isla, :fig, 0)
   season.release()
   expect season.stage is :choosing(_)
@@ -49,7 +41,7 @@ test "an overfull site holds up the release" {
 }
 
 test "a save reads back, unless its stage is impossible" {
-  expect json.try_decode<Season>(json.encode(at_release())) == at_release()
+  expect json.try_decode<Season>(json.encode(after_nights(1, 12))) == after_nights(1, 12)
   expect json.try_decode<Season>(json.encode(Season(1)).replace(`:"night"`, `:"dawn"`)) is none
 }
 
@@ -99,7 +91,7 @@ test "each season keeps the luck that it has always had" {
 }
 
 test "a save can't lose a bat, copy one or overfill a site at the release" {
-  var season = at_release()
+  var season = after_nights(1, 12)
   season.release()
   saved = json.encode(season)
   expect json.try_decode<Season>(saved) == season

@@ -1,10 +1,5 @@
 import ./drawn { Pasts, bonds_from }
-
-fn befriend(edit bonds: Bonds, bat: Bat, other: Bat) {
-  bonds.note_grooming(bat, other)
-  bonds.note_favor(bat, other)
-  bonds.note_favor(other, bat)
-}
+import ./samples { befriend }
 
 const whole_roost: List<Huddle> = [Bat.all]
 

@@ -1,9 +1,6 @@
 import json
 import test_tabs { css, open_tab, wait }
-import ./helpers {
-  after_nights, in_roost, let_them_go, lineup, open_on, open_saved, open_text, pass_night,
-  save_unheard,
-}
+import ./helpers { after_nights, in_roost, let_them_go, lineup, open_on, open_saved, open_text, pass_night, save_unheard }
 import ./rules/keeper
 import ./rules/season { Season }
 

@@ -1,8 +1,8 @@
 // How long advice and "Put them back" last, and where the focus and the page go meanwhile.
 import test_tabs { BrowserTab, css, open_tab, wait }
 import ./helpers {
-  advice_in, after_nights, all_together, click_each, is_in_view, open_on, open_saved, put_save,
-  released, saved_in, whole_window,
+  advice_in, after_nights, all_together, click_each, is_in_view, lineup, open_on, open_saved,
+  put_save, released, save_unheard, saved_in, swap, whole_window,
 }
 import ./rules/season { Season }
 
@@ -50,6 +50,17 @@ test "any move, in this tab or another, ends both the advice and Put them back" 
   expect has_advice(tab)
   for label in labels { mover.click(test_tabs.role(:button, label)) }
   expect not has_advice(tab)
+}
+
+test "a move in another tab closes the advice" {
+  (first, second) = (open_saved(all_together(10, 5)), open_tab("/"))
+  first.click("Show me how Greta could repay Eco")
+  swap(second, :canela, :haba)
+  expect advice_in(first).is_empty() and first.count(css(".advised")) == 0
+
+  // It doesn't come back with the roost that it was for.
+  swap(second, :canela, :haba)
+  expect advice_in(first).is_empty()
 }
 
 test "starting over closes the advice even if it changes nothing" {
@@ -132,6 +143,17 @@ test "Escape closes the advice from anywhere, and leaves the focus there" {
   tab = open_asked(:night)
   tab.press_in("Hand feed Haba", "escape")
   expect not has_advice(tab) and tab.is_focused("Hand feed Haba")
+}
+
+test "in a tab that's behind, Do it makes none of the moves, and the page catches up" {
+  tab = open_saved(all_together(10, 5))
+  tab.click("Show me how Greta could repay Eco")
+  var moved = all_together(10, 5)
+  moved.swap(:canela, :haba)
+  save_unheard(tab, moved)
+  tab.click("Do it")
+  expect saved_in(tab) == moved and lineup(tab) == "AGECBFHDI"
+  expect advice_in(tab).is_empty() and not tab.is_visible("Put them back")
 }
 
 // What another tab may have saved: a move on the same screen, the next night, or the report.

@@ -1,6 +1,8 @@
 // What the keeper was looking at mustn't outlast the part of the season that it belonged to.
 import test_tabs { BrowserTab, css, open_tab }
-import ./helpers { after_nights, at_dawn, click_each, in_roost, open_saved, put_save, released }
+import ./helpers {
+  after_nights, at_dawn, click_each, in_roost, lineup, open_saved, pass_night, put_save, released,
+}
 import ./rules/season { Season }
 
 with test_tabs
@@ -61,4 +63,13 @@ test "a move within the night doesn't put a picked bat down" {
   tab.press_in(in_roost(:eco), "enter")
   tab.click("Hand feed Haba")
   expect tab.is_visible("Choose a bat to trade places with Eco.")
+}
+
+test "a bat who was picked before dawn isn't swapped by the next night's first press" {
+  tab = open_tab("/")
+  tab.click(in_roost(:alba))
+  expect tab.is_visible("Choose a bat to trade places with Alba.")
+  pass_night(tab)
+  tab.click(in_roost(:isla))
+  expect lineup(tab) == "AGEHBFCDI"
 }

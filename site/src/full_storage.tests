@@ -1,9 +1,6 @@
 // A save can fail, and the keeper plays on. None of her moves may go missing without a warning.
 import test_tabs { BrowserTab, css, open_tab, wait }
-import ./helpers {
-  after_nights, click_each, is_warning, let_them_go, lineup, open_saved, pass_night, put_save,
-  put_save_text, save_unheard, saved_in, swap,
-}
+import ./helpers { after_nights, click_each, is_warning, let_them_go, lineup, open_saved, pass_night, put_save, put_save_text, save_unheard, saved_in, swap }
 import ./rules/season { Season }
 import ./words { gap_move }
 

@@ -1,10 +1,7 @@
 // A fresh season never takes the place of a saved one unless the keeper is told.
 import json
 import test_tabs { BrowserTab, css, open_tab, role }
-import ./helpers {
-  after_nights, click_each, in_roost, is_in_view, is_warning, open_saved, open_text, put_save_text,
-  released, saved_in, saved_text, sized_tab, unread_text, whole_window,
-}
+import ./helpers { after_nights, click_each, in_roost, is_in_view, is_warning, open_saved, open_text, put_save_text, released, saved_in, saved_text, sized_tab, unread_text, whole_window }
 import ./rules/season { Season }
 
 with test_tabs

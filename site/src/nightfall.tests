@@ -103,3 +103,11 @@ test "a move within the night leaves the focus and the page where they are" {
   tab.press("enter")
   expect tab.is_focused("Hand feed Bruma") and tab.bounding_box(css("#roost")) == before
 }
+
+test "Space and Enter don't end a night that has just been reopened" {
+  tab = open_saved(after_nights(1, 4))
+  tab.resize(390, 800)
+  tab.reload()
+  for key in ["space", "space", "space", "enter"] { tab.press(key) }
+  expect saved_in(tab) == after_nights(1, 4) and tab.is_visible("Night 5: Moonlight")
+}

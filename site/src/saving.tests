@@ -1,9 +1,6 @@
 // A tab that was frozen, or that the keeper came Back to, hasn't heard what other tabs have saved.
 import test_tabs { BrowserTab, css, open_tab }
-import ./helpers {
-  after_nights, click_each, let_them_go, open_saved, put_save, released, save_unheard, saved_in,
-  swap,
-}
+import ./helpers { after_nights, click_each, let_them_go, open_saved, put_save, released, save_unheard, saved_in, swap }
 
 with test_tabs
 

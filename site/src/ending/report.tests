@@ -1,7 +1,5 @@
 import test_tabs { BrowserTab, css, open_tab }
-import ../helpers {
-  click_each, let_them_go, open_saved, pass_night, put_save, released, saved_in, season_shown,
-}
+import ../helpers { click_each, let_them_go, open_saved, pass_night, put_save, released, saved_in, season_shown }
 import ../rules/keeper
 import ../rules/season { Season }
 

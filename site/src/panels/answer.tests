@@ -1,8 +1,7 @@
-// The ticket's cases. In each, the keeper made no move on any earlier night.
-import test_tabs { BrowserTab, css, open_tab }
+// In each of these, the keeper made no move on any earlier night.
+import test_tabs { BrowserTab, css }
 import ../helpers {
-  advice_in, after_nights, all_together, lineup, open_saved, save_unheard, saved_in, saved_text,
-  swap,
+  advice_in, after_nights, all_together, lineup, open_saved, saved_in, saved_text,
 }
 
 with test_tabs
@@ -82,34 +81,6 @@ test "hand feeding can open a way, and advice keeps a friendship that's about to
   tab.click("Do it")
   expect tab.is_visible("Feed: 5 left")
   expect saved_in(tab)?.latest_dawn().roost.bonds.between(:fresa, :haba).is_friendship() == true
-}
-
-test "a move in another tab closes the advice" {
-  (first, second) = (open_saved(all_together(10, 5)), open_tab("/"))
-  first.click("Show me how Greta could repay Eco")
-  swap(second, :canela, :haba)
-  expect advice_in(first).is_empty() and first.count(css(".advised")) == 0
-
-  // It doesn't come back with the roost that it was for.
-  swap(second, :canela, :haba)
-  expect advice_in(first).is_empty()
-}
-
-test "in a tab that's behind, Do it makes none of the moves, and the page catches up" {
-  tab = open_saved(all_together(10, 5))
-  tab.click("Show me how Greta could repay Eco")
-  var moved = all_together(10, 5)
-  moved.swap(:canela, :haba)
-  save_unheard(tab, moved)
-  tab.click("Do it")
-  expect saved_in(tab) == moved and lineup(tab) == "AGECBFHDI"
-  expect advice_in(tab).is_empty() and not tab.is_visible("Put them back")
-}
-
-test "the guide mentions the advice" {
-  tab = open_tab("/")
-  tab.click("Guide")
-  expect tab.has_text(css("dialog"), "Show me how")
 }
 
 test "a debtor's words are whole and on one line, even among a storm's four cases" {

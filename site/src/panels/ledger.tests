@@ -1,10 +1,30 @@
-// An earlier dawn, read in a small window.
-import test_tabs { css, wait }
+import test_tabs { css, open_tab, wait }
 import ../helpers { after_nights, at_dawn, is_in_view, open_on, open_saved, put_save, whole_window }
 import ../rules/keeper
 import ../rules/season { Season }
 
 with test_tabs
+
+test "the dawn accounts for every portion, and for whoever went without" {
+  tab = open_tab("/")
+  tab.click("Wait for dawn")
+  expect tab.texts(css(".entry"))
+    == ["Canela gave Dulce 1 portion", "Bruma was left hungry, and was taken into care"]
+  expect tab.texts(css(".footnotes p")) == [
+    "Groomed for the first time, and will now share: Alba & Greta, Alba & Eco, Greta & Eco, Haba & Fresa, Canela & Isla, Dulce & Isla.",
+    "The roost held 39 portions before sharing, and 39 after.",
+  ]
+  expect tab.count(css(".passing:has(> :first-child .canela):has(> :last-child .dulce) .full")) == 1
+  expect tab.count(css("[data-bat=canela] .full")) == 4
+}
+
+test "the dawn lists hand feeding, which adds to the roost before the sharing" {
+  tab = open_tab("/")
+  tab.click("Hand feed Bruma")
+  tab.click("Wait for dawn")
+  expect tab.texts(css(".entry")) == ["Canela gave Dulce 1 portion", "You gave Bruma 1 portion"]
+  expect tab.texts(css(".total")) == ["The roost held 40 portions before sharing, and 40 after."]
+}
 
 test "a dawn says who has come back from care" {
   tab = open_saved(at_dawn(1, 2))

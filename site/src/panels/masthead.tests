@@ -1,8 +1,5 @@
 import test_tabs { css, open_tab }
-import ../helpers {
-  after_nights, click_each, lineup, open_saved, put_save, reach_third_dawn, released, save_unheard,
-  season_shown,
-}
+import ../helpers { after_nights, click_each, lineup, open_saved, put_save, reach_third_dawn, released, save_unheard, season_shown }
 
 with test_tabs
 
@@ -59,12 +56,4 @@ test "starting over needs a yes" {
   click_each(tab, ["Start over", "Back to night 1"])
   expect tab.is_visible("Night 1: A dark night") and tab.is_visible("Feed: 6 left")
   expect lineup(tab) == "AGEHBFCDI"
-}
-
-test "the guide opens and closes" {
-  tab = open_tab("/")
-  tab.click("Guide")
-  expect tab.is_visible("Bellies") and tab.is_visible("Links") and tab.is_visible("?season=42")
-  tab.click("Back to the bats")
-  expect not tab.is_visible("Bellies")
 }

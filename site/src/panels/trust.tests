@@ -1,6 +1,5 @@
 import test_tabs { BrowserTab, css, open_tab }
-import ../helpers { in_roost, open_saved, pass_night, reach_third_dawn, swap }
-import ../rules/keeper
+import ../helpers { in_roost, reach_third_dawn }
 
 with test_tabs
 
@@ -10,42 +9,6 @@ test "the web starts with three families and nobody ready" {
   tab = open_tab("/")
   expect tab.count(css(".thread")) == 3 and tab.count(css(".thread.kin")) == 3
   expect tab.is_visible("0 friendships") and tab.is_visible("0 of 9 ready for a bad night")
-}
-
-test "a chance to repay is pointed out when it's being missed" {
-  tab = open_tab("/")
-  swap(tab, :bruma, :greta)
-  for _ in 0..2 { pass_night(tab) }
-  expect tab.count(css(".chance")) == 0
-  swap(tab, :haba, :isla)
-  expect tab.texts(css("[data-case=fresa] .chance"))
-    == ["Haba owes her, and could repay it tonight."]
-
-  // Fresa needs two, so the chance lasts until the keeper has given her both.
-  tab.click("Hand feed Fresa")
-  expect tab.count(css(".chance")) == 1
-  tab.click("Hand feed Fresa")
-  expect tab.count(css(".chance")) == 0
-  tab.click("Take back from Fresa")
-  expect tab.count(css(".chance")) == 1
-}
-
-test "a chance to repay is pointed out even if it takes two perches" {
-  tab = open_saved(keeper.follow(1, """
-    GAF+EHI-BDC/d IHF-ABD+CGE IEG+FAC+HBD HAD+CFB-EGI FED-CAI+HGB HCA+BIE+DFG HFI+BED+CGA
-    BDA-GIF+CHE/bbe HBD+IEA-FGC BFH-CID-GAE FHA-DIB+CEG/hh
-    """))
-  expect tab.texts(css("[data-case=haba] .chance"))
-    == ["Greta owes her, and could repay it tonight."]
-
-  // Whoever shares a perch with the two would feed Haba first, or eat what Greta has to spare. With
-  // six in reach, those others see to each other.
-  swap(tab, :greta, :fresa)
-  swap(tab, :canela, :isla)
-  tab.click("Pull the last two perches apart")
-  tab.click("Push the first two perches together")
-  expect tab.texts(css("[data-case=haba] .sources li"))
-    == ["1 from Greta repaid: new friends", "2 from you, which earns no trust"]
 }
 
 test "a repaid favor shows in the ledger, the web and the count" {

@@ -7,7 +7,7 @@ import ./season
 import ./prospects
 import ./samples { every_seating, shuffled_seating }
 
-// The ticket's words, without the code's helpers.
+// README.md's rule for advice at night, without the code's helpers.
 pub fn is_answer(dawn: Dawn, now: Dawn, aim: Aim) -> Bool {
   (bellies, before) = (dawn.roost.bellies, now.roost.bellies)
   Bat.all.all(bat => bellies[Int(bat)] >= min(before[Int(bat)], 3)) and match aim {

@@ -1,7 +1,5 @@
 import test_tabs { BrowserTab, css, open_tab, role, wait }
-import ../helpers {
-  after_nights, in_roost, left_of, lineup, open_saved, put_save, released, saved_text, swap,
-}
+import ../helpers { after_nights, in_roost, left_of, lineup, open_saved, put_save, released, saved_text, swap }
 import ../rules/season { Season }
 
 with test_tabs

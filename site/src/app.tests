@@ -1,42 +1,10 @@
-import json
-import test_tabs { css, open_tab, wait }
-import ./helpers { after_nights, in_roost, let_them_go, lineup, open_on, open_saved, open_text, pass_night, save_unheard }
+// The page as a whole: that it fits small windows, and that nothing breaks it.
+import test_tabs { css, open_tab }
+import ./helpers { after_nights, is_in_view, let_them_go, open_on, open_saved, whole_window }
 import ./rules/keeper
 import ./rules/season { Season }
 
 with test_tabs
-
-test "the first night shows nine bats, two of them a portion short" {
-  tab = open_tab("/")
-  expect tab.count(css(".bat")) == 9
-  expect tab.texts(css(".bat:has(.needed) .name")) == ["Bruma", "Dulce"]
-  expect tab.count(css("[data-bat=bruma] .full")) == 2
-  expect tab.count(css("[data-bat=alba] .full")) == 5
-}
-
-test "the roost fits a phone, where it stays put when a bat is picked, and a finger can drag" {
-  tab = open_on(360, 900, none, has_touch: true)
-  expect not tab.overflows_horizontally(css("html"))
-  before = tab.bounding_box(css("#roost"))
-
-  // Bruma is in the middle of the second row, and Greta is above her.
-  tab.finger_down(css("#roost"), 226.0, 420.0)
-  wait(1s)
-  expect tab.bounding_box(css("#roost")) == before
-  tab.finger_move(css("#roost"), 226.0, 170.0)
-  tab.finger_up()
-  expect tab.count(css("[data-gift=alba-bruma]")) == 1
-
-  // A touch that's interrupted leaves her where she was.
-  tab.finger_down(css("#roost"), 226.0, 170.0)
-  wait(1s)
-  tab.finger_move(css("#roost"), 226.0, 420.0)
-  tab.cancel_touch()
-  expect tab.count(css("[data-gift=alba-bruma]")) == 1
-  tab.tap(in_roost(:bruma))
-  tab.tap(in_roost(:haba))
-  expect tab.count(css("[data-gift=alba-bruma]")) == 0
-}
 
 test "at 390 by 800, all nine bats are in view above the button, on every night and at every dawn" {
   set_time_limit(120s)
@@ -59,47 +27,29 @@ test "both of the last screens fit a phone" {
   expect not tab.overflows_horizontally(css("html"))
 }
 
-test "two tabs keep one season, and one supply of feed" {
-  (first, second) = (open_tab("/"), open_tab("/"))
-  first.click("Hand feed Bruma")
-  second.click("Hand feed Dulce")
-  second.click("Wait for dawn")
-  expect first.is_visible("Feed: 4 left")
-  expect first.texts(css(".entry")) == ["You gave Bruma 1 portion", "You gave Dulce 1 portion"]
+// Every dialog that the last two screens can open, by the buttons that open and close it.
+fn dialogs() -> List<(Text, Text)> {
+  var all: List<(Text, Text)> = [
+    ("Guide", "Back to the bats"), ("Start over", "Cancel"), ("Release them", "Not yet"),
+  ]
+  for night in 1..=12 { all.push(("Read dawn {night}", "Close")) }
+  all
 }
 
-test "a tab that missed the dawn can't spend the night again" {
-  tab = open_tab("/")
-  var elsewhere = Season(1)
-  elsewhere.wait_for_dawn()
-  save_unheard(tab, elsewhere)
-  tab.click("Wait for dawn")
-  expect tab.is_visible("On to night 2")
-}
-
-test "a damaged save gives a fresh season" {
-  tab = open_text(json.encode(Season(1)).replace("isla", "alba"))
-  expect lineup(tab) == "AGEHBFCDI"
-}
-
-test "a keeper whose save was cut off is told that this is a fresh season" {
-  tab = open_text(json.encode(after_nights(7, 4)).first_bytes(60))
-  expect tab.is_visible("Night 1: A dark night")
-  expect tab.is_visible("Your saved season couldn't be read, so this is a fresh one.")
-}
-
-test "the game goes on when nothing can be saved" {
-  tab = open_tab("/")
-  tab.set_storage_full(true)
-  pass_night(tab)
-  expect tab.is_visible("Night 2: A dark night")
-}
-
-test "it also goes on past the last night that could be saved" {
-  tab = open_saved(after_nights(1, 3))
-  tab.set_storage_full(true)
-  for _ in 0..2 { pass_night(tab) }
-  expect tab.is_visible("Night 6: Full moon")
+// The neglected season has the longest dawns, and the well kept one has the longest tags.
+test "every dialog opens at its heading, never scrolls sideways and can be closed" {
+  set_time_limit(300s)
+  (width, height) = each((844, 390), (667, 375), (320, 568))
+  played = each(after_nights(1, 12), keeper.play(1, true))
+  tab = open_on(width, height, played, has_touch: each(false, true))
+  for (opener, closer) in dialogs() {
+    tab.click(opener)
+    expect is_in_view(tab, css("dialog"), whole_window(width, height))
+    expect is_in_view(tab, css("dialog h2"), tab.bounding_box(css("dialog")))
+    expect not tab.overflows_horizontally(css("html, dialog, dialog :is(ul, li)"))
+    tab.click(closer)
+    expect tab.count(css("dialog")) == 0
+  }
 }
 
 test "pressing things at random never breaks the page" {

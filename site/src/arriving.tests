@@ -1,5 +1,8 @@
 import test_tabs { BrowserTab, css, open_blank_tab, open_tab, role }
-import ./helpers { after_nights, all_together, click_each, lineup, open_on, open_saved, pass_night, put_save, released, saved_in, saved_text, season_shown }
+import ./helpers {
+  after_nights, all_together, click_each, lineup, open_on, open_saved, pass_night, put_save,
+  released, saved_in, saved_text, season_shown,
+}
 import ./rules/season { Season, Seed }
 
 with test_tabs

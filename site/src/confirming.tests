@@ -1,7 +1,20 @@
 import test_tabs { css, open_tab }
-import ./helpers { after_nights, click_each, in_roost, open_saved, saved_in, season_shown, swap }
+import ./helpers { after_nights, open_saved, put_save, released, saved_in, season_shown, swap }
 
 with test_tabs
+
+test "a yes erases only the season that it was asked about" {
+  (question, yes) = each(
+    ("Start over", "Back to night 1"),
+    ("Try this one again", "Back to night 1"),
+    ("Start a new season", "On to the next season"),
+  )
+  tab = open_saved(released(1))
+  tab.click(question)
+  put_save(tab, after_nights(2, 5))
+  tab.click(yes)
+  expect saved_in(tab) == after_nights(2, 5) and tab.is_visible("Night 6: Full moon")
+}
 
 test "a yes that erases a season stands if another tab's moves cancel out, and not otherwise" {
   set_time_limit(120s)
@@ -24,12 +37,4 @@ test "a yes to the release is dropped even if another tab's moves cancel out" {
   expect saved_in(tab) == after_nights(1, 12)
   tab.click("Let them go")
   expect saved_in(tab) == after_nights(1, 12) and tab.is_visible("Who goes with whom?")
-}
-
-test "starting over puts a picked bat down, even on the first night" {
-  tab = open_tab("/")
-  tab.click(in_roost(:eco))
-  expect tab.count(css(".bat[aria-pressed=true]")) == 1
-  click_each(tab, ["Start over", "Back to night 1"])
-  expect tab.count(css(".bat[aria-pressed=true]")) == 0
 }

@@ -1,12 +1,29 @@
 // A save can fail, and the keeper plays on. None of her moves may go missing without a warning.
 import test_tabs { BrowserTab, css, open_tab, wait }
-import ./helpers { after_nights, click_each, is_warning, let_them_go, lineup, open_saved, pass_night, put_save, put_save_text, save_unheard, saved_in, swap }
+import ./helpers {
+  after_nights, click_each, is_warning, let_them_go, lineup, open_saved, pass_night, put_save,
+  put_save_text, save_unheard, saved_in, swap,
+}
 import ./rules/season { Season }
 import ./words { gap_move }
 
 with test_tabs
 
 fn dismiss_warning(tab: BrowserTab) { tab.click(css("#notices button", text: "Dismiss")) }
+
+test "the game goes on when nothing can be saved" {
+  tab = open_tab("/")
+  tab.set_storage_full(true)
+  pass_night(tab)
+  expect tab.is_visible("Night 2: A dark night")
+}
+
+test "it also goes on past the last night that could be saved" {
+  tab = open_saved(after_nights(1, 3))
+  tab.set_storage_full(true)
+  for _ in 0..2 { pass_night(tab) }
+  expect tab.is_visible("Night 6: Full moon")
+}
 
 // Season 7 is saved at night 5 and shown at dawn 5. The warning has gone, and there's room again.
 fn open_unsaved() -> BrowserTab {

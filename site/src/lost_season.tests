@@ -1,7 +1,10 @@
 // A fresh season never takes the place of a saved one unless the keeper is told.
 import json
 import test_tabs { BrowserTab, css, open_tab, role }
-import ./helpers { after_nights, click_each, in_roost, is_in_view, is_warning, open_saved, open_text, put_save_text, released, saved_in, saved_text, sized_tab, unread_text, whole_window }
+import ./helpers {
+  after_nights, click_each, in_roost, is_in_view, is_warning, lineup, open_saved, open_text,
+  put_save_text, released, saved_in, saved_text, sized_tab, unread_text, whole_window,
+}
 import ./rules/season { Season }
 
 with test_tabs
@@ -11,6 +14,11 @@ const notice = "Your saved season couldn't be read, so this is a fresh one."
 fn has_notice(tab: BrowserTab) -> Bool { tab.texts(role(:alert)).has(notice) }
 
 fn sound() -> Text { json.encode(after_nights(7, 4)) }
+
+test "a damaged save gives a fresh season" {
+  tab = open_text(json.encode(Season(1)).replace("isla", "alba"))
+  expect lineup(tab) == "AGEHBFCDI"
+}
 
 type Damage = cut_off(at: u16) | lost_a_character(at: u16) | overwritten(at: u16, digit: u8)
 

@@ -1,8 +1,28 @@
-// A tab that was frozen, or that the keeper came Back to, hasn't heard what other tabs have saved.
+// Tabs share one save, and one that has fallen behind can't overwrite it.
 import test_tabs { BrowserTab, css, open_tab }
-import ./helpers { after_nights, click_each, let_them_go, open_saved, put_save, released, save_unheard, saved_in, swap }
+import ./helpers {
+  after_nights, click_each, let_them_go, open_saved, released, save_unheard, saved_in, swap,
+}
 
 with test_tabs
+
+test "two tabs keep one season, and one supply of feed" {
+  (first, second) = (open_tab("/"), open_tab("/"))
+  first.click("Hand feed Bruma")
+  second.click("Hand feed Dulce")
+  second.click("Wait for dawn")
+  expect first.is_visible("Feed: 4 left")
+  expect first.texts(css(".entry")) == ["You gave Bruma 1 portion", "You gave Dulce 1 portion"]
+}
+
+test "a tab that missed the dawn can't spend the night again" {
+  tab = open_tab("/")
+  var elsewhere = Season(1)
+  elsewhere.wait_for_dawn()
+  save_unheard(tab, elsewhere)
+  tab.click("Wait for dawn")
+  expect tab.is_visible("On to night 2")
+}
 
 test "a tab that's behind doesn't end a night that the keeper hasn't seen" {
   tab = open_tab("/")
@@ -100,17 +120,4 @@ test "dragging a perch moves neither of its gaps in a season that isn't on the s
   for x in [570.0, 600.0] { tab.point_at(css("#roost"), x, 156.0) }
   tab.pointer_up()
   expect saved_in(tab) == after_nights(1, 5) and tab.is_visible("Night 6: Full moon")
-}
-
-test "a yes erases only the season that it was asked about" {
-  (question, yes) = each(
-    ("Start over", "Back to night 1"),
-    ("Try this one again", "Back to night 1"),
-    ("Start a new season", "On to the next season"),
-  )
-  tab = open_saved(released(1))
-  tab.click(question)
-  put_save(tab, after_nights(2, 5))
-  tab.click(yes)
-  expect saved_in(tab) == after_nights(2, 5) and tab.is_visible("Night 6: Full moon")
 }

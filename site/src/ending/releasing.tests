@@ -1,6 +1,9 @@
 // A release is final. So it comes only after a yes, in just the groups that the question named.
 import test_tabs { BrowserTab, css, open_tab, wait }
-import ../helpers { after_nights, click_each, members, open_on, open_saved, released, save_unheard, saved_in, saved_text }
+import ../helpers {
+  after_nights, click_each, members, open_on, open_saved, released, save_unheard, saved_in,
+  saved_text,
+}
 import ../rules/bats { Bat }
 import ../rules/release { Site }
 import ../words { names }

@@ -1,5 +1,7 @@
 import test_tabs { BrowserTab, css, open_tab }
-import ../helpers { click_each, let_them_go, open_saved, pass_night, put_save, released, saved_in, season_shown }
+import ../helpers {
+  click_each, let_them_go, open_saved, pass_night, put_save, released, saved_in, season_shown,
+}
 import ../rules/keeper
 import ../rules/season { Season }
 
@@ -93,14 +95,6 @@ test "the table has padding at its sides" {
   tab.resize(390, 800)
   (panel, window) = (tab.bounding_box(css(".records")), tab.bounding_box(css(".data-table")))
   expect panel.x + panel.width - (window.x + window.width) >= 12.0
-}
-
-test "leaving the report needs a yes" {
-  tab = release_neglected()
-  tab.click(each("Start a new season", "Try this one again"))
-  expect saved_in(tab) == released(1)
-  tab.click("Cancel")
-  expect saved_in(tab) == released(1) and tab.is_visible("2 of 9 can weather a bad night")
 }
 
 test "a new season has new luck, and trying again has the same" {

@@ -1,5 +1,5 @@
 import test_tabs { css, open_tab, wait }
-import ../helpers { after_nights, at_dawn, is_in_view, open_on, open_saved, put_save, whole_window }
+import ../helpers { at_dawn, is_in_view, open_on, open_saved, put_save }
 import ../rules/keeper
 import ../rules/season { Season }
 
@@ -53,31 +53,6 @@ test "at 320 wide, the whole of dawn 6's longest row can be read" {
     css("dialog .entry", text: "Isla was left hungry, and was taken into care"),
     tab.bounding_box(css("dialog")),
   )
-}
-
-// Every dialog that the last two screens can open, by the buttons that open and close it.
-fn dialogs() -> List<(Text, Text)> {
-  var all: List<(Text, Text)> = [
-    ("Guide", "Back to the bats"), ("Start over", "Cancel"), ("Release them", "Not yet"),
-  ]
-  for night in 1..=12 { all.push(("Read dawn {night}", "Close")) }
-  all
-}
-
-// The neglected season has the longest dawns, and the well kept one has the longest tags.
-test "every dialog opens at its heading, never scrolls sideways and can be closed" {
-  set_time_limit(300s)
-  (width, height) = each((844, 390), (667, 375), (320, 568))
-  played = each(after_nights(1, 12), keeper.play(1, true))
-  tab = open_on(width, height, played, has_touch: each(false, true))
-  for (opener, closer) in dialogs() {
-    tab.click(opener)
-    expect is_in_view(tab, css("dialog"), whole_window(width, height))
-    expect is_in_view(tab, css("dialog h2"), tab.bounding_box(css("dialog")))
-    expect not tab.overflows_horizontally(css("html, dialog, dialog :is(ul, li)"))
-    tab.click(closer)
-    expect tab.count(css("dialog")) == 0
-  }
 }
 
 test "at 320 wide, no dawn spills out sideways from under the roost either" {

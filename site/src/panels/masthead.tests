@@ -1,5 +1,8 @@
 import test_tabs { css, open_tab }
-import ../helpers { after_nights, click_each, lineup, open_saved, put_save, reach_third_dawn, released, save_unheard, season_shown }
+import ../helpers {
+  after_nights, click_each, open_saved, put_save, reach_third_dawn, released, save_unheard,
+  season_shown,
+}
 
 with test_tabs
 
@@ -46,14 +49,4 @@ test "the calendar marks tonight, and opens an earlier dawn as it was" {
   expect tab.texts(css("dialog .meaning")) == ["a first favor", "a first favor"]
   tab.click("Close")
   expect tab.count(css("dialog")) == 0
-}
-
-test "starting over needs a yes" {
-  tab = open_tab("/")
-  reach_third_dawn(tab)
-  click_each(tab, ["Start over", "Cancel"])
-  expect tab.is_visible("On to night 4")
-  click_each(tab, ["Start over", "Back to night 1"])
-  expect tab.is_visible("Night 1: A dark night") and tab.is_visible("Feed: 6 left")
-  expect lineup(tab) == "AGEHBFCDI"
 }

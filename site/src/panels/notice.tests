@@ -1,6 +1,9 @@
 // A bad link. The notice of a lost season is tried in lost_season.tests.
 import test_tabs { BrowserTab, css, open_tab, role, wait }
-import ../helpers { after_nights, all_together, at_dawn, click_each, in_roost, open_on, open_saved, open_text, released, saved_in, saved_text, season_shown, swap }
+import ../helpers {
+  after_nights, all_together, at_dawn, click_each, in_roost, open_on, open_saved, open_text,
+  released, saved_in, saved_text, season_shown, swap,
+}
 
 with test_tabs
 

@@ -1,5 +1,8 @@
 import test_tabs { BrowserTab, css, open_tab, role, wait }
-import ../helpers { after_nights, in_roost, left_of, lineup, open_saved, put_save, released, saved_text, swap }
+import ../helpers {
+  after_nights, in_roost, left_of, lineup, open_on, open_saved, put_save, released, saved_text,
+  swap,
+}
 import ../rules/season { Season }
 
 with test_tabs
@@ -18,6 +21,14 @@ fn open_roost() -> BrowserTab {
   tab = open_tab("/")
   tab.set_reduced_motion(true)
   tab
+}
+
+test "the first night shows nine bats, two of them a portion short" {
+  tab = open_tab("/")
+  expect tab.count(css(".bat")) == 9
+  expect tab.texts(css(".bat:has(.needed) .name")) == ["Bruma", "Dulce"]
+  expect tab.count(css("[data-bat=bruma] .full")) == 2
+  expect tab.count(css("[data-bat=alba] .full")) == 5
 }
 
 test "pressing two bats makes them trade places, and that's saved" {
@@ -108,6 +119,30 @@ test "a perch that's dragged joins one neighbor and leaves the other" {
   tab.pointer_up()
   expect tab.is_visible("Push the first two perches together")
   expect tab.is_visible("Pull the last two perches apart")
+}
+
+test "the roost fits a phone, where it stays put when a bat is picked, and a finger can drag" {
+  tab = open_on(360, 900, none, has_touch: true)
+  expect not tab.overflows_horizontally(css("html"))
+  before = tab.bounding_box(css("#roost"))
+
+  // Bruma is in the middle of the second row, and Greta is above her.
+  tab.finger_down(css("#roost"), 226.0, 420.0)
+  wait(1s)
+  expect tab.bounding_box(css("#roost")) == before
+  tab.finger_move(css("#roost"), 226.0, 170.0)
+  tab.finger_up()
+  expect tab.count(css("[data-gift=alba-bruma]")) == 1
+
+  // A touch that's interrupted leaves her where she was.
+  tab.finger_down(css("#roost"), 226.0, 170.0)
+  wait(1s)
+  tab.finger_move(css("#roost"), 226.0, 420.0)
+  tab.cancel_touch()
+  expect tab.count(css("[data-gift=alba-bruma]")) == 1
+  tab.tap(in_roost(:bruma))
+  tab.tap(in_roost(:haba))
+  expect tab.count(css("[data-gift=alba-bruma]")) == 0
 }
 
 test "a stream runs from each giver to her taker, with a drop for each portion" {

@@ -15,11 +15,11 @@ task look_afresh {
 
   @picked = none
   @hovered = none
-  if game.is_night { turn_to_tonight() }
+  if game.is_night { turn_to_heading() }
 }
 
-// The heading takes the focus, since no key does anything there.
-pub fn turn_to_tonight() {
+// Each stage has a heading. It takes the focus, since no key does anything there.
+pub fn turn_to_heading() {
   Window.focus("heading")
   scroll_to_top()
 }

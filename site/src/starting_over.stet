@@ -15,7 +15,7 @@ pub fn ask_to_retry() {
   if not await is_agreed(step, :if_the_season_differs) { return }
   attention.pick(none)
   playing.retry()
-  attention.turn_to_tonight()
+  attention.turn_to_heading()
 }
 
 pub fn ask_for_next_season() {

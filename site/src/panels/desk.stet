@@ -40,7 +40,7 @@ pub view Desk() {
     <header>
       <div aria-live="polite">
         <h2 id="heading" tabindex="-1" aria-describedby={notice.showing}>{@heading}</h2>
-        if game.is_night { <Advice/> }
+        if game.is_night { <News/> }
       </div>
 
       // The key makes it another button each time, so a double click skips no dawn or night.
@@ -61,20 +61,25 @@ pub view Desk() {
   </section>
 }
 
-// The prompt covers the advice without replacing it, so that nothing shifts under a finger.
-view Advice() {
-  <div class="advice">
-    <p class.covered={attention.picked is not none}>{advice()}</p>
+// The prompt covers the news without replacing it, so that nothing shifts under a finger.
+view News() {
+  <div class="news">
+    <p class.covered={attention.picked is not none}>{news()}</p>
     if attention.picked is some(bat) { <p>"Choose a bat to trade places with {bat.label}."</p> }
   </div>
 }
 
-fn advice() -> Text {
+fn news() -> Text {
   away = game.dawn.night.away
-  if away.is_empty() { news() } else { "{news()} {names_then(away, "is", "are")} in care tonight." }
+  opening = lesson_or_misses()
+  if away.is_empty() {
+    opening
+  } else {
+    "{opening} {names_then(away, "is", "are")} in care tonight."
+  }
 }
 
-fn news() -> Text {
+fn lesson_or_misses() -> Text {
   if lessons.get(game.night_number - 1) is some(lesson) { return lesson }
   missed = game.dawn.night.missed
   if missed.is_empty() { "Every hunter found a meal." } else { "{names(missed)} found no meal." }

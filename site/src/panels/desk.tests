@@ -7,7 +7,7 @@ test "a night has its lesson or its news, and says who is in care" {
   tab = open_tab("/")
   tab.click("Wait for dawn")
   tab.click("On to night 2")
-  expect tab.has_text(css(".advice"), "widen the circle. Bruma is in care tonight.")
+  expect tab.has_text(css(".news"), "widen the circle. Bruma is in care tonight.")
   for _ in 0..3 { pass_night(tab) }
   expect tab.is_visible("Alba, Bruma and Canela found no meal. Haba is in care tonight.")
 }

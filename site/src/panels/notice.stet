@@ -29,7 +29,7 @@ pub view Notices() {
 view Notice(id: HtmlName, children: view(), on.dismiss) {
   fn dismiss() {
     on.dismiss()
-    attention.turn_to_tonight()
+    attention.turn_to_heading()
   }
 
   <div class="notice alert warning">

@@ -73,7 +73,7 @@ view Case(bat: Bat) {
 
 view Hints(bat: Bat) {
   live reasons = hints.for_bat(game.dawn, bat)
-  live debtors = reading.missed_chances(game.dawn, bat)
+  live debtors = hints.missed_chances(game.dawn, bat)
 
   for at, hint in @reasons key at { <p class="hint">{sentence(hint)}</p> }
   if game.dawn.roost.in_care.has(bat) and not @reasons.any(hint => hint is :needs_feed(_)) {

@@ -1,4 +1,5 @@
 import random
+import ./hints
 import ./hunts
 import ./moves { distance, rank }
 import ./perches { Seating }
@@ -23,7 +24,7 @@ fn new_friendships(dawn: Dawn) -> Int {
 // All that the keeper could ask about, and also the bats whom no seating would save.
 pub fn aims_at(now: Dawn) -> List<Aim> {
   now.roost.in_care.map(bat => Aim.reach_tomorrow(bat)) + now.night.missed.flat_map(
-    bat => reading.missed_chances(now, bat).map(debtor => Aim.repay(debtor, bat))
+    bat => hints.missed_chances(now, bat).map(debtor => Aim.repay(debtor, bat))
   )
 }
 

@@ -1,9 +1,9 @@
-// Why a bat is heading for care, and whether another seating could save her.
+// Why a bat is heading for care, whether another seating could save her, and who could repay her.
 import ./bats { Bat }
-import ./perches { Seating }
+import ./perches { Seating, perch_count, perch_size }
 import ./prospects { least_shortfall, most_from, passed }
-import ./reading { feeds, out_of_reach }
-import ./roost { Dawn }
+import ./reading { feeds, has_food_to_spare, meaning }
+import ./roost { Dawn, Night }
 import ./sharing { are_together }
 
 pub type Hint =
@@ -59,6 +59,26 @@ pub fn for_bat(dawn: Dawn, bat: Bat) -> List<Hint> {
   hints
 }
 
+// Those who have food and would give her some, if they hung closer.
+fn out_of_reach(dawn: Dawn, bat: Bat) -> List<Bat> {
+  claim if not dawn.night.away.has(bat) {
+    every other: Bat {
+      result.has(other)
+        == (not dawn.seating.can_reach(other, bat)
+          and not dawn.night.away.has(other)
+          and dawn.night.bellies[other.index()] > sharing.daily_need
+          and dawn.night.bonds.between(other, bat).generosity() > 0)
+    }
+  }
+
+  huddles = dawn.seating.huddles(dawn.night.away)
+  Bat.all.filter(other => {
+    has_food_to_spare(dawn.night, other)
+      and not are_together(huddles, bat, other)
+      and dawn.night.bonds.between(other, bat).generosity() > 0
+  })
+}
+
 // Those within her reach who came home with food to spare, but give her less than their bond
 // allows.
 fn giving_less(dawn: Dawn, bat: Bat) -> List<Bat> {
@@ -84,4 +104,41 @@ fn others_fed(dawn: Dawn, giver: Bat, bat: Bat) -> List<Bat> {
   }
 
   Bat.all.filter(other => other != bat and feeds(dawn, giver, other))
+}
+
+// Those who'd become her friends by feeding her tonight, but won't as things are.
+pub fn missed_chances(dawn: Dawn, bat: Bat) -> List<Bat> {
+  // The keeper is never sent looking for a seating that doesn't exist.
+  claim every debtor in result {
+    dawn.night.bonds.between(debtor, bat).owes()
+      and not feeds(dawn, debtor, bat)
+      and any seating: Seating { feeds(dawn.night.until_dawn(seating), debtor, bat) }
+  }
+
+  Bat.all.filter(other => {
+    meaning(dawn.night.bonds.between(other, bat)) == :new_friendship
+      and not feeds(dawn, other, bat)
+      and could_feed(dawn.night, other, bat)
+  })
+}
+
+// Whether she'd feed the taker in some seating. All that matters is who's within their reach, so
+// this tries each huddle that one, two or three perches could hold. A larger one can work where no
+// single perch does, since the others in it may see to each other.
+fn could_feed(night: Night, giver: Bat, taker: Bat) -> Bool {
+  claim if result {
+    any seating: Seating { feeds(night.until_dawn(seating), giver, taker) }
+  }
+
+  for perches in 1..=perch_count {
+    for huddle in bats.selections(perches * perch_size) {
+      if not huddle.has(giver) or not huddle.has(taker) { continue }
+      var seating = Seating()
+      for place, bat in huddle { seating.swap(bat, seating.places[place]) }
+      for gap in 0..perches - 1 { seating.set_gap(gap, true) }
+      if feeds(night.until_dawn(seating), giver, taker) { return true }
+    }
+  }
+
+  false
 }

@@ -1,9 +1,8 @@
-// What can be read off the roost: how two bats stand, what a gift means, and who else might help.
+// What can be read off the roost: how two bats stand, what a gift means, and who has begun to share.
 import ./bats { Bat }
 import ./bonds { Bond }
-import ./perches { Seating, perch_count, perch_size }
 import ./roost { Dawn, Night }
-import ./sharing { Gift, are_together }
+import ./sharing { Gift }
 
 // The strongest thing that one bat is to another, strongest first.
 pub type Tie = kin | friend | is_owed | owes | groomed | stranger
@@ -89,63 +88,6 @@ pub fn new_partners(dawn: Dawn) -> List<(Bat, Bat)> {
 
 pub fn has_food_to_spare(night: Night, bat: Bat) -> Bool {
   not night.away.has(bat) and sharing.spare(night.bellies[bat.index()]) > 0
-}
-
-// Those who have food and would give her some, if they hung closer.
-pub fn out_of_reach(dawn: Dawn, bat: Bat) -> List<Bat> {
-  claim if not dawn.night.away.has(bat) {
-    every other: Bat {
-      result.has(other)
-        == (not dawn.seating.can_reach(other, bat)
-          and not dawn.night.away.has(other)
-          and dawn.night.bellies[other.index()] > sharing.daily_need
-          and dawn.night.bonds.between(other, bat).generosity() > 0)
-    }
-  }
-
-  huddles = dawn.seating.huddles(dawn.night.away)
-  Bat.all.filter(other => {
-    has_food_to_spare(dawn.night, other)
-      and not are_together(huddles, bat, other)
-      and dawn.night.bonds.between(other, bat).generosity() > 0
-  })
-}
-
-// Whether she'd feed the taker in some seating. All that matters is who's within their reach, so
-// this tries each huddle that one, two or three perches could hold. A larger one can work where no
-// single perch does, since the others in it may see to each other.
-fn could_feed(night: Night, giver: Bat, taker: Bat) -> Bool {
-  claim if result {
-    any seating: Seating { feeds(night.until_dawn(seating), giver, taker) }
-  }
-
-  for perches in 1..=perch_count {
-    for huddle in bats.selections(perches * perch_size) {
-      if not huddle.has(giver) or not huddle.has(taker) { continue }
-      var seating = Seating()
-      for place, bat in huddle { seating.swap(bat, seating.places[place]) }
-      for gap in 0..perches - 1 { seating.set_gap(gap, true) }
-      if feeds(night.until_dawn(seating), giver, taker) { return true }
-    }
-  }
-
-  false
-}
-
-// Those who'd become her friends by feeding her tonight, but won't as things are.
-pub fn missed_chances(dawn: Dawn, bat: Bat) -> List<Bat> {
-  // The keeper is never sent looking for a seating that doesn't exist.
-  claim every debtor in result {
-    dawn.night.bonds.between(debtor, bat).owes()
-      and not feeds(dawn, debtor, bat)
-      and any seating: Seating { feeds(dawn.night.until_dawn(seating), debtor, bat) }
-  }
-
-  Bat.all.filter(other => {
-    meaning(dawn.night.bonds.between(other, bat)) == :new_friendship
-      and not feeds(dawn, other, bat)
-      and could_feed(dawn.night, other, bat)
-  })
 }
 
 expect meaning(Bond { is_kin: true, favors_had: 1 }) == :family

@@ -1,4 +1,4 @@
-// What can be read off the roost: how two bats stand, what a gift means, and who has begun to share.
+// What can be read off the roost: how two bats stand, what a gift means, and who now shares.
 import ./bats { Bat }
 import ./bonds { Bond }
 import ./roost { Dawn, Night }

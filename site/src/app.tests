@@ -1,10 +1,22 @@
-// The page as a whole: that it fits small windows, and that nothing breaks it.
+// The page as a whole: that it plays as README.md says, fits small windows and never breaks.
 import test_tabs { css, open_tab }
-import ./helpers { after_nights, is_in_view, let_them_go, open_on, open_saved, whole_window }
+import ./helpers { after_nights, is_in_view, let_them_go, open_on, open_saved, swap, whole_window }
 import ./rules/keeper
 import ./rules/season { Season }
 
 with test_tabs
+
+test "the first night goes as README.md shows" {
+  tab = open_tab("/")
+  expect tab.texts(css(".case h3")) == ["Bruma needs 1", "Dulce needs 1"]
+  expect tab.texts(css("[data-case=bruma] .hint")) == ["Alba would share, but can't reach her."]
+  swap(tab, :bruma, :greta)
+  expect tab.texts(css("[data-case=bruma] .outlook")) == ["She'll reach tomorrow"]
+  tab.click("Wait for dawn")
+  expect tab.texts(css(".entry")) == ["Alba gave Bruma 1 portion", "Canela gave Dulce 1 portion"]
+  tab.click("On to night 2")
+  expect tab.is_visible("Night 2: A dark night")
+}
 
 test "at 390 by 800, all nine bats are in view above the button, on every night and at every dawn" {
   set_time_limit(120s)

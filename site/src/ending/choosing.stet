@@ -15,6 +15,10 @@ import ./releasing { verdict }
 
 pub view Choosing(groups: Groups) {
   live safe = groups.safe_bats(game.bonds)
+  var board_key = 0
+
+  // A board can't be told to let go of a bat, so it's replaced by a new one.
+  fn put_lifted_bat_back() { @board_key += 1 }
 
   // This takes the focus if a button that had it is removed, or moves from under a double click.
   <main class="choosing" tabindex="-1">
@@ -45,14 +49,16 @@ pub view Choosing(groups: Groups) {
         class="primary"
         disabled={not groups.fit()}
         on.mousedown={event.prevent_default()}
-        on.click={releasing.ask_to_release()}
+        on.click={
+          put_lifted_bat_back()
+          releasing.ask_to_release()
+        }
       >
         "Release them"
       </button>
     </header>
 
-    // The key makes it another board as the question opens, so a bat who's still lifted goes back.
-    <Sites key={releasing.ask_to_release.running} groups={groups}/>
+    <Sites key={@board_key} groups={groups}/>
     <figure class="panel ring">
       // The ring runs down the well's side, and back up the fig's.
       <Web

@@ -63,6 +63,24 @@ test "a move in another tab closes the advice" {
   expect advice_in(first).is_empty()
 }
 
+test "on a first visit, another tab's swap and swap back close the advice" {
+  first = open_tab("/")
+  first.click("Show me how Bruma could reach tomorrow")
+  expect advice_in(first) == ["Swap Alba and Fresa."]
+  second = open_tab("/")
+  for _ in 0..2 { swap(second, :alba, :isla) }
+  expect not has_advice(first)
+}
+
+test "dawn ends Put them back, and brings what the advice promised" {
+  tab = open_tab("/")
+  click_each(tab, ["Show me how Bruma could reach tomorrow", "Do it"])
+  expect tab.is_visible("Put them back")
+  tab.click("Wait for dawn")
+  expect not tab.is_visible("Put them back")
+  expect tab.texts(css(".entry")) == ["Alba gave Bruma 1 portion", "Canela gave Dulce 1 portion"]
+}
+
 test "starting over closes the advice even if it changes nothing" {
   tab = open_tab("/")
   tab.click("Show me how Bruma could reach tomorrow")

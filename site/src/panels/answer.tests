@@ -1,8 +1,9 @@
-// In each of these, the keeper made no move on any earlier night.
-import test_tabs { BrowserTab, css }
+// In each of these but the last, the keeper made no move on any earlier night.
+import test_tabs { BrowserTab, css, open_tab }
 import ../helpers {
-  advice_in, after_nights, all_together, lineup, open_saved, saved_in, saved_text,
+  advice_in, after_nights, all_together, lineup, open_saved, pass_night, saved_in, saved_text,
 }
+import ../rules/season { Season }
 
 with test_tabs
 
@@ -51,6 +52,10 @@ test "advice takes a second move to spare another bat, and marks both in the roo
   tab.click("Do it")
   expect lineup(tab) == "FGEHBACDI" and tab.is_visible("Push the first two perches together")
   expect short_in(tab) == ["1 short", "Haba"] and tab.count(css(".advised, .mark")) == 0
+  expect tab.is_visible("Done: Greta will repay Eco.")
+
+  tab.click("Put them back")
+  expect tab.count(css("#done")) == 0 and tab.is_visible("Show me how Greta could repay Eco")
 }
 
 test "advice that saves a bat says which friendship it would cost" {
@@ -91,4 +96,40 @@ test "a debtor's words are whole and on one line, even among a storm's four case
   expect tab.texts(css(".ask span")) == ["Isla could repay her", "Bruma could repay her"]
   expect tab.bounding_boxes(css(".ask span")).all(words => words.height < 25.0)
   expect not tab.overflows_horizontally(css("[data-case=fresa]"))
+}
+
+test "a keeper who asks on each night of season 1 gets seven answers, and can take two" {
+  set_time_limit(120s)
+  tab = open_tab("/")
+  first_question = css(".case:not(:has(.ask) ~ *) .ask:not(.ask ~ *) button")
+  var answers = List<Text>()
+  for night in 1..=12 {
+    if tab.is_visible(first_question) {
+      tab.click(first_question)
+      answers.push("{night}. {tab.texts(css(".answer :is(h3, li, p)")).join(" / ")}")
+      if tab.is_visible("Do it") { tab.click("Do it") }
+    }
+
+    pass_night(tab)
+  }
+
+  expect answers == [
+    "1. How Bruma could reach tomorrow / Swap Alba and Fresa.",
+    "3. How Greta could reach tomorrow / {refusal}",
+    "5. How Isla could repay Canela / {refusal}",
+    "6. How Isla could reach tomorrow / {refusal}",
+    "10. How Haba could reach tomorrow / {refusal}",
+    "11. How Isla could repay Canela / {refusal}",
+    "12. How Fresa could repay Greta / Swap Alba and Eco. / Fresa and Greta would become friends.",
+  ]
+
+  var by_hand = Season(1)
+  for night in 1..=12 {
+    if night == 1 { by_hand.swap(:alba, :fresa) }
+    if night == 12 { by_hand.swap(:alba, :eco) }
+    by_hand.wait_for_dawn()
+    by_hand.leave_dawn()
+  }
+
+  expect saved_in(tab) == by_hand
 }

@@ -1,5 +1,5 @@
 #!/usr/bin/env python3
-"""Advice and the dawn are compiled with nothing that slows them down for the sake of undoing.
+"""No rule of the game is compiled with anything that slows it down for the sake of undoing.
 
 A panic undoes a handler's changes to vars. So if the page edits a var in place, Stet tracks edits to
 every type inside that var, wherever they're made, and the search for advice makes thousands. This
@@ -8,7 +8,7 @@ reads the compiled page for that tracking, since a timing would fail on a busy m
 import pathlib, re, subprocess, sys
 
 TRACKING = re.compile(r"writable\$\w+|\$\$state__undo\$\w+")
-RULES = re.compile(r"^// Declares \./site/src/rules/(plans\.for_tonight|season\.Season\.wait_for_dawn)\n(?:const|function) ([\w$]+)", re.M)
+RULES = re.compile(r"^// Declares \./site/src/rules/(\S+)\n(?:const|function) ([\w$]+)", re.M)
 
 
 def compiled_page():
@@ -32,8 +32,7 @@ rules = RULES.findall(page)
 # Stet's own widgets edit their vars in place, so some tracking is always there to be found.
 assert rules and "writable$" in page and "$$state__undo$" in page, "Stet's listing has changed, and this can't read it"
 
-faults = []
-for rule, name in rules:
-    if found := {it for code in reached_from(name, definitions) for it in TRACKING.findall(code)}:
-        faults.append(f"{rule} is slowed by {', '.join(sorted(found))}")
-sys.exit("\n".join(faults) or 0)
+slowed = [rule for rule, name in rules if any(TRACKING.search(code) for code in reached_from(name, definitions))]
+if slowed:
+    sys.exit(f"{len(slowed)} of the rules' {len(rules)} functions track their edits: {', '.join(slowed)}.\n"
+             "Look for a var that's edited in place, and give it a whole new value instead.")

@@ -12,7 +12,7 @@ var is_refused = until_next_move(false)
 
 pub live has_bad_link = @is_refused.value() else false
 
-pub fn forget_bad_link() { @is_refused.end() }
+pub fn forget_bad_link() { @is_refused = until_next_move(false) }
 
 task follow_link {
   text = router.query("season") else return

@@ -44,7 +44,7 @@ pub fn ask(question: Question) {
   turn_to("answer-heading")
 }
 
-pub fn close() { @asked.end() }
+pub fn close() { @asked = until_next_move<Answer>(none) }
 
 pub fn decline() {
   answer = @showing else return

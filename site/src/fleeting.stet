@@ -6,6 +6,8 @@ var moves_so_far = 0
 // change that this tab takes from another. Following a link in this tab isn't one.
 pub fn note_move() { @moves_so_far += 1 }
 
+// To end one early, give its var a new one. A method that edited it in place would slow down every
+// rule that works on what it holds, as test/quick_rules.py explains.
 pub type UntilNextMove<T> { held: T?, moves_before: Int }
 
 pub fn until_next_move<T>(take held: T?) -> UntilNextMove<T> {
@@ -16,5 +18,3 @@ pub fn until_next_move<T>(take held: T?) -> UntilNextMove<T> {
 pub fn UntilNextMove.value<T: Copy>(self) -> T? {
   if @moves_before == fleeting.moves_so_far { @held } else { none }
 }
-
-pub fn UntilNextMove.end<T>(edit self) { @held = none }

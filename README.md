@@ -9,7 +9,7 @@ It's written in Stet, whose pages are experimental, and it has been tried only i
     stet run --watch    # serves it at http://127.0.0.1:8080 (needs Node 22.15 or later)
     stet prove          # proves the claims
     stet test           # runs the tests, some of them in Chromium
-    stet test --scripts # also measures the high-contrast themes (needs Python 3.10 or later)
+    stet test --scripts # also checks contrast and the compiled rules (needs Python 3.10 or later)
     stet release        # writes the site to site/dist
 
 The site has to be served at the top of its address, and not from a folder such as "/bats/".
@@ -98,8 +98,9 @@ Everything else is only tested. These are the main things.
 - **The questions.** Tests check their words, and that a yes takes its step or is dropped.
 - **Saving and its notices.** Tests draw runs of full storage, other tabs' moves, reloads, and erased or damaged saves.
 - **Links on the page.** Tests cover reading and cleaning the address, saving at once, the notice, and that the report's link leads to the season on the screen.
+- **One cause of slowness.** test/quick_rules.py reads the compiled page, and fails if Stet has made any rule track its edits. No test measures time.
 
-The look, the animations, selecting the report's link, a real full storage and a real frozen tab were checked only by hand. So was the speed of advice, whose longest search took about 0.1 s, or 0.4 s with the processor slowed fourfold. A one-time search, which knew the luck, found a three-star plan for all 9,999 seasons. Advice and notices are marked for screen readers, but no real one was tried, and nor was a system's own high-contrast theme.
+The look, the animations, selecting the report's link, a real full storage and a real frozen tab were checked only by hand. So was the speed of advice. Its longest search, which tries every seating and finds no way, took about 0.1 s in the released site, or 0.4 s with the processor slowed fourfold. A one-time search, which knew the luck, found a three-star plan for all 9,999 seasons. Advice and notices are marked for screen readers, but no real one was tried, and nor was a system's own high-contrast theme.
 
 ## The rules
 
@@ -180,6 +181,8 @@ Four steps can't be undone, so each is taken only after a yes. Another tab may p
 ## The code
 
 Only the keeper's choices are saved, and the roost is worked out by replaying them. So a change to the rules also changes any season that's under way.
+
+If a var holds any of the rules' types, give it a whole new value, and don't edit it in place. Otherwise Stet tracks every edit to those types, so that a panic can undo it, and advice takes about a third longer.
 
 | In site/src | What it has |
 |-|-|
